@@ -1,0 +1,31 @@
+// The cells that the air is divided into. Lengths are in cells everywhere, x runs the way that the
+// glider flies, and y runs up from the ground. The last column joins the first, so the same cells
+// serve for whichever stretch of country the glider is over.
+
+pub const columns = 192
+pub const rows = 48
+pub const cell_count = columns * rows
+pub const meters_per_cell = 5
+pub const ticks_per_second = 60
+
+pub type Column = Int where 0 <= it < columns
+pub type Row = Int where 0 <= it < rows
+pub type Cell = Int where 0 <= it < cell_count
+
+// A line between two rows. Level 0 is the ground, and the last is the top of the sky.
+pub type Level = Int where 0 <= it <= rows
+
+pub fn cell(column: Column, row: Row) -> Cell { row * columns + column }
+
+pub fn column_at(x: Int) -> Column { x.floor_mod(columns) }
+
+pub fn right_of(column: Column) -> Column {
+  if column == columns - 1 { 0 } else { column + 1 }
+}
+
+pub fn left_of(column: Column) -> Column {
+  if column == 0 { columns - 1 } else { column - 1 }
+}
+
+expect right_of(columns - 1) == 0 and left_of(0) == columns - 1
+expect column_at(-1) == columns - 1 and column_at(columns + 3) == 3
