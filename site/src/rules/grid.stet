@@ -15,6 +15,12 @@ pub type Cell = Int where 0 <= it < cell_count
 // A line between two rows. Level 0 is the ground, and the last is the top of the sky.
 pub type Level = Int where 0 <= it <= rows
 
+// The country is a much longer ring than the air, and is divided into plots of equal width.
+pub const plot_count = 80
+pub const plot_width = 12
+
+pub type Plot = Int where 0 <= it < plot_count
+
 pub fn cell(column: Column, row: Row) -> Cell { row * columns + column }
 
 pub fn column_at(x: Int) -> Column { x.floor_mod(columns) }

@@ -1,0 +1,86 @@
+// The account of all the heat in the world, in whole units. Other modules decide how much should
+// move, but they can only move it by these three methods, so they can't create any or lose any.
+import ./grid { Cell, Plot, cell_count, plot_count }
+
+// This much heat warms one cell of air by one degree.
+pub const per_degree = 10_000
+
+const store_count = cell_count + 2 * plot_count
+
+// A place that holds heat: a cell of air, a plot's soil, or the pool of warm air that lies on it.
+pub type Store = Int where 0 <= it < store_count
+
+pub fn air(cell: Cell) -> Store { cell }
+
+pub fn soil(plot: Plot) -> Store { cell_count + plot }
+
+pub fn pool(plot: Plot) -> Store { cell_count + plot_count + plot }
+
+// Every unit that the sun has given is either in a store or has gone to the sky.
+pub type Heat { stores: List<Size>, pub readonly from_sun: Size, pub readonly to_sky: Size }
+  where stores.size == store_count
+  claim @from_sun == @stores.sum() + @to_sky
+
+pub fn Heat.new() -> Heat {
+  Heat { stores: List.filled(store_count, 0), from_sun: 0, to_sky: 0 }
+}
+
+pub fn Heat.held(self, store: Store) -> Size { @stores[store] }
+
+// Sunlight warms only the soil.
+pub fn Heat.shine(edit self, plot: Plot, amount: Size) {
+  claim @from_sun == old @from_sun + amount and @to_sky == old @to_sky
+  claim @held(soil(plot)) == old @held(soil(plot)) + amount
+  claim every other: Store {
+    other == soil(plot) or @held(other) == (old self).held(other)
+  }
+
+  @stores[soil(plot)] += amount
+  @from_sun += amount
+}
+
+// Moves the amount, or all that there is if that's less. What one store gains, the other spends.
+pub fn Heat.pass(edit self, from: Store, to: Store, amount: Size) {
+  spec spent = min(amount, old @held(from))
+  claim @from_sun == old @from_sun and @to_sky == old @to_sky
+  claim from == to or @held(from) == old @held(from) - spent
+  claim from == to or @held(to) == old @held(to) + spent
+  claim every other: Store {
+    other == from or other == to or @held(other) == (old self).held(other)
+  }
+
+  moved = min(amount, @stores[from])
+  @stores[from] -= moved
+  @stores[to] += moved
+}
+
+// Gives the amount to the sky, or all that there is if that's less. It never comes back.
+pub fn Heat.radiate(edit self, from: Store, amount: Size) {
+  spec spent = min(amount, old @held(from))
+  claim @from_sun == old @from_sun and @to_sky == old @to_sky + spent
+  claim @held(from) == old @held(from) - spent
+  claim every other: Store { other == from or @held(other) == (old self).held(other) }
+
+  lost = min(amount, @stores[from])
+  @stores[from] -= lost
+  @to_sky += lost
+}
+
+// Where the sun's heat is now.
+pub data Account { soil: Int, pools: Int, air: Int, sky: Int }
+
+pub fn Heat.account(self) -> Account {
+  claim result.soil + result.pools + result.air + result.sky == @from_sun
+
+  Account {
+    air: @stores[..soil(0)].sum(),
+    soil: @stores[soil(0)..pool(0)].sum(),
+    pools: @stores[pool(0)..].sum(),
+    sky: @to_sky,
+  }
+}
+
+// No store can hold heat that the sun didn't give.
+pub proof fn nothing_is_warmer_than_the_sun_made_it(heat: Heat, store: Store) {
+  claim 0 <= heat.held(store) <= heat.from_sun - heat.to_sky
+}
