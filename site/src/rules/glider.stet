@@ -1,0 +1,104 @@
+// The paper glider. Nothing steers it and nothing powers it. It sinks through the air around it at
+// a steady rate, and it's folded so that it turns circles wherever that air is rising well.
+import math { tau }
+import ./grid { Column, Level, column_at, rows, ticks_per_second }
+import ./wind { Flow, Wind }
+
+// Places are measured so finely that a Flow is exactly the distance that's covered in one tick.
+pub const per_cell = wind.per_cell * ticks_per_second
+
+// These speeds are in the same units as a Flow.
+pub const sink = 900
+pub const airspeed = 3400
+const lift_to_circle = 1700
+
+const circle_ticks = 4 * ticks_per_second
+
+// `lift` is how fast the air was rising around it in the last tick. `turned` is how many ticks it
+// has spent on the circle that it's making, and is 0 while it flies straight.
+pub type Glider {
+  pub readonly x: Int,
+  pub readonly height: Size,
+  pub readonly lift: Int = 0,
+  turned: Size = 0,
+}
+
+// The place is in cells.
+pub fn Glider.new(x: Int, height: Size) -> Glider {
+  Glider { x: x * per_cell, height: height * per_cell }
+}
+
+pub fn Glider.has_landed(self) -> Bool { @height == 0 }
+
+pub fn Glider.is_circling(self) -> Bool { @turned > 0 }
+
+// The angle that it has turned through, as seen from above. At 0 it's flying to the right.
+pub fn Glider.heading(self) -> F64 { F64(@turned) * tau / F64(circle_ticks) }
+
+// Flies for one tick.
+pub fn Glider.fly(edit self, wind: Wind) {
+  spec rise = rise_at(wind, old @x, old @height)
+
+  // It always sinks through its own air, and once it's down it stays down.
+  claim if old @has_landed() {
+    identical(self, old self)
+  } else {
+    @height == max(old @height + rise - sink, 0)
+  }
+
+  // It never gets height for nothing: some side of a cell beside it has to be carrying air upward
+  // faster than the glider climbs.
+  claim if @height > old @height {
+    strongest_rise_near(wind, old @x, old @height) > @height - old @height
+  }
+
+  if @has_landed() { return }
+  lift = rise_at(wind, @x, @height)
+  forward = (@heading().cos() * F64(airspeed)).to_int_clamped(-airspeed, airspeed)
+  @x += forward + wind.across(column_at(@x.floor_div(per_cell)), min(@height / per_cell, rows - 1))
+  @height = max(@height + lift - sink, 0)
+
+  // It begins a circle just past the core of a plume, and always finishes one that it has begun.
+  if @is_circling() or lift_to_circle < lift < @lift { @turned = (@turned + 1) % circle_ticks }
+  @lift = lift
+}
+
+// How fast the air is rising at a place, blended from the four nearest flows.
+fn rise_at(wind: Wind, x: Int, height: Size) -> Int {
+  claim result <= strongest_rise_near(wind, x, height)
+
+  (left, right) = columns_around(x)
+  (below, above) = levels_around(height)
+  across = (x - per_cell / 2).floor_mod(per_cell)
+  between(
+    between(wind.up(left, below), wind.up(right, below), across),
+    between(wind.up(left, above), wind.up(right, above), across),
+    height % per_cell,
+  )
+}
+
+spec fn strongest_rise_near(wind: Wind, x: Int, height: Size) -> Int {
+  (left, right) = columns_around(x)
+  (below, above) = levels_around(height)
+  max(
+    max(wind.up(left, below), wind.up(right, below)),
+    max(wind.up(left, above), wind.up(right, above)),
+  )
+}
+
+// A column's upward flow is measured at its middle.
+fn columns_around(x: Int) -> (Column, Column) {
+  left = column_at((x - per_cell / 2).floor_div(per_cell))
+  (left, grid.right_of(left))
+}
+
+fn levels_around(height: Size) -> (Level, Level) {
+  (min(height / per_cell, rows), min(height / per_cell + 1, rows))
+}
+
+fn between(from: Flow, to: Flow, part: Int) -> Flow {
+  require 0 <= part < per_cell
+  claim min(from, to) <= result <= max(from, to)
+
+  from + (to - from) * part / per_cell
+}
