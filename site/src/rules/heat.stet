@@ -5,6 +5,11 @@ import ./grid { Cell, Plot, cell_count, plot_count }
 // This much heat warms one cell of air by one degree.
 pub const per_degree = 10_000
 
+// The heat that would warm one cell by this much.
+pub fn of_degrees(degrees: F64) -> Size {
+  (degrees * F64(per_degree)).to_int_clamped(0, 1_000_000_000)
+}
+
 const store_count = cell_count + 2 * plot_count
 
 // A place that holds heat: a cell of air, a plot's soil, or the pool of warm air that lies on it.

@@ -1,0 +1,87 @@
+// The air over the country. Its warmth makes a wind, and that wind hands the warmth from cell to
+// cell, which is all that a plume is.
+import ../rules/grid { Cell, Column, Row, cell, cell_count, columns, left_of, right_of, rows }
+import ../rules/heat { Heat }
+import ../rules/wind { Flow, Wind }
+import ./swirl { Swirl }
+
+// `warmth` is each cell's temperature as the last step began, in degrees above the open sky's.
+pub type Air { pub readonly wind: Wind, pub readonly warmth: List<F64>, swirl: Swirl }
+  where warmth.size == cell_count
+
+pub fn Air.still() -> Air {
+  Air { wind: Wind.calm(), warmth: List.filled(cell_count, 0.0), swirl: Swirl.still() }
+}
+
+pub fn Air.step(edit self, edit account: Heat, seconds: F64) {
+  for k in 0..cell_count {
+    @warmth[k] = F64(account.held(heat.air(k))) / F64(heat.per_degree)
+  }
+
+  @swirl.step(@warmth, seconds)
+  @swirl.blow(edit @wind)
+  for row in 0..rows {
+    for column in 0..columns {
+      @carry_across(edit account, column, row, seconds)
+      if row > 0 { @carry_up(edit account, column, row, seconds) }
+    }
+  }
+
+  @cool(edit account, seconds)
+}
+
+// Carries heat through a cell's left side.
+fn Air.carry_across(self, edit account: Heat, column: Column, row: Row, seconds: F64) {
+  flow = @wind.across(column, row)
+  (left, here) = (cell(left_of(column), row), cell(column, row))
+  if flow > 0 {
+    @carry(edit account, cell(left_of(left_of(column)), row), left, here, flow, seconds)
+  } else {
+    @carry(edit account, cell(right_of(column), row), here, left, -flow, seconds)
+  }
+}
+
+// Carries heat through a cell's floor.
+fn Air.carry_up(self, edit account: Heat, column: Column, row: Row, seconds: F64) {
+  flow = @wind.up(column, row)
+  (below, here) = (cell(column, row - 1), cell(column, row))
+  if flow > 0 {
+    @carry(edit account, cell(column, max(row - 2, 0)), below, here, flow, seconds)
+  } else {
+    @carry(edit account, cell(column, min(row + 1, rows - 1)), here, below, -flow, seconds)
+  }
+}
+
+// The three cells are in a line, in the order that the air passes through them. The air that leaves
+// `from` is what lay at its far edge. Taking its average instead would blur a plume away.
+fn Air.carry(
+  self,
+  edit account: Heat,
+  behind: Cell,
+  from: Cell,
+  to: Cell,
+  flow: Flow,
+  seconds: F64,
+) {
+  share = min(F64(flow) / F64(wind.per_cell) * seconds, 1.0)
+  slope = safe_slope(@warmth[from] - @warmth[behind], @warmth[to] - @warmth[from])
+  at_edge = @warmth[from] + slope * (1.0 - share) / 2.0
+  account.pass(heat.air(from), heat.air(to), heat.of_degrees(at_edge * share))
+}
+
+// Van Leer's mean of the slopes on a cell's two sides, which makes no new peak or trough.
+fn safe_slope(before: F64, after: F64) -> F64 {
+  if before * after > 0.0 { 2.0 * before * after / (before + after) } else { 0.0 }
+}
+
+// Air loses its heat to the sky slowly near the ground, and quickly near the top.
+fn Air.cool(self, edit account: Heat, seconds: F64) {
+  for row in 0..rows {
+    share = (0.045 + 0.6 * (F64(row) / F64(rows)).powi(5)) * seconds
+    for column in 0..columns {
+      // The one extra unit lets a cell cool all the way, where its share rounds to nothing.
+      lost = heat.of_degrees(@warmth[cell(column, row)] * share) + 1
+      account.radiate(heat.air(cell(column, row)), lost)
+    }
+  }
+}
