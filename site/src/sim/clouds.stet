@@ -1,0 +1,68 @@
+// The clouds, which are the world's only shade. The player can move shade from one field to
+// another, but can't make any or get rid of any.
+import random
+import ../rules/grid { Plot, plot_width }
+import ./land
+
+pub const count = 24
+
+// A cloud's shadow reaches this far to each side.
+pub const reach = 7.0
+
+const drift_speed = 0.25
+
+pub type CloudId = Int where 0 <= it < count
+
+// `shadows` has the middle of each cloud's shadow on the ground.
+pub type Clouds { pub readonly shadows: List<F64>, pub readonly held: CloudId? = none }
+  where shadows.size == count
+
+pub fn Clouds.new(seed: Int) -> Clouds {
+  var dice = random.new(seed)
+  spacing = land.length / F64(count)
+  Clouds { shadows: List.filled_by(count, k => (F64(k) + dice.float() * 0.6) * spacing) }
+}
+
+pub fn Clouds.drift(edit self, seconds: F64) {
+  for id in 0..count {
+    if @held != id { @shadows[id] += drift_speed * seconds }
+  }
+}
+
+pub fn Clouds.nearest(self, x: F64) -> CloudId {
+  var found: CloudId = 0
+  for id in 1..count {
+    if land.gap(x, @shadows[id]).abs() < land.gap(x, @shadows[found]).abs() { found = id }
+  }
+
+  found
+}
+
+// Draws the shadow that's held toward x. If none is held, it takes hold of the nearest.
+pub fn Clouds.pull(edit self, x: F64, seconds: F64) {
+  id = @held else @nearest(x)
+  @held = id
+  @shadows[id] += land.gap(@shadows[id], x) * min(seconds * 9.0, 1.0)
+}
+
+pub fn Clouds.let_go(edit self) { @held = none }
+
+// How much of a plot is in shadow, from 0.0 to 1.0. Where two shadows overlap, that ground is only
+// shaded once.
+pub fn Clouds.shade_on(self, plot: Plot) -> F64 {
+  half = F64(plot_width) / 2.0
+
+  // A shadow is wider than a plot, so it can only cover it from one edge or the other.
+  var from_left = 0.0, from_right = 0.0
+  for shadow in @shadows {
+    offset = land.gap(land.middle_of(plot), shadow)
+    covered = half + reach - offset.abs()
+    if offset < 0.0 {
+      from_left = max(from_left, covered)
+    } else {
+      from_right = max(from_right, covered)
+    }
+  }
+
+  min((from_left + from_right) / F64(plot_width), 1.0)
+}

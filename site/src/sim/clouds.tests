@@ -1,0 +1,34 @@
+// Shadows at these places, with all the others far away.
+pub fn shadows_at(places: [F64]) -> Clouds {
+  Clouds { shadows: List.filled_by(count, id => places.get(id) else 500.0) }
+}
+
+test "a shadow shades the part of a plot that it lies on" {
+  expect [0, 1, 2, 3].map(plot => shadows_at([20.0]).shade_on(plot))
+    == [0.0, 11.0 / 12.0, 0.25, 0.0]
+  expect shadows_at([-1.0]).shade_on(0) == 0.5
+}
+
+test "ground under two shadows is shaded once" {
+  expect shadows_at([11.0, 11.0]).shade_on(1) == 0.5
+  expect shadows_at([8.0, 28.0]).shade_on(1) == 0.5
+  expect shadows_at([17.0, 19.0]).shade_on(1) == 1.0
+}
+
+test "a pull moves the nearest shadow, and keeps hold of it while passing another" {
+  var clouds = shadows_at([10.0, 50.0])
+  clouds.pull(20.0, 0.1)
+  for _ in 0..20 { clouds.pull(60.0, 0.1) }
+  expect (clouds.shadows[0] - 60.0).abs() < 0.01 and clouds.shadows[1] == 50.0
+
+  clouds.let_go()
+  clouds.pull(45.0, 1.0)
+  expect clouds.shadows[1] == 45.0
+}
+
+test "clouds drift, unless they're held" {
+  var clouds = shadows_at([10.0, 50.0])
+  clouds.pull(10.0, 0.1)
+  clouds.drift(4.0)
+  expect clouds.shadows[..2] == [10.0, 51.0]
+}
