@@ -1,0 +1,117 @@
+// The way from sunlight to a plume. The sun warms a plot's soil, the soil warms a pool of air that
+// clings to it, and the pool breaks loose when it's ripe or when it's nudged.
+import math { pi }
+import ../rules/grid { Plot, columns, plot_count }
+import ../rules/heat { Heat, pool, soil }
+import ./clouds { Clouds }
+import ./land { Cover }
+
+// Amounts of heat are given here as the degrees by which they'd warm one cell. The first is what
+// full sun gives a black plot in a second.
+const full_sun = 9.0
+const ripe_pool = 210.0
+pub const least_ripeness = 0.12
+
+// The share of its heat that a pool loses to the sky each second.
+const leak = 1.0 / 70.0
+
+// A pool that's at least this shaded lies still, however ripe it is.
+const shade_to_hold = 0.5
+
+const release_seconds = 7.0
+
+// A pool that's breaking loose. `offset` is where, in cells from the middle of its plot, `heat` is
+// what it held as it began, and `progress` runs from 0.0 to 1.0.
+pub data Release { offset: F64, heat: F64, progress: F64 = 0.0 }
+
+// `ripeness` is how full the pool is, and reaches 1.0 when it's ready to break loose by itself.
+pub data Field { cover: Cover, shade: F64 = 0.0, ripeness: F64 = 0.0, release: Release? = none }
+
+pub type Ground { pub readonly fields: List<Field> } where fields.size == plot_count
+
+pub fn Ground.of(covers: [Cover]) -> Ground {
+  Ground { fields: List.filled_by(plot_count, plot => Field { cover: covers[plot] }) }
+}
+
+pub fn Field.is_held(self) -> Bool { @shade >= shade_to_hold }
+
+pub fn Field.can_be_nudged(self) -> Bool { @release is none and @ripeness >= least_ripeness }
+
+// Breaks loose the pool that lies at x, if there's enough of it.
+pub fn Ground.nudge(edit self, x: F64) {
+  edit field = @fields[land.plot_at(x)]
+  if field.can_be_nudged() { field.break_loose(x - land.middle_of(land.number_at(x))) }
+}
+
+fn Field.break_loose(edit self, offset: F64) {
+  @release = Release { offset: offset.clamp(-3.5, 3.5), heat: @ripeness * ripe_pool }
+}
+
+// The air's cells cover the stretch of country that begins at `air_start`.
+pub fn Ground.step(
+  edit self,
+  edit account: Heat,
+  clouds: Clouds,
+  sunshine: F64,
+  air_start: F64,
+  seconds: F64,
+) {
+  for plot in 0..plot_count {
+    edit field = @fields[plot]
+    field.shade = clouds.shade_on(plot)
+    field.gather(edit account, plot, sunshine, seconds)
+    if field.ripeness >= 1.0 and field.release is none and not field.is_held() {
+      field.break_loose(0.0)
+    }
+
+    field.feed_plume(edit account, plot, is_under_air(plot, air_start), seconds)
+    field.ripeness = degrees_in(account, pool(plot)) / ripe_pool
+  }
+}
+
+fn is_under_air(plot: Plot, air_start: F64) -> Bool {
+  half = F64(columns) / 2.0
+  land.gap(air_start + half, land.middle_of(plot)).abs() < half
+}
+
+fn degrees_in(account: Heat, store: heat.Store) -> F64 {
+  F64(account.held(store)) / F64(heat.per_degree)
+}
+
+fn Field.gather(self, edit account: Heat, plot: Plot, sunshine: F64, seconds: F64) {
+  taken_in = full_sun * sunshine * (1.0 - @shade) * @cover.darkness * seconds
+  account.shine(plot, heat.of_degrees(taken_in))
+  given_up = degrees_in(account, soil(plot)) * seconds / @cover.lag
+  account.pass(soil(plot), pool(plot), heat.of_degrees(given_up))
+  account.radiate(pool(plot), heat.of_degrees(degrees_in(account, pool(plot)) * leak * seconds))
+}
+
+// A plume is fed gently at first, then strongly, and then trails off. One that's too far from the
+// glider to have any cells over it gives its heat straight to the sky.
+fn Field.feed_plume(edit self, edit account: Heat, plot: Plot, has_air: Bool, seconds: F64) {
+  release = @release else return
+  progress = min(release.progress + seconds / release_seconds, 1.0)
+  due = release.heat * ((release.progress * pi).cos() - (progress * pi).cos()) / 2.0
+  spent = min(due, degrees_in(account, pool(plot)))
+  if has_air {
+    pour(edit account, plot, land.middle_of(plot) + release.offset, spent)
+  } else {
+    account.radiate(pool(plot), heat.of_degrees(spent))
+  }
+
+  @release = if progress < 1.0 { Release { ..release, progress } } else { none }
+}
+
+// How a plume's heat is shared among the columns at its foot.
+const foot: [F64; _] = [0.06, 0.16, 0.28, 0.28, 0.16, 0.06]
+const foot_rows = 3
+
+fn pour(edit account: Heat, plot: Plot, x: F64, degrees: F64) {
+  first = x.round().to_int_clamped() - foot.size / 2
+  for k, share in foot {
+    for row in 0..foot_rows {
+      cell = grid.cell(grid.column_at(first + k), row)
+      account.pass(pool(plot), heat.air(cell), heat.of_degrees(degrees * share / F64(foot_rows)))
+    }
+  }
+}

@@ -1,0 +1,80 @@
+import ./clouds { shadows_at }
+
+// The first six plots have one cover each, in the order of the table, and the rest are plowed.
+data Farm { ground: Ground, account: Heat = Heat() }
+
+fn Farm.new() -> Farm {
+  Farm { ground: Ground.of(List.filled_by(plot_count, plot => Cover.all.get(plot) else :plowed)) }
+}
+
+fn Farm.run(edit self, seconds: Int, sunshine: F64 = 1.0, shadows: [F64] = []) {
+  sky = shadows_at(shadows)
+  for _ in 0..seconds * 10 { @ground.step(edit @account, sky, sunshine, 0.0, 0.1) }
+}
+
+fn Farm.field(self, cover: Cover) -> Field { @ground.fields[Int(cover)] }
+
+fn Farm.air_over(self, column: Int) -> Int { @account.held(heat.air(grid.cell(column, 0))) }
+
+test "roofs warm their air first, then dark fields, and ponds last" {
+  var farm = Farm()
+  farm.run(8)
+  expect Cover.all.sorted_by(cover => -farm.field(cover).ripeness)
+    == [:roofs, :plowed, :wheat, :meadow, :wood, :pond]
+}
+
+test "a pond goes on filling its pool after sunset, when a village's is fading" {
+  var farm = Farm()
+  farm.run(25)
+  farm.run(10, sunshine: 0.0)
+  (pond, roofs) = (farm.field(:pond).ripeness, farm.field(:roofs).ripeness)
+  farm.run(10, sunshine: 0.0)
+  expect farm.field(:pond).ripeness > pond and farm.field(:roofs).ripeness < roofs
+}
+
+test "a shaded field gathers nothing" {
+  var farm = Farm()
+  farm.run(10, shadows: [6.0])
+  expect farm.field(:plowed).ripeness == 0.0 and farm.field(:roofs).ripeness > 0.2
+}
+
+test "a ripe pool breaks loose by itself, but not while it's shaded" {
+  var open = Farm()
+  open.run(33)
+  var shaded = copy open
+  open.run(4)
+  shaded.run(8, shadows: [6.0])
+  expect open.field(:plowed).release is not none
+  expect shaded.field(:plowed).release is none and shaded.field(:plowed).ripeness > 1.0
+
+  shaded.run(1)
+  expect shaded.field(:plowed).release is not none
+}
+
+test "a nudged pool spends its warmth on the air where it was nudged" {
+  var farm = Farm()
+  farm.run(15)
+  farm.run(10, sunshine: 0.0)
+  gathered = farm.account.held(pool(1))
+  farm.ground.nudge(land.length + 20.0)
+  farm.run(7, sunshine: 0.0)
+  expect farm.account.held(pool(1)) < gathered / 50
+  expect farm.account.account().air > gathered * 9 / 10
+  expect farm.air_over(19) == farm.air_over(20) > 0
+  expect farm.air_over(16) == 0 and farm.air_over(23) == 0
+}
+
+test "a nudge does nothing to a pool that has hardly begun" {
+  var farm = Farm()
+  farm.run(2)
+  farm.ground.nudge(6.0)
+  expect farm.field(:plowed).release is none
+}
+
+test "a plume far from the glider doesn't turn up in the air beside it" {
+  var farm = Farm()
+  farm.run(15)
+  farm.ground.nudge(F64(columns) + 6.0)
+  farm.run(7)
+  expect farm.account.account().air == 0 and farm.ground.fields[16].ripeness < 0.3
+}
