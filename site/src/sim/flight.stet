@@ -1,0 +1,62 @@
+// One glider's journey, from the tethered balloon that it's thrown from to wherever it comes down.
+import ../rules/glider { Glider }
+import ../rules/grid { ticks_per_second }
+import ../rules/wind { Wind }
+import ./day
+
+pub const balloon_height = 27
+
+// A glider lies on the ground this long before the next is made ready, and then this long goes by
+// before that one's thrown.
+const rest_ticks = 5 * ticks_per_second
+pub const ready_ticks = 4 * ticks_per_second
+
+// The next balloon stands this many cells on from where the last glider fell.
+const walk = 50
+
+// Times are the world's ticks, and `balloon_x` is in cells.
+pub type Flight {
+  pub readonly glider: Glider,
+  pub readonly balloon_x: Int,
+  pub readonly thrown_at: Int,
+  pub readonly landed_at: Int? = none,
+}
+
+pub fn Flight.new(balloon_x: Int, thrown_at: Int) -> Flight {
+  Flight { glider: Glider(balloon_x, balloon_height), balloon_x, thrown_at }
+}
+
+pub fn Flight.step(edit self, air: Wind, now: Int) {
+  if not @is_aloft(now) { return }
+  @glider.fly(air)
+  if @glider.has_landed() { @landed_at = now }
+}
+
+pub fn Flight.is_aloft(self, now: Int) -> Bool { now >= @thrown_at and @landed_at is none }
+
+// The flight that follows this one, once it's time to make it ready. Nobody throws a glider in the
+// last hour before dusk or at night, so then it waits for the morning.
+pub fn Flight.next(self, now: Int) -> Flight? {
+  thrown_at = now + ready_ticks
+  is_too_late = day.is_past_dusk(thrown_at) or day.hour_at(thrown_at) > day.dusk_hour - 1.0
+  if now < (try @landed_at) + rest_ticks or is_too_late { return none }
+  Flight(@glider.x / glider.per_cell + walk, thrown_at)
+}
+
+// The glider's place, in cells.
+pub fn Flight.x(self) -> F64 { F64(@glider.x) / F64(glider.per_cell) }
+
+pub fn Flight.height(self) -> F64 { F64(@glider.height) / F64(glider.per_cell) }
+
+pub fn Flight.meters_up(self) -> Int {
+  (@glider.height * grid.meters_per_cell).ceil_div(glider.per_cell)
+}
+
+pub fn Flight.meters_flown(self) -> Int {
+  max(@glider.x - @balloon_x * glider.per_cell, 0) * grid.meters_per_cell / glider.per_cell
+}
+
+// Whether this one glider was thrown in the morning, and was still aloft at dusk.
+pub fn Flight.has_lasted_the_day(self, now: Int) -> Bool {
+  @thrown_at % day.ticks_per_day == 0 and (@landed_at else now) >= @thrown_at + day.ticks_to_dusk
+}

@@ -1,0 +1,38 @@
+// A flight in still air, where 27 cells of height last exactly 30 seconds.
+fn glide(thrown_at: Int, until: Int) -> Flight {
+  var flight = Flight(100, thrown_at)
+  calm = Wind.calm()
+  for now in min(thrown_at - 10, until)..until { flight.step(calm, now) }
+  flight
+}
+
+test "a glider waits in the balloon until it's thrown" {
+  flight = glide(60, 60)
+  expect (flight.meters_up(), flight.meters_flown()) == (135, 0)
+}
+
+test "in still air it lands after 30 seconds and 510 meters" {
+  flight = glide(0, 3000)
+  expect flight.landed_at == 30 * 60 - 1
+  expect (flight.meters_up(), flight.meters_flown()) == (0, 510)
+}
+
+test "another is made ready five seconds after a landing, and never before one" {
+  expect glide(0, 1000).next(1000) is none
+  flight = glide(0, 3000)
+  expect flight.next(2098) is none
+  expect flight.next(2099) == Flight(252, 2099 + ready_ticks)
+}
+
+test "after a landing late in the day, the next is thrown exactly at morning" {
+  flight = glide(200 * 60, 231 * 60)
+  for now in 231 * 60..day.ticks_per_day - ready_ticks { expect flight.next(now) is none }
+  expect flight.next(day.ticks_per_day - ready_ticks)?.thrown_at == day.ticks_per_day
+}
+
+test "only a flight that spans morning to dusk has lasted the day" {
+  expect Flight(0, 0).has_lasted_the_day(day.ticks_to_dusk)
+  expect not Flight(0, 0).has_lasted_the_day(day.ticks_to_dusk - 1)
+  expect not Flight(0, 600).has_lasted_the_day(day.ticks_to_dusk + 600)
+  expect not glide(0, 3000).has_lasted_the_day(day.ticks_to_dusk)
+}

@@ -1,0 +1,92 @@
+// The whole world, which goes forward one tick at a time. Nothing here knows how it's drawn.
+import ../rules/grid { ticks_per_second }
+import ../rules/heat { Heat }
+import ./air { Air }
+import ./clouds { Clouds }
+import ./day
+import ./flight { Flight }
+import ./ground { Ground }
+import ./land
+
+pub const tick_seconds = 1.0 / F64(ticks_per_second)
+
+// The ground and the air take longer steps than the glider does, since they're most of the work.
+pub const ticks_per_air_step = 3
+const air_seconds = tick_seconds * F64(ticks_per_air_step)
+
+// The air's cells begin this far behind the focus, and all the rest are ahead of it.
+pub const air_behind = 54.0
+
+// All that the player can do, each at a place along the ground.
+pub type Touch = shade(x: F64) | nudge(x: F64)
+
+// `focus` follows the glider smoothly, and the view and the air's cells follow the focus. `fallen`
+// is the flight before this one.
+pub type World {
+  pub readonly ticks: Int,
+  pub readonly heat: Heat = Heat(),
+  pub readonly air: Air = Air.still(),
+  pub readonly ground: Ground,
+  pub readonly clouds: Clouds,
+  pub readonly flight: Flight,
+  pub readonly fallen: Flight? = none,
+  pub readonly focus: F64 = 0.0,
+}
+
+// The world a moment before the first glider is thrown.
+pub fn World.new(seed: Int) -> World {
+  var world = World {
+    ticks: -ticks_per_second,
+    ground: Ground.of(land.lay_out(seed)),
+    clouds: Clouds(seed),
+    flight: Flight(0, 0),
+  }
+
+  world.warm_up()
+  world
+}
+
+// The sun has been up for a while already, and the day's first plume is on its way.
+fn World.warm_up(edit self) {
+  for _ in 0..70 { @step_ground(0.5) }
+  @ground.nudge(@warmest_between(2, 5))
+  for _ in 0..3 * ticks_per_second / ticks_per_air_step { @step_weather() }
+}
+
+fn World.warmest_between(self, first: Int, last: Int) -> F64 {
+  var best = first
+  for plot in first..=last {
+    if @ground.fields[plot].ripeness > @ground.fields[best].ripeness { best = plot }
+  }
+
+  land.middle_of(best)
+}
+
+pub fn World.hour(self) -> F64 { day.hour_at(@ticks) }
+
+// Applies what the player is doing in this tick.
+pub fn World.touch(edit self, touch: Touch?) {
+  // The player can't reach the glider, the air or any heat, but only the ground and its shade.
+  claim identical(self, World { ..old self, ground: @ground, clouds: @clouds })
+
+  if touch is some(:shade(x)) { @clouds.pull(x, tick_seconds) } else { @clouds.let_go() }
+  if touch is some(:nudge(x)) { @ground.nudge(x) }
+}
+
+pub fn World.step(edit self) {
+  @clouds.drift(tick_seconds)
+  @flight.step(@air.wind, @ticks)
+  @focus += (@flight.x() - @focus) * 0.8 * tick_seconds
+  @ticks += 1
+  if @ticks % ticks_per_air_step == 0 { @step_weather() }
+  if @flight.next(@ticks) is some(next) { @fallen = replace(edit @flight, next) }
+}
+
+fn World.step_weather(edit self) {
+  @step_ground(air_seconds)
+  @air.step(edit @heat, air_seconds)
+}
+
+fn World.step_ground(edit self, seconds: F64) {
+  @ground.step(edit @heat, @clouds, day.sunshine(@hour()), @focus - air_behind, seconds)
+}

@@ -1,0 +1,21 @@
+pub fn run_for(edit world: World, seconds: Int, touch: Touch? = none) {
+  for _ in 0..seconds * ticks_per_second {
+    world.touch(touch)
+    world.step()
+  }
+}
+
+test "the day begins with pools gathering and a plume on its way" (seed: u8) {
+  world = World(seed)
+  expect world.ground.fields.count(field => field.can_be_nudged()) > 20
+  expect world.air.warmth.any(degrees => degrees > 1.0)
+}
+
+test "left alone, the glider comes down, and another is thrown" {
+  set_time_limit(120s)
+  var world = World(1)
+  while world.fallen is none and world.ticks < day.ticks_to_dusk { world.step() }
+  expect world.fallen?.glider.has_landed() == true
+  run_for(edit world, 5)
+  expect world.flight.is_aloft(world.ticks) and (world.flight.x() - world.focus).abs() < 10.0
+}
