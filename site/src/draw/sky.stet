@@ -1,0 +1,84 @@
+// The backdrop: the sky with its sun, moon and stars, and the far hills.
+import math { pi }
+import shading { Rgb, Vec2, exp, floor, fract, noise, random, rgb, sin, smoothstep, srgb, vec2 }
+import ./shapes { circle }
+import ./view { View }
+
+const hill_green = srgb(0x4f8f6a)
+const hill_gold = srgb(0x9db565)
+const hill_trees = srgb(0x2c6553)
+
+pub fn backdrop(view: View, at: Vec2) -> Rgb {
+  var color = open_sky(view, at)
+  if at.y > 21 { return color }
+  for range in 0..3 { color = over_hills(view, at, F32(range), color) }
+  color
+}
+
+pub fn gradient(view: View, height: F32) -> Rgb {
+  view.light.high_sky.mix(view.light.low_sky, exp(-max(height - 7, 0) / 13))
+}
+
+fn open_sky(view: View, at: Vec2) -> Rgb {
+  // Very far things stay where they are in the window.
+  far = at - vec2(view.middle(), 0)
+  streaks = noise(vec2(far.x * 0.02 + view.time * 0.01, far.y * 0.3 + noise(far * 0.05) * 2))
+  cirrus = smoothstep(0.6, 1, streaks) * smoothstep(0.3, 0.8, noise(far * 0.03 + vec2(7, 3))) * 0.25
+  sky = gradient(view, at.y).mix(view.light.low_sky, cirrus) + stars(view, far)
+  with_moon(view, at, with_sun(view, at, sky))
+}
+
+fn with_sun(view: View, at: Vec2, sky: Rgb) -> Rgb {
+  sun = view.orbit(view.sun_angle)
+  outside = circle(at, sun, 3.4)
+  color = rgb(1, 0.6, 0.25).mix(rgb(1, 0.96, 0.76), smoothstep(10, 30, sun.y))
+  halo = exp(-max(outside, 0) / 5) * 0.5 * smoothstep(-8, 8, sun.y)
+  sky.mix(color, max(halo, view.cover(outside)))
+}
+
+fn with_moon(view: View, at: Vec2, sky: Rgb) -> Rgb {
+  moon = view.orbit(view.sun_angle - pi) * vec2(1, 0.6) + vec2(0, 4)
+  crescent = max(circle(at, moon, 2.6), -circle(at, moon + vec2(1.2, 0.7), 2.3))
+  halo = exp(-(at - moon).length() / 4) * 0.1
+  sky.mix(rgb(0.9, 0.92, 0.8), max(halo, view.cover(crescent)) * view.light.night)
+}
+
+// Each square of the sky has one star, at its own place in the square.
+fn stars(view: View, at: Vec2) -> Rgb {
+  square = (at / 3.5).map(floor)
+  seed = (square.x * 3 + square.y * 1013).to_int_clamped(-1_000_000, 1_000_000)
+  star = (square + vec2(random(seed), random(seed + 1)) * 0.8 + 0.1) * 3.5
+  brightness = random(seed + 2).powi(4) * (0.8 + 0.2 * sin(view.time * 2 + square.x * 5))
+  visible = view.light.night.powi(2) * smoothstep(12, 30, at.y)
+  rgb(0.9, 0.9, 1) * (smoothstep(0.19, 0.03, (at - star).length()) * brightness * visible)
+}
+
+// Range 0 is the farthest, so it's the highest, the haziest and the slowest to go by.
+fn over_hills(view: View, at: Vec2, range: F32, behind: Rgb) -> Rgb {
+  x = at.x - view.middle() * (0.9 - range * range * 0.09) + range * 300
+  ridge = 8.5
+    - range * 3.3
+    + noise(vec2(x * (0.022 + range * 0.005), range)) * (9 - range * 1.6)
+    + noise(vec2(x * 0.08, range + 9)) * (2.2 - range * 0.8)
+  copses = smoothstep(0.5, 0.75, noise(vec2(x * 0.13, range + 20))) * range * 0.45
+  treetops = ridge + copses * (0.55 + noise(vec2(x * 1.5, range)) * 0.7)
+  if at.y > treetops + view.pixel { return behind }
+
+  land =
+    patchwork(x, ridge - at.y, range).mix(hill_trees, view.cover(ridge - at.y) * min(copses * 9, 1))
+  mist = smoothstep(0, 9, ridge - at.y) * 0.14
+  haze = view.light.low_sky.mix(view.light.high_sky, 0.4)
+  behind.mix(view.lit(land).mix(haze, 0.74 - range * 0.27 + mist), view.cover(at.y - treetops))
+}
+
+// Distant fields, which follow the curve of their hill.
+fn patchwork(x: F32, below_ridge: F32, range: F32) -> Rgb {
+  row = below_ridge / (1.4 + range * 0.5) + x * 0.03
+  column = (x + below_ridge * 2.2) / (6 + range * 3) + floor(row) * 0.37
+  crop = random((floor(column) * 31 + floor(row)).to_int_clamped(-100_000_000, 100_000_000))
+  hedge = max(
+    smoothstep(0.42, 0.5, (fract(row) - 0.5).abs()),
+    smoothstep(0.47, 0.5, (fract(column) - 0.5).abs()),
+  )
+  hill_green.mix(hill_gold, crop * crop * range * 0.5).mix(hill_trees, hedge * range * 0.22)
+}

@@ -1,0 +1,63 @@
+// What the window shows of the world at one moment. The picture is measured in cells, with y up.
+import shading { Camera2d, Rgb, Vec2, direction, smoothstep, vec2 }
+import ../rules/grid
+import ../sim/day
+import ../sim/world { World }
+import ./light { Light }
+
+// Every window shows at least this much. style.css keeps it from being wider than the air's cells.
+const least_width: F32 = 72
+const least_height: F32 = 74
+
+// The fields are drawn below y = 0, as a strip this deep that's seen from a little above.
+pub const field_depth: F32 = 10.5
+const widening: F32 = 0.022
+
+// `corner` is the window's bottom left, `pixel` is the size of one pixel, and `time` is in seconds.
+pub data View { corner: Vec2, size: Vec2, pixel: F32, time: F32, sun_angle: F32, light: Light }
+
+// The width and height are in pixels.
+pub fn View.of(world: World, width: F32, height: F32) -> View {
+  pixel = max(least_height / height, least_width / width)
+  size = vec2(width, height) * pixel
+  View {
+    corner: vec2(F32(world.focus) - size.x * 0.26, -17 - (size.y - least_height) * 0.3),
+    size,
+    pixel,
+    time: F32(world.ticks) / F32(grid.ticks_per_second),
+    sun_angle: F32(day.sun_angle(world.hour())),
+    light: Light.at(world.hour()),
+  }
+}
+
+// A camera's y runs down, so this one's height is negative.
+pub fn View.camera(self) -> Camera2d {
+  Camera2d { top_left: @corner + vec2(0, @size.y), size: vec2(@size.x, -@size.y) }
+}
+
+pub fn View.middle(self) -> F32 { @corner.x + @size.x / 2 }
+
+// Whether anything within `margin` of x is in the window.
+pub fn View.shows(self, x: F32, margin: F32) -> Bool {
+  (x - @middle()).abs() < @size.x / 2 + margin
+}
+
+// Where a body is that has gone this far round the sky. The glider flies toward the sunset.
+pub fn View.orbit(self, angle: F32) -> Vec2 {
+  vec2(@middle(), 9) + direction(angle) * vec2(@size.x * -0.42, 64)
+}
+
+// Nearer ground looks wider. This is the x on the ground that a place in the fields shows.
+pub fn View.ground_x(self, at: Vec2) -> F32 {
+  @middle() + (at.x - @middle()) / (1 - min(at.y, 0) * widening)
+}
+
+// The reverse: where a spot on the ground appears, if it's `depth` nearer than the far hedge.
+pub fn View.on_ground(self, x: F32, depth: F32) -> Vec2 {
+  vec2(@middle() + (x - @middle()) * (1 + depth * widening), -depth)
+}
+
+// How much of a pixel a shape covers, given the distance to its outline, which is negative inside.
+pub fn View.cover(self, distance: F32) -> F32 { smoothstep(@pixel * 0.7, @pixel * -0.7, distance) }
+
+pub fn View.lit(self, color: Rgb) -> Rgb { color * @light.sun }
