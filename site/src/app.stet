@@ -2,7 +2,7 @@
 import browser
 import gpu
 import graphics
-import ./draw/scene
+import ./draw/scene { Scene }
 import ./sim/world { World, tick_seconds }
 
 var screen: HTMLCanvasElement? = none
@@ -24,7 +24,7 @@ task find_gpu {
 task play {
   run while @has_gpu == true and @screen is some(canvas)
 
-  var world = World(1)
+  var world = World(1), scene = Scene(world)
   var last_frame = await Window.next_frame(), unspent = tick_seconds / 4.0
   loop {
     now = await Window.next_frame()
@@ -34,6 +34,7 @@ task play {
     last_frame = now
     while unspent >= tick_seconds {
       world.step()
+      scene.step(world)
       unspent -= tick_seconds
     }
 

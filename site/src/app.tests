@@ -1,23 +1,79 @@
 import test_tabs { BrowserTab, TestColor, css, open_blank_tab, wait }
+import ./sim/land { Cover }
+import ./sim/world { run_for }
 
 with test_tabs
 
-// The window is ten pixels to a cell.
-fn open_world() -> BrowserTab {
+// A tab, and a world that's kept in step with the one in it, to say where things should be.
+data Visit { tab: BrowserTab, twin: World }
+
+// The window is 100 cells wide, at ten pixels to a cell.
+fn Visit.new() -> Visit {
   tab = open_blank_tab()
   tab.add_gpu()
   tab.resize(1000, 740)
   tab.set_frame_rate(10)
   tab.visit("/")
-  wait(200ms)
-  tab
+  var visit = Visit { tab, twin: World(1) }
+  wait(100ms)
+  visit.pass(1)
+  visit
 }
 
-fn color(tab: BrowserTab, x: F64, y: F64) -> TestColor { tab.color_at(css("canvas"), x, y) }
+// Only the last moment is drawn, since the tab's GPU is slow.
+fn Visit.pass(edit self, seconds: Int) {
+  @tab.set_gpu_drawing(false)
+  wait(1s * seconds - 100ms)
+  @tab.set_gpu_drawing(true)
+  wait(100ms)
+  run_for(edit @twin, seconds)
+}
 
-test "the morning sky is blue, over green hills" {
-  tab = open_world()
-  (sky, hill) = (color(tab, 950.0, 200.0), color(tab, 950.0, 560.0))
+// The pixel for a place in the world. This is worked out afresh, and doesn't ask the page's View.
+fn Visit.pixel_of(self, x: F64, y: F64) -> (F64, F64) {
+  from_middle = (x - @twin.focus - 24.0) * (1.0 - min(y, 0.0) * 0.022)
+  (500.0 + from_middle * 10.0, 570.0 - y * 10.0)
+}
+
+fn Visit.color(self, x: F64, y: F64) -> TestColor {
+  (left, top) = @pixel_of(x, y)
+  @tab.color_at(css("canvas"), left, top)
+}
+
+// The middle of a plot in the window that has this cover.
+fn Visit.middle_of(self, cover: Cover) -> F64 {
+  first = land.number_at(@twin.focus - 16.0)
+  for number in first..first + 8 {
+    if @twin.ground.fields[land.plot_of(number)].cover == cover { return land.middle_of(number) }
+  }
+
+  panic("there's no such plot in view")
+}
+
+fn is_white(color: TestColor) -> Bool { min(color.r, min(color.g, color.b)) > 205 }
+
+test "the first screen has a blue sky, green hills, and each field where the world has it" {
+  set_time_limit(3m)
+  visit = Visit()
+  (sky, hill) = (visit.color(70.0, 37.0), visit.color(70.0, 4.0))
   expect sky.b > sky.g > sky.r
   expect hill.g > hill.b and hill.g > hill.r
+
+  plowed = visit.color(visit.middle_of(:plowed), -6.0)
+  expect 130 > plowed.r > plowed.g > plowed.b
+  wheat = visit.color(visit.middle_of(:wheat), -6.0)
+  expect wheat.r > wheat.g > wheat.b + 30 and wheat.r > 130
+  meadow = visit.color(visit.middle_of(:meadow), -7.0)
+  expect meadow.g > meadow.r > meadow.b
+  pond = visit.color(visit.middle_of(:pond), -6.0)
+  expect pond.b > pond.g > pond.r
+}
+
+test "the glider is drawn where it flies" {
+  set_time_limit(3m)
+  var visit = Visit()
+  visit.pass(4)
+  (x, y) = (visit.twin.flight.x(), visit.twin.flight.height())
+  expect is_white(visit.color(x - 1.2, y + 0.6))
+  expect not is_white(visit.color(x - 1.2, y + 2.5)) and not is_white(visit.color(x + 4.0, y))
 }

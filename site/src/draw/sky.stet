@@ -1,6 +1,8 @@
 // The backdrop: the sky with its sun, moon and stars, and the far hills.
 import math { pi }
-import shading { Rgb, Vec2, exp, floor, fract, noise, random, rgb, sin, smoothstep, srgb, vec2 }
+import shading {
+  Rgb, Vec2, exp, floor, fract, noise, random, rgb, sin, smoothstep, sqrt, srgb, vec2,
+}
 import ./shapes { circle }
 import ./view { View }
 
@@ -15,8 +17,11 @@ pub fn backdrop(view: View, at: Vec2) -> Rgb {
   color
 }
 
+// Blending the colors' square roots keeps the middle of the sky from turning gray.
 pub fn gradient(view: View, height: F32) -> Rgb {
-  view.light.high_sky.mix(view.light.low_sky, exp(-max(height - 7, 0) / 13))
+  root =
+    view.light.high_sky.map(sqrt).mix(view.light.low_sky.map(sqrt), exp(-max(height - 8, 0) / 16))
+  root * root
 }
 
 fn open_sky(view: View, at: Vec2) -> Rgb {
