@@ -1,4 +1,5 @@
 import test_tabs { BrowserTab, TestColor, css, open_blank_tab, wait }
+import ./rules/grid
 import ./sim/land { Cover }
 import ./sim/world { run_for }
 
@@ -76,4 +77,34 @@ test "the glider is drawn where it flies" {
   (x, y) = (visit.twin.flight.x(), visit.twin.flight.height())
   expect is_white(visit.color(x - 1.2, y + 0.6))
   expect not is_white(visit.color(x - 1.2, y + 2.5)) and not is_white(visit.color(x + 4.0, y))
+}
+
+fn is_golden(color: TestColor) -> Bool { color.r > 200 and color.r >= color.g > color.b + 25 }
+
+// The middle of the cell that scores highest, of those in the window and clear of the ground.
+fn Visit.best_cell(self, score: fn(grid.Column, grid.Row) -> F64) -> (F64, F64) {
+  left = @twin.focus.to_int_clamped() - 20
+  cells = List.filled_by(88 * 30, k => (left + k % 88, 8 + k / 88))
+  (x, y) = cells.max_by(((x, y)) => score(grid.column_at(x), y)) else panic("no cells")
+  (F64(x) + 0.5, F64(y) + 0.5)
+}
+
+// Whether a thin dark line crosses this height within three cells of x.
+fn Visit.has_dark_streak(self, x: F64, y: F64) -> Bool {
+  reds = List.filled_by(30, k => @color(x - 3.0 + F64(k) * 0.2, y).r)
+  any k in 1..reds.size - 1 { reds[k - 1] + reds[k + 1] - 2 * reds[k] > 20 }
+}
+
+test "pools and plumes are golden where the air is warm, and streaks show the wind around them" {
+  set_time_limit(3m)
+  var visit = Visit()
+  visit.pass(3)
+  expect is_golden(visit.color(visit.middle_of(:plowed) + 0.5, 1.0))
+  expect not is_golden(visit.color(visit.middle_of(:pond), 2.5))
+
+  (x, y) = visit.best_cell((column, row) => visit.twin.air.warmth[grid.cell(column, row)])
+  expect is_golden(visit.color(x, y)) and not is_golden(visit.color(x, y + 14.0))
+
+  (sink_x, sink_y) = visit.best_cell((column, row) => F64(-visit.twin.air.wind.up(column, row)))
+  expect [0.0, 1.5, 3.0].any(above => visit.has_dark_streak(sink_x, sink_y + above))
 }

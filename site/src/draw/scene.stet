@@ -5,20 +5,27 @@ import gpu
 import graphics as g
 import shading { black }
 import ../sim/world { World }
+import ./air_map { AirMap }
 import ./dart { Dot, Pose }
 import ./fields
 import ./sky
+import ./streaks { Streaks }
 import ./view { View }
+import ./warmth
 
 const tick_seconds = F32(world.tick_seconds)
 const trail_seconds: F32 = 14
 
-pub type Scene { pose: Pose, trail: List<Dot> = [] }
+pub type Scene { air: AirMap, streaks: Streaks, pose: Pose, trail: List<Dot> = [] }
 
-pub fn Scene.new(world: World) -> Scene { Scene { pose: Pose.of(world.flight) } }
+pub fn Scene.new(world: World) -> Scene {
+  Scene { air: AirMap(world.air), streaks: Streaks(), pose: Pose.of(world.flight) }
+}
 
 // Call this after each of the world's ticks.
 pub fn Scene.step(edit self, world: World) {
+  if world.air_lag() == 0.0 { @air.update(world.air) }
+  @streaks.step(@air, tick_seconds)
   @pose.follow(Pose.of(world.flight), tick_seconds)
   for edit dot in @trail { dot.age += tick_seconds / trail_seconds }
   @trail.retain(dot => dot.age < 1)
@@ -35,6 +42,7 @@ pub fn Scene.draw(self, world: World, canvas: HTMLCanvasElement) {
     pass.camera = view.camera()
     pass.fill(pixel => sky.backdrop(view, pixel.position_2d()))
     draw_country(edit pass, view, patches)
+    @draw_air(edit pass, view, patches, F32(world.air_lag()))
     @draw_gliders(edit pass, view, world)
   })
 }
@@ -51,6 +59,29 @@ fn draw_country(edit pass: g.RenderPass, view: View, patches: gpu.Buffer<fields.
     :alpha,
     quad => quad,
     (pixel, _) => fields.foreground_at(view, pixel.position_2d()),
+  )
+}
+
+fn Scene.draw_air(
+  self,
+  edit pass: g.RenderPass,
+  view: View,
+  patches: gpu.Buffer<fields.Patch>,
+  lag: F32,
+) {
+  air = @air
+  pass.draw_quads(
+    gpu.Buffer.of([warmth.sky_quad(view)]),
+    :alpha,
+    quad => quad,
+    (pixel, _) => warmth.plumes_at(view, air, lag, pixel),
+  )
+  @streaks.draw(edit pass, view, air)
+  pass.draw_quads(
+    patches,
+    :alpha,
+    patch => warmth.pool_quad(patch),
+    (pixel, patch) => warmth.pool_at(view, patch, pixel),
   )
 }
 

@@ -8,8 +8,8 @@ import ./land { Cover }
 
 // Amounts of heat are given here as the degrees by which they'd warm one cell. The first is what
 // full sun gives a black plot in a second.
-const full_sun = 9.0
-const ripe_pool = 210.0
+const full_sun = 13.0
+const ripe_pool = 303.0
 pub const least_ripeness = 0.12
 
 // The share of its heat that a pool loses to the sky each second.
@@ -18,7 +18,7 @@ const leak = 1.0 / 70.0
 // A pool that's at least this shaded lies still, however ripe it is.
 const shade_to_hold = 0.5
 
-const release_seconds = 7.0
+const release_seconds = 11.0
 
 // A pool that's breaking loose. `offset` is where, in cells from the middle of its plot, `heat` is
 // what it held as it began, and `progress` runs from 0.0 to 1.0.
@@ -86,21 +86,25 @@ fn Field.gather(self, edit account: Heat, plot: Plot, sunshine: F64, seconds: F6
   account.radiate(pool(plot), heat.of_degrees(degrees_in(account, pool(plot)) * leak * seconds))
 }
 
-// A plume is fed gently at first, then strongly, and then trails off. One that's too far from the
+// A plume's foot wanders from side to side, which makes it curl. One that's too far from the
 // glider to have any cells over it gives its heat straight to the sky.
 fn Field.feed_plume(edit self, edit account: Heat, plot: Plot, has_air: Bool, seconds: F64) {
   release = @release else return
   progress = min(release.progress + seconds / release_seconds, 1.0)
-  due = release.heat * ((release.progress * pi).cos() - (progress * pi).cos()) / 2.0
+  due = release.heat * (share_spent(progress) - share_spent(release.progress))
   spent = min(due, degrees_in(account, pool(plot)))
   if has_air {
-    pour(edit account, plot, land.middle_of(plot) + release.offset, spent)
+    wander = (progress * 15.0).sin() * (if plot % 2 == 0 { 2.2 } else { -2.2 })
+    pour(edit account, plot, land.middle_of(plot) + release.offset + wander, spent)
   } else {
     account.radiate(pool(plot), heat.of_degrees(spent))
   }
 
   @release = if progress < 1.0 { Release { ..release, progress } } else { none }
 }
+
+// A plume is fed strongly at first, and then trails off.
+fn share_spent(progress: F64) -> F64 { (progress * pi / 2.0).sin() }
 
 // How a plume's heat is shared among the columns at its foot.
 const foot: [F64; _] = [0.06, 0.16, 0.28, 0.28, 0.16, 0.06]

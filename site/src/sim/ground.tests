@@ -57,11 +57,11 @@ test "a nudged pool spends its warmth on the air where it was nudged" {
   farm.run(10, sunshine: 0.0)
   gathered = farm.account.held(pool(1))
   farm.ground.nudge(land.length + 20.0)
-  farm.run(7, sunshine: 0.0)
+  farm.run(12, sunshine: 0.0)
   expect farm.account.held(pool(1)) < gathered / 50
   expect farm.account.account().air > gathered * 9 / 10
-  expect farm.air_over(19) == farm.air_over(20) > 0
-  expect farm.air_over(16) == 0 and farm.air_over(23) == 0
+  expect farm.air_over(19) > farm.air_over(16) > 0 and farm.air_over(20) > farm.air_over(23) > 0
+  expect farm.air_over(14) == 0 and farm.air_over(25) == 0
 }
 
 test "a nudge does nothing to a pool that has hardly begun" {
@@ -75,6 +75,6 @@ test "a plume far from the glider doesn't turn up in the air beside it" {
   var farm = Farm()
   farm.run(15)
   farm.ground.nudge(F64(columns) + 6.0)
-  farm.run(7)
+  farm.run(11, sunshine: 0.0)
   expect farm.account.account().air == 0 and farm.ground.fields[16].ripeness < 0.3
 }

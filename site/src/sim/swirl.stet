@@ -8,7 +8,7 @@ import ../rules/wind { Wind }
 const buoyancy = 2.0
 
 // The share of its spin that the air loses each second.
-const drag = 0.18
+const drag = 0.13
 
 // The last step's stream function is already close, so a few sweeps are enough. What error is left
 // makes the wind a little wrong, but can't unbalance it.

@@ -11,7 +11,7 @@ import ./land
 pub const tick_seconds = 1.0 / F64(ticks_per_second)
 
 // The ground and the air take longer steps than the glider does, since they're most of the work.
-pub const ticks_per_air_step = 3
+const ticks_per_air_step = 3
 const air_seconds = tick_seconds * F64(ticks_per_air_step)
 
 // The air's cells begin this far behind the focus, and all the rest are ahead of it.
@@ -63,6 +63,9 @@ fn World.warmest_between(self, first: Int, last: Int) -> F64 {
 }
 
 pub fn World.hour(self) -> F64 { day.hour_at(@ticks) }
+
+// The seconds since the air last took a step.
+pub fn World.air_lag(self) -> F64 { F64(@ticks.floor_mod(ticks_per_air_step)) * tick_seconds }
 
 // Applies what the player is doing in this tick.
 pub fn World.touch(edit self, touch: Touch?) {

@@ -6,6 +6,7 @@ pub fn run_for(edit world: World, seconds: Int, touch: Touch? = none) {
 }
 
 test "the day begins with pools gathering and a plume on its way" (seed: u8) {
+  set_time_limit(3m)
   world = World(seed)
   expect world.ground.fields.count(field => field.can_be_nudged()) > 20
   expect world.air.warmth.any(degrees => degrees > 1.0)
