@@ -2,11 +2,15 @@
 import browser
 import gpu
 import graphics
+import shading { Vec2, vec2 }
 import ./draw/scene { Scene }
+import ./draw/view { View }
+import ./hand { Hand }
 import ./sim/world { World, tick_seconds }
 
 var screen: HTMLCanvasElement? = none
 var has_gpu: Bool? = none
+var hand = Hand()
 
 // A browser may take its GPU away, as after a long sleep, and then have none for a while.
 task find_gpu {
@@ -32,15 +36,24 @@ task play {
     // Ticks are all the same length. A hidden tab gets no frames, so the gap is limited.
     unspent = min(unspent + (now - last_frame) / 1000.0, 6.25 * tick_seconds)
     last_frame = now
+    graphics.resize_to_display(canvas)
     while unspent >= tick_seconds {
+      world.touch(@hand.next_touch(view_of(world, canvas)))
       world.step()
       scene.step(world)
       unspent -= tick_seconds
     }
 
-    graphics.resize_to_display(canvas)
-    scene.draw(world, canvas)
+    scene.draw(world, view_of(world, canvas), canvas)
   }
+}
+
+fn view_of(world: World, canvas: HTMLCanvasElement) -> View {
+  View.of(world, F32(max(canvas.width, 1)), F32(max(canvas.height, 1)))
+}
+
+fn point_of(event: PointerEvent) -> Vec2 {
+  vec2(F32(event.x / max(event.width, 1.0)), F32(event.y / max(event.height, 1.0)))
 }
 
 view Page() {
@@ -49,6 +62,10 @@ view Page() {
       role="img"
       aria-label="A paper glider over fields"
       on.mount={@screen = element}
+      on.pointerdown={@hand.put_down(point_of(event))}
+      on.pointermove={@hand.move(point_of(event))}
+      on.pointerup={@hand.lift()}
+      on.pointercancel={@hand.lift()}
     ></canvas>
     if @has_gpu == false { <p>"This page needs WebGPU."</p> }
   </main>

@@ -43,8 +43,8 @@ fn Visit.color(self, x: F64, y: F64) -> TestColor {
 
 // The middle of a plot in the window that has this cover.
 fn Visit.middle_of(self, cover: Cover) -> F64 {
-  first = land.number_at(@twin.focus - 16.0)
-  for number in first..first + 8 {
+  first = land.number_at(@twin.focus)
+  for number in first..first + 6 {
     if @twin.ground.fields[land.plot_of(number)].cover == cover { return land.middle_of(number) }
   }
 
@@ -107,4 +107,42 @@ test "pools and plumes are golden where the air is warm, and streaks show the wi
 
   (sink_x, sink_y) = visit.best_cell((column, row) => F64(-visit.twin.air.wind.up(column, row)))
   expect [0.0, 1.5, 3.0].any(above => visit.has_dark_streak(sink_x, sink_y + above))
+}
+
+fn brightness(color: TestColor) -> Int { color.r + color.g + color.b }
+
+fn Visit.point_at(self, x: F64, y: F64) {
+  (left, top) = @pixel_of(x, y)
+  @tab.point_at(css("canvas"), left, top)
+}
+
+test "a press in the sky brings a cloud, whose shade falls on the field below" {
+  set_time_limit(3m)
+  var visit = Visit()
+  x = visit.middle_of(:wheat)
+  sunlit = brightness(visit.color(x, -6.0))
+
+  // The morning sun is on the left, so the shaft that lands on this field leans that way.
+  expect not is_white(visit.color(x - 8.5, 52.0))
+  visit.point_at(x - 5.2, 30.0)
+  visit.tab.pointer_down()
+  visit.tab.pointer_up()
+  visit.pass(1)
+  expect brightness(visit.color(x, -6.0)) < sunlit * 3 / 4
+  expect is_white(visit.color(x - 7.5, 52.0))
+}
+
+test "a press on a field sends its pool up as a plume" {
+  set_time_limit(3m)
+  var visit = Visit()
+  x = visit.middle_of(:plowed)
+  visit.point_at(x, -5.0)
+  visit.tab.pointer_down()
+  visit.tab.pointer_up()
+  visit.twin.touch(:nudge(x))
+  visit.pass(4)
+
+  // A plume's foot wanders by two cells, and a pool is never this tall.
+  expect [-2.0, 0.0, 2.0].any(offset => is_golden(visit.color(x + offset, 7.0)))
+  expect not is_golden(visit.color(x + 12.0, 7.0))
 }

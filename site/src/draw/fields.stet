@@ -45,7 +45,7 @@ pub fn Patch.quad(self, view: View) -> Quad {
 
 // `spot` is in cells, from the middle of the plot's far edge, and its y comes toward the viewer.
 pub fn Patch.color_at(self, view: View, at: Vec2) -> Rgba? {
-  spot = vec2(view.ground_x(at) - @middle, -at.y)
+  spot = vec2(view.x_under(at) - @middle, -at.y)
   if spot.x.abs() > half_width + view.pixel { return none }
 
   mottle = noise(spot * vec2(0.35, 0.7) + vec2(F32(@seed), 0))

@@ -8,6 +8,7 @@ import ../sim/world { World }
 import ./air_map { AirMap }
 import ./dart { Dot, Pose }
 import ./fields
+import ./shade
 import ./sky
 import ./streaks { Streaks }
 import ./view { View }
@@ -34,15 +35,17 @@ pub fn Scene.step(edit self, world: World) {
   }
 }
 
-pub fn Scene.draw(self, world: World, canvas: HTMLCanvasElement) {
-  frame = g.Frame.new(canvas)
-  view = View.of(world, F32(frame.width), F32(frame.height))
+pub fn Scene.draw(self, world: World, view: View, canvas: HTMLCanvasElement) {
+  clouds = gpu.Buffer.of(shade.in_view(world.clouds, view))
   patches = gpu.Buffer.of(fields.in_view(world, view))
-  frame.render_to_screen(black, (edit pass) => {
+  g.Frame.new(canvas).render_to_screen(black, (edit pass) => {
     pass.camera = view.camera()
     pass.fill(pixel => sky.backdrop(view, pixel.position_2d()))
     draw_country(edit pass, view, patches)
+    draw_shade(edit pass, view, clouds)
+    draw_foreground(edit pass, view)
     @draw_air(edit pass, view, patches, F32(world.air_lag()))
+    draw_clouds(edit pass, view, clouds)
     @draw_gliders(edit pass, view, world)
   })
 }
@@ -54,6 +57,33 @@ fn draw_country(edit pass: g.RenderPass, view: View, patches: gpu.Buffer<fields.
     patch => patch.quad(view),
     (pixel, patch) => patch.color_at(view, pixel.position_2d()),
   )
+}
+
+fn draw_shade(edit pass: g.RenderPass, view: View, clouds: gpu.Buffer<shade.Cloud>) {
+  pass.draw_quads(
+    clouds,
+    :multiply,
+    cloud => cloud.shaft_quad(view),
+    (pixel, cloud) => cloud.tint_at(view, pixel.position_2d()).opaque(),
+  )
+  pass.draw_quads(
+    clouds,
+    :multiply,
+    cloud => cloud.shadow_quad(view),
+    (pixel, cloud) => cloud.tint_at(view, pixel.position_2d()).opaque(),
+  )
+}
+
+fn draw_clouds(edit pass: g.RenderPass, view: View, clouds: gpu.Buffer<shade.Cloud>) {
+  pass.draw_quads(
+    clouds,
+    :alpha,
+    cloud => cloud.quad(view),
+    (pixel, cloud) => cloud.color_at(view, pixel.position_2d()),
+  )
+}
+
+fn draw_foreground(edit pass: g.RenderPass, view: View) {
   pass.draw_quads(
     gpu.Buffer.of([fields.foreground_quad(view)]),
     :alpha,

@@ -47,12 +47,19 @@ pub fn View.orbit(self, angle: F32) -> Vec2 {
   vec2(@middle(), 9) + direction(angle) * vec2(@size.x * -0.42, 64)
 }
 
-// Nearer ground looks wider. This is the x on the ground that a place in the fields shows.
-pub fn View.ground_x(self, at: Vec2) -> F32 {
-  @middle() + (at.x - @middle()) / (1 - min(at.y, 0) * widening)
+// The place in the picture for a point of the window, which runs from (0, 0) to (1, 1).
+pub fn View.place_of(self, point: Vec2) -> Vec2 { @corner + vec2(point.x, 1 - point.y) * @size }
+
+// How far a sunbeam goes to the right for each cell that it's followed upward.
+pub fn View.sun_lean(self) -> F32 { @sun_angle.cos() * -0.2 }
+
+// The x on the ground that a place belongs to. In the sky that's where its sunbeam lands, and in
+// the fields it allows for nearer ground looking wider.
+pub fn View.x_under(self, at: Vec2) -> F32 {
+  @middle() + (at.x - @middle()) / (1 - min(at.y, 0) * widening) - max(at.y, 0) * @sun_lean()
 }
 
-// The reverse: where a spot on the ground appears, if it's `depth` nearer than the far hedge.
+// Where a spot on the ground appears, if it's `depth` nearer than the fields' far edge.
 pub fn View.on_ground(self, x: F32, depth: F32) -> Vec2 {
   vec2(@middle() + (x - @middle()) * (1 + depth * widening), -depth)
 }

@@ -1,0 +1,28 @@
+import shading { vec2 }
+import ./sim/world { World }
+
+// It shows x from -26 to 74, and the ground is 77% of the way down.
+fn first_view() -> View { View.of(World(1), 1000, 740) }
+
+test "a press nudges if it begins on the fields, and goes on nudging when it's dragged off them" {
+  var hand = Hand()
+  view = first_view()
+  expect hand.next_touch(view) is none
+  hand.put_down(vec2(0.6, 0.77))
+  expect hand.next_touch(view) is some(:nudge(x)) and (x - 34.0).abs() < 0.1
+  hand.move(vec2(0.6, 0.1))
+  expect hand.next_touch(view) is some(:nudge(_))
+}
+
+test "a tap in the sky that ends before the next tick still shades, and then lets go" {
+  var hand = Hand()
+  view = first_view()
+  hand.put_down(vec2(0.6, 0.3))
+  hand.lift()
+  first = hand.next_touch(view)
+  expect first is some(:shade(_))
+
+  hand.move(vec2(0.9, 0.9))
+  for _ in 1..shortest_press_ticks { expect hand.next_touch(view) == first }
+  expect hand.next_touch(view) is none
+}
