@@ -2,6 +2,7 @@
 import browser
 import gpu
 import graphics
+import router
 import shading { Vec2, vec2 }
 import ./draw/scene { Scene }
 import ./draw/view { View }
@@ -28,7 +29,7 @@ task find_gpu {
 task play {
   run while @has_gpu == true and @screen is some(canvas)
 
-  var world = World(1), scene = Scene(world)
+  var world = World(first_country()), scene = Scene(world)
   var last_frame = await Window.next_frame(), unspent = tick_seconds / 4.0
   loop {
     now = await Window.next_frame()
@@ -46,6 +47,11 @@ task play {
 
     scene.draw(world, view_of(world, canvas), canvas)
   }
+}
+
+// An address such as /?country=11 always opens on the same country.
+fn first_country() -> Int {
+  router.query("country")?.to_int() else Random.below(1_000_000)
 }
 
 fn view_of(world: World, canvas: HTMLCanvasElement) -> View {

@@ -8,14 +8,14 @@ with test_tabs
 // A tab, and a world that's kept in step with the one in it, to say where things should be.
 data Visit { tab: BrowserTab, twin: World }
 
-// The window is 100 cells wide, at ten pixels to a cell.
+// The window is 100 cells wide, at ten pixels to a cell. This country begins with every cover.
 fn Visit.new() -> Visit {
   tab = open_blank_tab()
   tab.add_gpu()
   tab.resize(1000, 740)
   tab.set_frame_rate(10)
-  tab.visit("/")
-  var visit = Visit { tab, twin: World(1) }
+  tab.visit("/?country=11")
+  var visit = Visit { tab, twin: World(11) }
   wait(100ms)
   visit.pass(1)
   visit
@@ -99,8 +99,8 @@ test "pools and plumes are golden where the air is warm, and streaks show the wi
   set_time_limit(3m)
   var visit = Visit()
   visit.pass(3)
-  expect is_golden(visit.color(visit.middle_of(:plowed) + 0.5, 1.0))
-  expect not is_golden(visit.color(visit.middle_of(:pond), 2.5))
+  expect is_golden(visit.color(visit.middle_of(:roofs) + 0.5, 1.0))
+  expect not is_golden(visit.color(visit.middle_of(:meadow), 3.5))
 
   (x, y) = visit.best_cell((column, row) => visit.twin.air.warmth[grid.cell(column, row)])
   expect is_golden(visit.color(x, y)) and not is_golden(visit.color(x, y + 14.0))
@@ -119,7 +119,7 @@ fn Visit.point_at(self, x: F64, y: F64) {
 test "a press in the sky brings a cloud, whose shade falls on the field below" {
   set_time_limit(3m)
   var visit = Visit()
-  x = visit.middle_of(:wheat)
+  x = visit.middle_of(:meadow)
   sunlit = brightness(visit.color(x, -6.0))
 
   // The morning sun is on the left, so the shaft that lands on this field leans that way.
@@ -135,7 +135,7 @@ test "a press in the sky brings a cloud, whose shade falls on the field below" {
 test "a press on a field sends its pool up as a plume" {
   set_time_limit(3m)
   var visit = Visit()
-  x = visit.middle_of(:plowed)
+  x = visit.middle_of(:roofs)
   visit.point_at(x, -5.0)
   visit.tab.pointer_down()
   visit.tab.pointer_up()
@@ -144,5 +144,5 @@ test "a press on a field sends its pool up as a plume" {
 
   // A plume's foot wanders by two cells, and a pool is never this tall.
   expect [-2.0, 0.0, 2.0].any(offset => is_golden(visit.color(x + offset, 7.0)))
-  expect not is_golden(visit.color(x + 12.0, 7.0))
+  expect not is_golden(visit.color(x - 12.0, 7.0))
 }

@@ -80,5 +80,6 @@ pub fn Cloud.tint_at(self, view: View, at: Vec2) -> Rgb {
   in_air = (0.2 + 0.22 * smoothstep(20, 0, at.y)) * rays
   depth = in_air + (0.9 - in_air) * smoothstep(3, -0.5, at.y)
   daylight = smoothstep(-0.02, 0.2, sin(view.sun_angle))
-  white.mix(rgb(0.2, 0.27, 0.5), inside * depth * daylight)
+  off_sun = smoothstep(3.5, 12, (at - view.orbit(view.sun_angle)).length())
+  white.mix(rgb(0.2, 0.27, 0.5), inside * depth * daylight * max(off_sun, smoothstep(8, 2, at.y)))
 }

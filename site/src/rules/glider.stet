@@ -8,9 +8,9 @@ import ./wind { Flow, Wind }
 pub const per_cell = wind.per_cell * ticks_per_second
 
 // These speeds are in the same units as a Flow.
-pub const sink = 900
+pub const sink = 1000
 pub const airspeed = 3400
-const lift_to_circle = 1700
+const lift_to_circle = 1900
 
 const circle_ticks = 4 * ticks_per_second
 

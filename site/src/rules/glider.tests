@@ -14,18 +14,18 @@ fn after_a_second(air: Wind) -> Glider {
   glider
 }
 
-test "in still air it glides 3.4 cells a second, and sinks 0.9" {
+test "in still air it glides 3.4 cells a second, and sinks one" {
   glider = after_a_second(Wind.calm())
-  expect (glider.x, glider.height) == (134 * per_cell / 10, 191 * per_cell / 10)
+  expect (glider.x, glider.height) == (134 * per_cell / 10, 19 * per_cell)
 }
 
 test "air that rises more slowly than it sinks only slows its fall" {
-  expect after_a_second(rising_at(0.5)).height == 196 * per_cell / 10
+  expect after_a_second(rising_at(0.5)).height == 195 * per_cell / 10
 }
 
 test "it climbs in air that rises faster, and falls faster in air that sinks" {
-  expect after_a_second(rising_at(1.5)).height == 206 * per_cell / 10
-  expect after_a_second(rising_at(-1.0)).height == 181 * per_cell / 10
+  expect after_a_second(rising_at(1.5)).height == 205 * per_cell / 10
+  expect after_a_second(rising_at(-1.0)).height == 18 * per_cell
 }
 
 test "it feels the air at its own place, and not a neighbor's" {

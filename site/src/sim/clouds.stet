@@ -17,10 +17,16 @@ pub type CloudId = Int where 0 <= it < count
 pub type Clouds { pub readonly shadows: List<F64>, pub readonly held: CloudId? = none }
   where shadows.size == count
 
+// The first cloud keeps clear of the first dark plot.
 pub fn Clouds.new(seed: Int) -> Clouds {
   var dice = random.new(seed)
   spacing = land.length / F64(count)
-  Clouds { shadows: List.filled_by(count, k => (F64(k) + dice.float() * 0.6) * spacing) }
+  Clouds {
+    shadows: List.filled_by(
+      count,
+      k => (F64(k) + 0.1 + dice.float() * (if k == 0 { 0.2 } else { 0.6 })) * spacing,
+    ),
+  }
 }
 
 pub fn Clouds.drift(edit self, seconds: F64) {

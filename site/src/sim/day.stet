@@ -11,9 +11,11 @@ const timetable: [(F64, F64); _] = [
   (240.0, dusk_hour),
   (258.0, 21.3),
   (276.0, 29.3),
+  (285.0, 31.75),
   (290.0, 32.0),
 ]
 
+pub const dawn_ticks = 14 * ticks_per_second
 pub const ticks_to_dusk = 240 * ticks_per_second
 pub const ticks_per_day = 290 * ticks_per_second
 
@@ -25,6 +27,12 @@ pub fn hour_at(ticks: Int) -> F64 {
   (end, end_hour) = timetable[next]
   hour = start_hour + (end_hour - start_hour) * (seconds - start) / (end - start)
   if hour < 24.0 { hour } else { hour - 24.0 }
+}
+
+// How many times faster than by day the clock is running.
+pub fn pace(ticks: Int) -> F64 {
+  hours = hour_at(ticks + 1) - hour_at(ticks)
+  (if hours < 0.0 { hours + 24.0 } else { hours }) * F64(ticks_to_dusk) / (dusk_hour - morning_hour)
 }
 
 pub fn is_past_dusk(ticks: Int) -> Bool { ticks.floor_mod(ticks_per_day) >= ticks_to_dusk }

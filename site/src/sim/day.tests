@@ -16,4 +16,9 @@ test "the sun is strongest at midday, weak at dusk and gone at night" {
   expect sunshine(20.5) == 0.0 and sunshine(0.0) == 0.0 and sunshine(5.5) == 0.0
 }
 
+test "the night hurries by, even across midnight" {
+  expect (pace(0) - 1.0).abs() < 0.001
+  for ticks in 259 * 60..275 * 60 { expect 8.8 < pace(ticks) < 9.0 }
+}
+
 test "every tick has an hour" (ticks: Int) { expect 0.0 <= hour_at(ticks) < 24.0 }

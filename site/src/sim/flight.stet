@@ -4,7 +4,7 @@ import ../rules/grid { ticks_per_second }
 import ../rules/wind { Wind }
 import ./day
 
-pub const balloon_height = 27
+pub const balloon_height = 32
 
 // A glider lies on the ground this long before the next is made ready, and then this long goes by
 // before that one's thrown.

@@ -1,4 +1,4 @@
-// A flight in still air, where 27 cells of height last exactly 30 seconds.
+// A flight in still air, where 32 cells of height last exactly 32 seconds.
 fn glide(thrown_at: Int, until: Int) -> Flight {
   var flight = Flight(100, thrown_at)
   calm = Wind.calm()
@@ -8,25 +8,25 @@ fn glide(thrown_at: Int, until: Int) -> Flight {
 
 test "a glider waits in the balloon until it's thrown" {
   flight = glide(60, 60)
-  expect (flight.meters_up(), flight.meters_flown()) == (135, 0)
+  expect (flight.meters_up(), flight.meters_flown()) == (160, 0)
 }
 
-test "in still air it lands after 30 seconds and 510 meters" {
+test "in still air it lands after 32 seconds and 544 meters" {
   flight = glide(0, 3000)
-  expect flight.landed_at == 30 * 60 - 1
-  expect (flight.meters_up(), flight.meters_flown()) == (0, 510)
+  expect flight.landed_at == 32 * 60 - 1
+  expect (flight.meters_up(), flight.meters_flown()) == (0, 544)
 }
 
 test "another is made ready five seconds after a landing, and never before one" {
   expect glide(0, 1000).next(1000) is none
   flight = glide(0, 3000)
-  expect flight.next(2098) is none
-  expect flight.next(2099) == Flight(252, 2099 + ready_ticks)
+  expect flight.next(2218) is none
+  expect flight.next(2219) == Flight(258, 2219 + ready_ticks)
 }
 
 test "after a landing late in the day, the next is thrown exactly at morning" {
-  flight = glide(200 * 60, 231 * 60)
-  for now in 231 * 60..day.ticks_per_day - ready_ticks { expect flight.next(now) is none }
+  flight = glide(200 * 60, 233 * 60)
+  for now in 233 * 60..day.ticks_per_day - ready_ticks { expect flight.next(now) is none }
   expect flight.next(day.ticks_per_day - ready_ticks)?.thrown_at == day.ticks_per_day
 }
 

@@ -8,12 +8,12 @@ import ./land { Cover }
 
 // Amounts of heat are given here as the degrees by which they'd warm one cell. The first is what
 // full sun gives a black plot in a second.
-const full_sun = 13.0
-const ripe_pool = 303.0
-pub const least_ripeness = 0.12
+const full_sun = 19.0
+const ripe_pool = 300.0
+const least_ripeness = 0.15
 
 // The share of its heat that a pool loses to the sky each second.
-const leak = 1.0 / 70.0
+const leak = 1.0 / 40.0
 
 // A pool that's at least this shaded lies still, however ripe it is.
 const shade_to_hold = 0.5
@@ -21,7 +21,7 @@ const shade_to_hold = 0.5
 const release_seconds = 11.0
 
 // A pool that's breaking loose. `offset` is where, in cells from the middle of its plot, `heat` is
-// what it held as it began, and `progress` runs from 0.0 to 1.0.
+// all that it will give, and `progress` runs from 0.0 to 1.0.
 pub data Release { offset: F64, heat: F64, progress: F64 = 0.0 }
 
 // `ripeness` is how full the pool is, and reaches 1.0 when it's ready to break loose by itself.
@@ -43,8 +43,10 @@ pub fn Ground.nudge(edit self, x: F64) {
   if field.can_be_nudged() { field.break_loose(x - land.middle_of(land.number_at(x))) }
 }
 
+// A thin pool clings to the ground. Of one that's half full only half comes away, in a feeble puff.
 fn Field.break_loose(edit self, offset: F64) {
-  @release = Release { offset: offset.clamp(-3.5, 3.5), heat: @ripeness * ripe_pool }
+  loose = @ripeness * ripe_pool * min(@ripeness, 1.0)
+  @release = Release { offset: offset.clamp(-3.5, 3.5), heat: loose }
 }
 
 // The air's cells cover the stretch of country that begins at `air_start`.

@@ -12,6 +12,14 @@ fn Farm.run(edit self, seconds: Int, sunshine: F64 = 1.0, shadows: [F64] = []) {
   for _ in 0..seconds * 10 { @ground.step(edit @account, sky, sunshine, 0.0, 0.1) }
 }
 
+// Puts heat straight into a pool, under a shadow so that it stays until it's nudged.
+fn Farm.fill_pool(edit self, plot: Plot, ripeness: F64) {
+  amount = heat.of_degrees(ripe_pool * ripeness)
+  @account.shine(plot, amount)
+  @account.pass(soil(plot), pool(plot), amount)
+  @ground.step(edit @account, shadows_at([land.middle_of(plot)]), 0.0, 0.0, 0.0)
+}
+
 fn Farm.field(self, cover: Cover) -> Field { @ground.fields[Int(cover)] }
 
 fn Farm.air_over(self, column: Int) -> Int { @account.held(heat.air(grid.cell(column, 0))) }
@@ -40,10 +48,10 @@ test "a shaded field gathers nothing" {
 
 test "a ripe pool breaks loose by itself, but not while it's shaded" {
   var open = Farm()
-  open.run(33)
+  while open.field(:plowed).ripeness < 0.95 { open.run(1) }
   var shaded = copy open
   open.run(4)
-  shaded.run(8, shadows: [6.0])
+  shaded.run(4, shadows: [6.0])
   expect open.field(:plowed).release is not none
   expect shaded.field(:plowed).release is none and shaded.field(:plowed).ripeness > 1.0
 
@@ -53,15 +61,22 @@ test "a ripe pool breaks loose by itself, but not while it's shaded" {
 
 test "a nudged pool spends its warmth on the air where it was nudged" {
   var farm = Farm()
-  farm.run(15)
-  farm.run(10, sunshine: 0.0)
+  farm.fill_pool(1, 1.0)
   gathered = farm.account.held(pool(1))
   farm.ground.nudge(land.length + 20.0)
   farm.run(12, sunshine: 0.0)
   expect farm.account.held(pool(1)) < gathered / 50
-  expect farm.account.account().air > gathered * 9 / 10
+  expect farm.account.account().air > gathered * 8 / 10
   expect farm.air_over(19) > farm.air_over(16) > 0 and farm.air_over(20) > farm.air_over(23) > 0
   expect farm.air_over(14) == 0 and farm.air_over(25) == 0
+}
+
+test "a pool that's half full gives up only half of its warmth" {
+  var farm = Farm()
+  farm.fill_pool(1, 0.5)
+  farm.ground.nudge(18.0)
+  farm.run(12, sunshine: 0.0)
+  expect (farm.account.account().air - heat.of_degrees(ripe_pool / 4.0)).abs() < heat.per_degree
 }
 
 test "a nudge does nothing to a pool that has hardly begun" {
@@ -73,7 +88,7 @@ test "a nudge does nothing to a pool that has hardly begun" {
 
 test "a plume far from the glider doesn't turn up in the air beside it" {
   var farm = Farm()
-  farm.run(15)
+  farm.fill_pool(16, 1.0)
   farm.ground.nudge(F64(columns) + 6.0)
   farm.run(11, sunshine: 0.0)
   expect farm.account.account().air == 0 and farm.ground.fields[16].ripeness < 0.3

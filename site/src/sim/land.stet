@@ -19,6 +19,9 @@ const hand: List<Cover> = [:plowed, :plowed, :roofs, :wheat, :meadow, :meadow, :
 
 pub const length = F64(plot_count * plot_width)
 
+// This plot is always plowed, so that every country has a good start.
+pub const first_dark_plot = 2
+
 // A cover for each plot, with no two alike side by side.
 pub fn lay_out(seed: Int) -> List<Cover> {
   var dice = random.new(seed), covers = List<Cover>()
@@ -26,7 +29,7 @@ pub fn lay_out(seed: Int) -> List<Cover> {
     var dealt = hand
     dice.shuffle(edit dealt)
     longer = covers + dealt
-    if not has_twins(longer) { covers = longer }
+    if longer[first_dark_plot] == :plowed and not has_twins(longer) { covers = longer }
   }
 
   covers

@@ -36,7 +36,7 @@ pub type World {
 // The world a moment before the first glider is thrown.
 pub fn World.new(seed: Int) -> World {
   var world = World {
-    ticks: -ticks_per_second,
+    ticks: -day.dawn_ticks,
     ground: Ground.of(land.lay_out(seed)),
     clouds: Clouds(seed),
     flight: Flight(0, 0),
@@ -46,20 +46,16 @@ pub fn World.new(seed: Int) -> World {
   world
 }
 
-// The sun has been up for a while already, and the day's first plume is on its way.
+// Runs through the dawn, and sends up a plume for the first glider to meet. The air is only worked
+// out for the last few seconds, since nothing stirs it before then.
 fn World.warm_up(edit self) {
-  for _ in 0..70 { @step_ground(0.5) }
-  @ground.nudge(@warmest_between(2, 5))
-  for _ in 0..3 * ticks_per_second / ticks_per_air_step { @step_weather() }
-}
-
-fn World.warmest_between(self, first: Int, last: Int) -> F64 {
-  var best = first
-  for plot in first..=last {
-    if @ground.fields[plot].ripeness > @ground.fields[best].ripeness { best = plot }
+  while @ticks < -4 * ticks_per_second {
+    @step_ground(0.1)
+    @ticks += ticks_per_second / 10
   }
 
-  land.middle_of(best)
+  @ground.nudge(land.middle_of(land.first_dark_plot))
+  while @ticks < -ticks_per_second { @step() }
 }
 
 pub fn World.hour(self) -> F64 { day.hour_at(@ticks) }
@@ -90,6 +86,8 @@ fn World.step_weather(edit self) {
   @air.step(edit @heat, air_seconds)
 }
 
+// The ground keeps up with the clock through the night, so that the dawn has time to warm it.
 fn World.step_ground(edit self, seconds: F64) {
-  @ground.step(edit @heat, @clouds, day.sunshine(@hour()), @focus - air_behind, seconds)
+  hurried = seconds * day.pace(@ticks)
+  @ground.step(edit @heat, @clouds, day.sunshine(@hour()), @focus - air_behind, hurried)
 }

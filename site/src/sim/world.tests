@@ -12,6 +12,13 @@ test "the day begins with pools gathering and a plume on its way" (seed: u8) {
   expect world.air.warmth.any(degrees => degrees > 1.0)
 }
 
+test "the first plume lifts the glider, whatever the country" {
+  set_time_limit(3m)
+  var world = World(each(1..=4))
+  run_for(edit world, 18)
+  expect world.flight.height() > 25.0
+}
+
 test "left alone, the glider comes down, and another is thrown" {
   set_time_limit(120s)
   var world = World(1)
