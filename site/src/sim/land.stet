@@ -14,6 +14,9 @@ pub table Cover | darkness: F64 | lag: F64 | place: Str {
   pond          | 0.5           | 110.0    | "a pond"
 }
 
+// Whether sunlight on it soon turns into a good pool.
+pub fn Cover.warms_quickly(self) -> Bool { @darkness >= 0.6 and @lag < 10.0 }
+
 // The country is dealt from this hand again and again, so that no stretch of it is hopeless.
 const hand: List<Cover> = [:plowed, :plowed, :roofs, :wheat, :meadow, :meadow, :wood, :pond]
 

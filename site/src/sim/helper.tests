@@ -1,0 +1,39 @@
+import ./day
+
+// Plays until the first glider lands or dusk comes, and says whether it lasted.
+fn lasts_the_day(seed: Int, take player: Helper?) -> Bool {
+  var world = World(seed)
+  while world.flight.landed_at is none and world.ticks < day.ticks_to_dusk {
+    if edit player is some(helper) { world.touch(helper.next_touch(world)) }
+    world.step()
+  }
+
+  world.flight.has_lasted_the_day(world.ticks)
+}
+
+// The air is chaotic, so any change to the world changes which days are won. The helper wins about
+// five in six.
+test "good play keeps the glider up from morning to dusk on most days" {
+  set_time_limit(10m)
+  expect [1, 2, 3, 4, 5].count(seed => lasts_the_day(seed, Helper())) >= 3
+}
+
+test "with no play, it never lasts the day" {
+  set_time_limit(5m)
+  expect not lasts_the_day(each(1..=5), none)
+}
+
+test "the helper nudges and shades, and only in sight ahead of the glider" {
+  set_time_limit(2m)
+  var world = World(1), helper = Helper(), nudges = 0, shadings = 0
+  for _ in 0..60 * 60 {
+    touch = helper.next_touch(world)
+    if touch is some(:nudge(_)) { nudges += 1 }
+    if touch is some(:shade(_)) { shadings += 1 }
+    if touch is some(:nudge(x) | :shade(x)) { expect 0.0 < x - world.flight.x() < 96.0 }
+    world.touch(touch)
+    world.step()
+  }
+
+  expect nudges > 0 and shadings > 0
+}
