@@ -66,7 +66,7 @@ test "the first screen has a blue sky, green hills, and each field where the wor
   expect wheat.r > wheat.g > wheat.b + 30 and wheat.r > 130
   meadow = visit.color(visit.middle_of(:meadow), -7.0)
   expect meadow.g > meadow.r > meadow.b
-  pond = visit.color(visit.middle_of(:pond), -6.0)
+  pond = visit.color(visit.middle_of(:pond) + 4.2, -4.0)
   expect pond.b > pond.g > pond.r
 }
 
@@ -99,7 +99,7 @@ test "pools and plumes are golden where the air is warm, and streaks show the wi
   set_time_limit(3m)
   var visit = Visit()
   visit.pass(3)
-  expect is_golden(visit.color(visit.middle_of(:roofs) + 0.5, 1.0))
+  expect is_golden(visit.color(visit.middle_of(:roofs) + 0.5, 1.8))
   expect not is_golden(visit.color(visit.middle_of(:meadow), 3.5))
 
   (x, y) = visit.best_cell((column, row) => visit.twin.air.warmth[grid.cell(column, row)])
@@ -145,4 +145,22 @@ test "a press on a field sends its pool up as a plume" {
   // A plume's foot wanders by two cells, and a pool is never this tall.
   expect [-2.0, 0.0, 2.0].any(offset => is_golden(visit.color(x + offset, 7.0)))
   expect not is_golden(visit.color(x - 12.0, 7.0))
+}
+
+// Whether any of a lattice of pixels on the plot at x passes the test.
+fn Visit.plot_has(self, x: F64, is_it: fn(TestColor) -> Bool) -> Bool {
+  for k in 0..72 {
+    if is_it(@color(x - 4.4 + F64(k % 9) * 1.1, -1.5 - F64(k / 9) * 0.8)) { return true }
+  }
+
+  false
+}
+
+fn is_brick_red(color: TestColor) -> Bool { color.r > 140 and color.r > color.g * 2 }
+
+test "a village has red roofs, and a wood has none" {
+  set_time_limit(3m)
+  visit = Visit()
+  expect visit.plot_has(visit.middle_of(:roofs), is_brick_red)
+  expect not visit.plot_has(visit.middle_of(:wood), is_brick_red)
 }

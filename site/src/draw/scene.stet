@@ -6,8 +6,10 @@ import graphics as g
 import shading { black }
 import ../sim/world { World }
 import ./air_map { AirMap }
+import ./cutouts
 import ./dart { Dot, Pose }
 import ./fields
+import ./props
 import ./shade
 import ./sky
 import ./streaks { Streaks }
@@ -37,14 +39,15 @@ pub fn Scene.step(edit self, world: World) {
 
 pub fn Scene.draw(self, world: World, view: View, canvas: HTMLCanvasElement) {
   clouds = gpu.Buffer.of(shade.in_view(world.clouds, view))
-  patches = gpu.Buffer.of(fields.in_view(world, view))
+  plots = fields.in_view(world, view)
   g.Frame.new(canvas).render_to_screen(black, (edit pass) => {
     pass.camera = view.camera()
     pass.fill(pixel => sky.backdrop(view, pixel.position_2d()))
-    draw_country(edit pass, view, patches)
+    draw_country(edit pass, view, gpu.Buffer.of(plots))
+    draw_props(edit pass, view, props.on(plots, view))
     draw_shade(edit pass, view, clouds)
     draw_foreground(edit pass, view)
-    @draw_air(edit pass, view, patches, F32(world.air_lag()))
+    @draw_air(edit pass, view, F32(world.air_lag()))
     draw_clouds(edit pass, view, clouds)
     @draw_gliders(edit pass, view, world)
   })
@@ -56,6 +59,21 @@ fn draw_country(edit pass: g.RenderPass, view: View, patches: gpu.Buffer<fields.
     :alpha,
     patch => patch.quad(view),
     (pixel, patch) => patch.color_at(view, pixel.position_2d()),
+  )
+  pass.draw_quads(
+    patches,
+    :alpha,
+    patch => warmth.pool_quad(patch),
+    (pixel, patch) => warmth.pool_at(view, patch, pixel),
+  )
+}
+
+fn draw_props(edit pass: g.RenderPass, view: View, standing: List<props.Prop>) {
+  pass.draw_quads(
+    gpu.Buffer.of(standing),
+    :premultiplied,
+    prop => prop.quad(),
+    (pixel, prop) => cutouts.color_at(prop, view, pixel.position_2d()),
   )
 }
 
@@ -96,7 +114,6 @@ fn Scene.draw_air(
   self,
   edit pass: g.RenderPass,
   view: View,
-  patches: gpu.Buffer<fields.Patch>,
   lag: F32,
 ) {
   air = @air
@@ -107,12 +124,6 @@ fn Scene.draw_air(
     (pixel, _) => warmth.plumes_at(view, air, lag, pixel),
   )
   @streaks.draw(edit pass, view, air)
-  pass.draw_quads(
-    patches,
-    :alpha,
-    patch => warmth.pool_quad(patch),
-    (pixel, patch) => warmth.pool_at(view, patch, pixel),
-  )
 }
 
 fn Scene.draw_gliders(self, edit pass: g.RenderPass, view: View, world: World) {
