@@ -39,13 +39,14 @@ task play {
     last_frame = now
     graphics.resize_to_display(canvas)
     while unspent >= tick_seconds {
-      world.touch(@hand.next_touch(view_of(world, canvas)))
+      touch = @hand.next_touch(view_of(world, canvas))
+      world.touch(touch)
       world.step()
-      scene.step(world)
+      scene.step(world, touch)
       unspent -= tick_seconds
     }
 
-    scene.draw(world, view_of(world, canvas), canvas)
+    scene.draw(world, view_of(world, canvas), [], canvas)
   }
 }
 

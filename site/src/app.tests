@@ -70,10 +70,11 @@ test "the first screen has a blue sky, green hills, and each field where the wor
   expect pond.b > pond.g > pond.r
 }
 
-test "the glider is drawn where it flies" {
+test "the glider is drawn where it flies, and its striped balloon stays behind" {
   set_time_limit(3m)
   var visit = Visit()
   visit.pass(4)
+  expect is_brick_red(visit.color(-3.0 - 2.0, 39.0)) and visit.color(-3.0, 39.0).g > 190
   (x, y) = (visit.twin.flight.x(), visit.twin.flight.height())
   expect is_white(visit.color(x - 1.2, y + 0.6))
   expect not is_white(visit.color(x - 1.2, y + 2.5)) and not is_white(visit.color(x + 4.0, y))

@@ -1,4 +1,4 @@
-// The glider as it's seen: four folded triangles of paper, and the dotted line that it leaves.
+// The glider as it's seen: four folded triangles of paper.
 import shading { Quad, Rgb, Rgba, Vec2, Vec3, direction, mix, sin, srgb, vec2, vec3 }
 import ../rules/glider
 import ../sim/flight { Flight }
@@ -90,13 +90,4 @@ pub fn Facet.color_at(self, view: View, at: Vec2) -> Rgba {
   outside = shapes.triangle(at, @a, @b, @c)
   ink.mix(view.lit(@color).mix(@color, 0.5), view.cover(outside + 0.02))
     .with_alpha(view.cover(outside - 0.08))
-}
-
-// A dot of the line that's left behind. `age` runs from 0.0 to 1.0.
-pub data Dot { at: Vec2, age: F32 = 0 }
-
-pub fn Dot.quad(self) -> Quad { Quad.square(@at, 0.5) }
-
-pub fn Dot.color_at(self, view: View, at: Vec2) -> Rgba {
-  paper.with_alpha(view.cover(shapes.circle(at, @at, 0.16)) * (1 - @age) * 0.8)
 }

@@ -3,14 +3,16 @@
 import browser
 import gpu
 import graphics as g
-import shading { black }
-import ../sim/world { World }
+import shading { black, vec2 }
+import ../sim/world { Touch, World }
 import ./air_map { AirMap }
+import ./balloon { Balloon }
 import ./cutouts
-import ./dart { Dot, Pose }
+import ./dart { Pose }
 import ./fields
+import ./marks { Mark, Trace }
 import ./props
-import ./shade
+import ./shade { Cloud }
 import ./sky
 import ./streaks { Streaks }
 import ./view { View }
@@ -18,42 +20,62 @@ import ./warmth
 
 const tick_seconds = F32(world.tick_seconds)
 const trail_seconds: F32 = 14
+const ripple_seconds: F32 = 0.8
 
-pub type Scene { air: AirMap, streaks: Streaks, pose: Pose, trail: List<Dot> = [] }
+pub type Scene {
+  air: AirMap,
+  streaks: Streaks,
+  pose: Pose,
+  trail: List<Trace> = [],
+  ripples: List<Trace> = [],
+}
 
 pub fn Scene.new(world: World) -> Scene {
   Scene { air: AirMap(world.air), streaks: Streaks(), pose: Pose.of(world.flight) }
 }
 
-// Call this after each of the world's ticks.
-pub fn Scene.step(edit self, world: World) {
+// Call this after each of the world's ticks, with the touch that it had.
+pub fn Scene.step(edit self, world: World, touch: Touch?) {
   if world.air_lag() == 0.0 { @air.update(world.air) }
   @streaks.step(@air, tick_seconds)
   @pose.follow(Pose.of(world.flight), tick_seconds)
-  for edit dot in @trail { dot.age += tick_seconds / trail_seconds }
-  @trail.retain(dot => dot.age < 1)
+
+  marks.grow_older(edit @trail, tick_seconds / trail_seconds)
+  marks.grow_older(edit @ripples, tick_seconds / ripple_seconds)
   if world.flight.is_aloft(world.ticks) and world.ticks % 12 == 0 {
-    @trail.push(Dot { at: @pose.at })
+    @trail.push(Trace { at: @pose.at })
+  }
+
+  if touch is some(:nudge(x)) and @ripples.all(ripple => ripple.age > 0.2) {
+    @ripples.push(Trace { at: vec2(F32(x), 0.5) })
   }
 }
 
-pub fn Scene.draw(self, world: World, view: View, canvas: HTMLCanvasElement) {
+// `hints` are any marks that the page wants on top.
+pub fn Scene.draw(self, world: World, view: View, hints: [Mark], canvas: HTMLCanvasElement) {
   clouds = gpu.Buffer.of(shade.in_view(world.clouds, view))
-  plots = fields.in_view(world, view)
   g.Frame.new(canvas).render_to_screen(black, (edit pass) => {
     pass.camera = view.camera()
     pass.fill(pixel => sky.backdrop(view, pixel.position_2d()))
-    draw_country(edit pass, view, gpu.Buffer.of(plots))
-    draw_props(edit pass, view, props.on(plots, view))
+    draw_country(edit pass, view, world)
     draw_shade(edit pass, view, clouds)
     draw_foreground(edit pass, view)
     @draw_air(edit pass, view, F32(world.air_lag()))
     draw_clouds(edit pass, view, clouds)
-    @draw_gliders(edit pass, view, world)
+    draw_marks(edit pass, view, @marks(world) + hints)
+    @draw_flights(edit pass, view, world)
   })
 }
 
-fn draw_country(edit pass: g.RenderPass, view: View, patches: gpu.Buffer<fields.Patch>) {
+fn Scene.marks(self, world: World) -> List<Mark> {
+  is_gliding = world.flight.is_aloft(world.ticks) and not world.flight.glider.is_circling()
+  ahead = if is_gliding { marks.glide_path(@pose.at) } else { [] }
+  @trail.map(trace => trace.as_dot()) + @ripples.map(trace => trace.as_ripple()) + ahead
+}
+
+fn draw_country(edit pass: g.RenderPass, view: View, world: World) {
+  plots = fields.in_view(world, view)
+  patches = gpu.Buffer.of(plots)
   pass.draw_quads(
     patches,
     :alpha,
@@ -66,18 +88,15 @@ fn draw_country(edit pass: g.RenderPass, view: View, patches: gpu.Buffer<fields.
     patch => warmth.pool_quad(patch),
     (pixel, patch) => warmth.pool_at(view, patch, pixel),
   )
-}
-
-fn draw_props(edit pass: g.RenderPass, view: View, standing: List<props.Prop>) {
   pass.draw_quads(
-    gpu.Buffer.of(standing),
+    gpu.Buffer.of(props.on(plots, view)),
     :premultiplied,
     prop => prop.quad(),
     (pixel, prop) => cutouts.color_at(prop, view, pixel.position_2d()),
   )
 }
 
-fn draw_shade(edit pass: g.RenderPass, view: View, clouds: gpu.Buffer<shade.Cloud>) {
+fn draw_shade(edit pass: g.RenderPass, view: View, clouds: gpu.Buffer<Cloud>) {
   pass.draw_quads(
     clouds,
     :multiply,
@@ -92,15 +111,6 @@ fn draw_shade(edit pass: g.RenderPass, view: View, clouds: gpu.Buffer<shade.Clou
   )
 }
 
-fn draw_clouds(edit pass: g.RenderPass, view: View, clouds: gpu.Buffer<shade.Cloud>) {
-  pass.draw_quads(
-    clouds,
-    :alpha,
-    cloud => cloud.quad(view),
-    (pixel, cloud) => cloud.color_at(view, pixel.position_2d()),
-  )
-}
-
 fn draw_foreground(edit pass: g.RenderPass, view: View) {
   pass.draw_quads(
     gpu.Buffer.of([fields.foreground_quad(view)]),
@@ -110,12 +120,7 @@ fn draw_foreground(edit pass: g.RenderPass, view: View) {
   )
 }
 
-fn Scene.draw_air(
-  self,
-  edit pass: g.RenderPass,
-  view: View,
-  lag: F32,
-) {
+fn Scene.draw_air(self, edit pass: g.RenderPass, view: View, lag: F32) {
   air = @air
   pass.draw_quads(
     gpu.Buffer.of([warmth.sky_quad(view)]),
@@ -126,14 +131,32 @@ fn Scene.draw_air(
   @streaks.draw(edit pass, view, air)
 }
 
-fn Scene.draw_gliders(self, edit pass: g.RenderPass, view: View, world: World) {
+fn draw_clouds(edit pass: g.RenderPass, view: View, clouds: gpu.Buffer<Cloud>) {
+  pass.draw_quads(
+    clouds,
+    :alpha,
+    cloud => cloud.quad(view),
+    (pixel, cloud) => cloud.color_at(view, pixel.position_2d()),
+  )
+}
+
+fn draw_marks(edit pass: g.RenderPass, view: View, all: List<Mark>) {
+  pass.draw_quads(
+    gpu.Buffer.of(all),
+    :alpha,
+    mark => mark.quad(),
+    (pixel, mark) => mark.color_at(view, pixel.position_2d()),
+  )
+}
+
+fn Scene.draw_flights(self, edit pass: g.RenderPass, view: View, world: World) {
   var facets = @pose.facets()
   if world.fallen is some(fallen) { facets.append(Pose.of(fallen).facets()) }
   pass.draw_quads(
-    gpu.Buffer.of(@trail),
-    :alpha,
-    dot => dot.quad(),
-    (pixel, dot) => dot.color_at(view, pixel.position_2d()),
+    gpu.Buffer.of([Balloon.of(world.flight, world.ticks)]),
+    :premultiplied,
+    balloon => balloon.quad(),
+    (pixel, balloon) => balloon.color_at(view, pixel.position_2d()),
   )
   pass.draw_quads(
     gpu.Buffer.of(facets),
