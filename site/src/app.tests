@@ -1,7 +1,7 @@
-import test_tabs { BrowserTab, TestColor, css, open_blank_tab, wait }
+import test_tabs { BrowserTab, TestColor, becomes_true, css, open_blank_tab, wait }
 import ./rules/grid
 import ./sim/land { Cover }
-import ./sim/world { run_for }
+import ./sim/world { World, run_for }
 
 with test_tabs
 
@@ -164,4 +164,97 @@ test "a village has red roofs, and a wood has none" {
   visit = Visit()
   expect visit.plot_has(visit.middle_of(:roofs), is_brick_red)
   expect not visit.plot_has(visit.middle_of(:wood), is_brick_red)
+}
+
+fn Visit.figures(self) -> List<Text> { @tab.texts(css(".figures dd")) }
+
+test "the panel gives the time, height and distance, and an account of heat that adds up" {
+  set_time_limit(3m)
+  var visit = Visit()
+  visit.pass(4)
+  expect visit.figures() == ["8:10", "140 m", "67 m"] and visit.tab.is_visible("Gliding")
+
+  heat = visit.tab.texts(css(".heat dd")).filter_map(text => text.replace(",", "").to_int())
+  expect heat.size == 5 and heat[0] == heat[1..].sum() and heat.all(amount => amount > 0)
+  expect (heat[3] - visit.twin.heat.account().air / 10_000).abs() < 10
+}
+
+test "pausing stops the flight, and a new morning starts another" {
+  set_time_limit(3m)
+  var visit = Visit()
+  visit.pass(2)
+  visit.tab.click("Pause")
+  paused = visit.figures()
+  visit.pass(2)
+  expect visit.figures() == paused
+
+  visit.tab.click("New morning")
+  expect visit.figures() == ["7:50", "160 m", "0 m"]
+  visit.pass(3)
+  expect visit.figures()[2] != "0 m"
+}
+
+test "a landing is announced, with a way to start again" {
+  set_time_limit(5m)
+  visit = Visit()
+  visit.tab.set_gpu_drawing(false)
+  expect becomes_true(2m, () => visit.tab.is_visible("Landed"))
+  expect visit.tab.has_text(css(".toast"), "Down in ") and visit.figures()[1] == "0 m"
+  visit.tab.click("Start again")
+  expect visit.figures() == ["7:50", "160 m", "0 m"]
+}
+
+test "the flight waits while the GPU is lost, and then goes on" {
+  set_time_limit(3m)
+  var visit = Visit()
+  visit.pass(3)
+  before = visit.figures()
+  visit.tab.lose_gpu(missing_for: 3s)
+  expect becomes_true(3s, () => visit.tab.is_visible("This page needs a browser with WebGPU."))
+  expect becomes_true(5s, () => visit.tab.is_visible("Flown"))
+  expect visit.figures() == before
+  visit.pass(1)
+  expect is_golden(visit.color(visit.middle_of(:roofs) + 0.5, 1.8))
+}
+
+test "the keyboard plays too, and the advice moves on as each touch is tried" {
+  set_time_limit(3m)
+  var visit = Visit()
+  expect visit.tab.has_text(css(".advice"), "Tap a golden pool")
+  visit.tab.press("right")
+  visit.tab.press("down")
+  visit.pass(1)
+  expect visit.tab.has_text(css(".advice"), "Now drag a cloud")
+
+  // The aim's ring is 53% of the way across the window.
+  expect is_white(visit.tab.color_at(css("canvas"), 530.0, 583.0))
+  visit.tab.press("up")
+  visit.pass(1)
+  expect visit.tab.count(css(".advice")) == 0
+}
+
+test "the help holds the flight still while it's open" {
+  set_time_limit(3m)
+  var visit = Visit()
+  visit.tab.click("How to play")
+  before = visit.figures()
+  visit.pass(2)
+  expect visit.tab.has_text(css("dialog"), "Nudge the pool") and visit.figures() == before
+  visit.tab.click("Back to the sky")
+  visit.pass(2)
+  expect visit.figures() != before
+}
+
+test "with Watch on, the helper keeps the glider up where it would have landed" {
+  set_time_limit(5m)
+  var visit = Visit()
+  visit.tab.click("Watch")
+  visit.tab.set_gpu_drawing(false)
+  while visit.twin.flight.landed_at is none {
+    run_for(edit visit.twin, 1)
+    wait(1s)
+  }
+
+  wait(2s)
+  expect visit.figures()[1] != "0 m" and visit.tab.count(css(".toast")) == 0
 }

@@ -1,11 +1,11 @@
 // Turns presses in the window into touches in the world. A press on the fields nudges them, and one
 // in the sky draws a cloud's shade to it. Either lasts as it began, wherever it's dragged.
-import shading { Vec2 }
+import shading { Vec2, vec2 }
 import ./draw/view { View }
 import ./sim/world { Touch }
 
 // A press that begins below this height is on the fields or their pools.
-const pool_tops: F32 = 6
+const pool_tops: F32 = 8
 
 // Even the quickest tap lasts long enough to bring a cloud all the way.
 const shortest_press_ticks = 24
@@ -13,11 +13,31 @@ const shortest_press_ticks = 24
 // Places run from (0, 0) at the window's top left to (1, 1).
 data Press { began_at: Vec2, at: Vec2, ticks: Int = 0, is_down: Bool = true }
 
-pub type Hand { press: Press? = none }
+pub type Reach = fields | sky
+
+// `aim` is how far across the window the keyboard is pointing, once it has been used.
+pub type Hand { press: Press? = none, aim: F32? = none }
+
+const first_aim: F32 = 0.5
+const aim_step: F32 = 0.03
 
 pub fn Hand.new() -> Hand { Hand {} }
 
-pub fn Hand.put_down(edit self, at: Vec2) { @press = Press { began_at: at, at } }
+pub fn Hand.put_down(edit self, at: Vec2) { self = Hand { press: Press { began_at: at, at } } }
+
+pub fn Hand.move_aim(edit self, steps: Int) {
+  @aim = ((@aim else first_aim) + F32(steps) * aim_step).clamp(0.02, 0.98)
+}
+
+// The spot on the ground that the keyboard is pointing at.
+pub fn Hand.aimed_at(self, view: View) -> Vec2? { vec2(view.place_of(vec2(try @aim, 0)).x, 0) }
+
+// The tap lands on the fields' far edge, and counts as having begun at the window's top or bottom.
+pub fn Hand.tap_at_aim(edit self, reach: Reach, view: View) {
+  aim = @aim else first_aim
+  began_at = vec2(aim, if reach == :sky { 0 } else { 1 })
+  self = Hand { press: Press { began_at, at: vec2(aim, view.horizon()), is_down: false }, aim }
+}
 
 pub fn Hand.move(edit self, at: Vec2) {
   if edit @press is some(press) and press.is_down { press.at = at }

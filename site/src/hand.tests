@@ -26,3 +26,14 @@ test "a tap in the sky that ends before the next tick still shades, and then let
   for _ in 1..shortest_press_ticks { expect hand.next_touch(view) == first }
   expect hand.next_touch(view) is none
 }
+
+test "the keyboard nudges or shades the spot that it's aiming at" {
+  var hand = Hand()
+  view = first_view()
+  expect hand.aimed_at(view) is none
+  hand.move_aim(2)
+  hand.tap_at_aim(:fields, view)
+  expect hand.next_touch(view) is some(:nudge(nudged)) and (nudged - 30.0).abs() < 0.01
+  hand.tap_at_aim(:sky, view)
+  expect hand.next_touch(view) is some(:shade(shaded)) and (shaded - 30.0).abs() < 0.01
+}

@@ -50,6 +50,8 @@ pub fn glide_path(from: Vec2) -> List<Mark> {
     .filter(mark => mark.at.y > 0)
 }
 
+pub fn aim(at: Vec2) -> Mark { Mark { at, radius: 1.5, thickness: 0.4, alpha: 1 } }
+
 // Rings that close in on a pool, to say that now is the time to nudge it.
 pub fn beacon(x: F32, time: F32) -> List<Mark> {
   List.filled_by(2, k => {

@@ -21,7 +21,7 @@ pub fn View.of(world: World, width: F32, height: F32) -> View {
   pixel = max(least_height / height, least_width / width)
   size = vec2(width, height) * pixel
   View {
-    corner: vec2(F32(world.focus) - size.x * 0.26, -17 - (size.y - least_height) * 0.3),
+    corner: vec2(F32(world.focus) - min(size.x * 0.26, 46), -17 - (size.y - least_height) * 0.3),
     size,
     pixel,
     time: F32(world.ticks) / F32(grid.ticks_per_second),
@@ -49,6 +49,9 @@ pub fn View.orbit(self, angle: F32) -> Vec2 {
 
 // The place in the picture for a point of the window, which runs from (0, 0) to (1, 1).
 pub fn View.place_of(self, point: Vec2) -> Vec2 { @corner + vec2(point.x, 1 - point.y) * @size }
+
+// How far down the window the fields' far edge is, from 0.0 to 1.0.
+pub fn View.horizon(self) -> F32 { 1 + @corner.y / @size.y }
 
 // How far a sunbeam goes to the right for each cell that it's followed upward.
 pub fn View.sun_lean(self) -> F32 { @sun_angle.cos() * -0.2 }

@@ -15,7 +15,7 @@ const amber = srgb(0xffbc52)
 const sinking_blue = srgb(0x1c3c96)
 
 // The outermost layer begins at this many degrees.
-const faintest: F32 = 0.03
+const faintest: F32 = 0.02
 
 // `layers` counts from 0.0 at the outer edge, and `blur` is how much it changes over one pixel.
 // Thin gold over blue would look gray, so the outer layers are pale and cool.
@@ -63,7 +63,9 @@ fn billows(view: View, at: Vec2, wind: Vec2) -> F32 {
   mix(first, second, smoothstep(0, 1, (phase * 2 - 1).abs())) - 0.5
 }
 
-const tallest_pool: F32 = 5.6
+// Pools sit on top of the far hedge, so that it doesn't hide a small one.
+const hedge_height: F32 = 0.6
+const tallest_pool: F32 = 6.4
 
 pub fn pool_quad(patch: Patch) -> Quad {
   Quad.rectangle(
@@ -75,7 +77,7 @@ pub fn pool_quad(patch: Patch) -> Quad {
 
 // A pool swells as it fills, and trembles when it's nearly ripe, unless shade is holding it still.
 pub fn pool_at(view: View, patch: Patch, pixel: g.Fragment) -> Rgba {
-  at = pixel.position_2d() - vec2(patch.middle, 0)
+  at = pixel.position_2d() - vec2(patch.middle, hedge_height)
   fullness = min(patch.ripeness, 1.15)
   unrest = smoothstep(0.7, 1, fullness) * smoothstep(0.6, 0.4, patch.shade)
   sway = sin(at.x * 0.7 + view.time * 1.3 + patch.middle) * 0.04
@@ -85,5 +87,5 @@ pub fn pool_at(view: View, patch: Patch, pixel: g.Fragment) -> Rgba {
   inside = 1 - (vec2(at.x, max(at.y, 0)) / radii).length()
   layers = max(inside, -1) * (5.5 + fullness * 3.5) * (2.2 - inside * 1.2)
   color = tissue(view, layers, pixel.derivative(_ => layers).length() + 0.001)
-  color.rgb().with_alpha(color.a * smoothstep(-1.2, 0.1, at.y) * smoothstep(0.04, 0.14, fullness))
+  color.rgb().with_alpha(color.a * smoothstep(-1.8, -0.5, at.y) * smoothstep(0.04, 0.14, fullness))
 }

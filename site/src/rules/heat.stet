@@ -72,17 +72,31 @@ pub fn Heat.radiate(edit self, from: Store, amount: Size) {
 }
 
 // Where the sun's heat is now.
-pub data Account { soil: Int, pools: Int, air: Int, sky: Int }
+pub data Account { sun: Int, soil: Int, pools: Int, air: Int, sky: Int }
 
 pub fn Heat.account(self) -> Account {
-  claim result.soil + result.pools + result.air + result.sky == @from_sun
+  claim result.sun == @from_sun and result.sky == @to_sky
+  claim result.soil + result.pools + result.air + result.sky == result.sun
 
   Account {
+    sun: @from_sun,
     air: @stores[..soil(0)].sum(),
     soil: @stores[soil(0)..pool(0)].sum(),
     pools: @stores[pool(0)..].sum(),
     sky: @to_sky,
   }
+}
+
+// The same in units that a person can read. Rounding the running total, and not each part, keeps
+// the sum exact.
+pub fn Account.in_degrees(self) -> Account {
+  claim result.soil + result.pools + result.air + result.sky == result.sun
+
+  soil = @soil / per_degree
+  on_ground = (@soil + @pools) / per_degree
+  below_sky = (@soil + @pools + @air) / per_degree
+  sun = @sun / per_degree
+  Account { sun, soil, pools: on_ground - soil, air: below_sky - on_ground, sky: sun - below_sky }
 }
 
 // No store can hold heat that the sun didn't give.

@@ -15,7 +15,7 @@ const ticks_per_air_step = 3
 const air_seconds = tick_seconds * F64(ticks_per_air_step)
 
 // The air's cells begin this far behind the focus, and all the rest are ahead of it.
-pub const air_behind = 54.0
+const air_behind = 48.0
 
 // All that the player can do, each at a place along the ground.
 pub type Touch = shade(x: F64) | nudge(x: F64)

@@ -1,0 +1,57 @@
+// The keyboard's commands, and the help that lists them.
+import widgets/dialog
+import widgets/shortcuts { Command }
+import ./game
+
+pub type Action = aim_left | aim_right | nudge | shade | helper | pause | new_morning | help
+
+pub const all: List<Command<Action>> = [
+  Command { id: :aim_left, label: "Aim farther back", keys: "left" },
+  Command { id: :aim_right, label: "Aim farther ahead", keys: "right" },
+  Command { id: :nudge, label: "Nudge the pool", keys: "down" },
+  Command { id: :shade, label: "Bring the nearest cloud", keys: "up" },
+  Command { id: :helper, label: "Let the helper play", keys: "h" },
+  Command { id: :pause, label: "Pause", keys: "p" },
+  Command { id: :new_morning, label: "New morning", keys: "n" },
+  Command { id: :help, label: "How to play", keys: "?" },
+]
+
+pub fn run(id: Action) {
+  match id {
+    :aim_left => game.move_aim(-1)
+    :aim_right => game.move_aim(1)
+    :nudge => game.tap_at_aim(:fields)
+    :shade => game.tap_at_aim(:sky)
+    :helper => game.toggle_helper()
+    :pause => game.toggle_pause()
+    :new_morning => game.start_new_morning()
+    :help => game.show_help(true)
+  }
+}
+
+pub view Help() {
+  <dialog.Dialog aria-label="How to play" class="help" on.close={game.show_help(false)}>
+    <h2 tabindex="-1" autofocus>"Never Quite Landing"</h2>
+    <p>
+      "Keep one paper glider aloft from morning to dusk. You can't touch it, but only the ground and its sunlight."
+    </p>
+    <ul>
+      <li>
+        <strong>"Sun fills the pools. "</strong>
+        "Roofs and plowed fields are quick, and meadows are slow. Woods and ponds save their warmth for the evening."
+      </li>
+      <li>
+        <strong>"Tap a pool to send it up. "</strong>
+        "The fuller it is, the stronger its plume. The higher the glider is, the sooner you need to tap. Air sinks beside every plume."
+      </li>
+      <li>
+        <strong>"Drag the clouds. "</strong>
+        "A full pool trembles and breaks loose by itself, unless it's in shade. Uncover the dark fields ahead, and shade those that would go too soon."
+      </li>
+    </ul>
+    <shortcuts.Sheet commands={all}/>
+    <footer>
+      <button class="primary" on.click={game.show_help(false)}>"Back to the sky"</button>
+    </footer>
+  </dialog.Dialog>
+}

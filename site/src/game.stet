@@ -1,0 +1,153 @@
+// The page's state, and the loop that steps the world 60 times a second and draws it on each frame.
+import browser
+import gpu
+import graphics
+import router
+import shading { Vec2 }
+import widgets/toasts
+import ./coach { Lesson }
+import ./draw/marks { Mark }
+import ./draw/scene { Scene }
+import ./draw/view { View }
+import ./hand { Hand, Reach }
+import ./report { News, Report }
+import ./sim/helper { Helper }
+import ./sim/world { Touch, World, tick_seconds }
+
+// The figures are brought up to date this often, which is as fast as anyone can read them.
+const ticks_per_report = 12
+
+pub var has_gpu: Bool? = none
+pub var latest: Report? = none
+pub var is_paused = false
+pub var shows_help = false
+pub var lesson = Lesson.nudging
+pub var stand_in: Helper? = none
+
+var screen: HTMLCanvasElement? = none
+var last_view: View? = none
+var hand = Hand()
+
+// The seed that the land is laid out from. An address such as /?country=11 chooses the first one.
+var country = router.query("country")?.to_int() else Random.below(1_000_000)
+
+pub fn draw_on(canvas: HTMLCanvasElement) { @screen = canvas }
+
+pub fn press(at: Vec2) { @hand.put_down(at) }
+
+pub fn drag(at: Vec2) { @hand.move(at) }
+
+pub fn lift() { @hand.lift() }
+
+pub fn move_aim(steps: Int) { @hand.move_aim(steps) }
+
+pub fn tap_at_aim(reach: Reach) {
+  if @last_view is some(view) { @hand.tap_at_aim(reach, view) }
+}
+
+pub fn toggle_helper() {
+  @stand_in = if @stand_in is none { Helper() } else { none }
+}
+
+pub fn show_help(is_shown: Bool) { @shows_help = is_shown }
+
+pub fn toggle_pause() { @is_paused = not @is_paused }
+
+pub fn start_new_morning() {
+  @country = Random.below(1_000_000)
+  @is_paused = false
+}
+
+// A browser may take its GPU away, as after a long sleep, and then have none for a while.
+task find_gpu {
+  loop {
+    @has_gpu = await gpu.start()
+    if @has_gpu == true {
+      await gpu.lost()
+      @has_gpu = none
+    }
+
+    await sleep(2s)
+  }
+}
+
+// The world isn't on the GPU, so if that's lost the flight waits, and only the Scene is made again.
+task play {
+  run while @screen is some(canvas)
+  restart on @country
+
+  var world = World(@country)
+  @latest = Report.of(world)
+  loop {
+    _ = await Window.next_frame()
+    if @has_gpu == true { await play_while_there_is_a_gpu(edit world, canvas) }
+  }
+}
+
+fn play_while_there_is_a_gpu(edit world: World, canvas: HTMLCanvasElement) {
+  var scene = Scene(world)
+  var last_frame: F64? = none, unspent = tick_seconds / 4.0
+  loop {
+    now = await Window.next_frame()
+    if @has_gpu != true { return }
+
+    // Ticks are all the same length. A hidden tab gets no frames, so the gap is limited.
+    seconds = if @is_paused or @shows_help { 0.0 } else { (now - (last_frame else now)) / 1000.0 }
+    unspent = min(unspent + seconds, 6.25 * tick_seconds)
+    last_frame = now
+    graphics.resize_to_display(canvas, most_pixels: 3_000_000)
+    while unspent >= tick_seconds {
+      tick(edit world, edit scene, view_of(world, canvas))
+      unspent -= tick_seconds
+    }
+
+    view = view_of(world, canvas)
+    @last_view = view
+    scene.draw(world, view, hints(world, view), canvas)
+  }
+}
+
+fn view_of(world: World, canvas: HTMLCanvasElement) -> View {
+  View.of(world, F32(max(canvas.width, 1)), F32(max(canvas.height, 1)))
+}
+
+// Until the lessons are over, rings close in on a pool when it's time to nudge it.
+fn hints(world: World, view: View) -> List<Mark> {
+  var shown = List<Mark>()
+  if @hand.aimed_at(view) is some(spot) { shown.push(marks.aim(spot)) }
+  if @lesson != :finished
+      and world.flight.is_aloft(world.ticks)
+      and helper.pool_to_nudge(world) is some(x) {
+    shown.append(marks.beacon(F32(x), view.time))
+  }
+
+  shown
+}
+
+// The player's own touch comes before the helper's.
+fn next_touch(world: World, view: View) -> Touch? {
+  if @hand.next_touch(view) is some(touch) {
+    @lesson = @lesson.after(touch)
+    return touch
+  }
+
+  if edit @stand_in is some(playing) { playing.next_touch(world) } else { none }
+}
+
+fn tick(edit world: World, edit scene: Scene, view: View) {
+  touch = next_touch(world, view)
+  world.touch(touch)
+  world.step()
+  scene.step(world, touch)
+  if world.ticks % ticks_per_report == 0 { @latest = Report.of(world) }
+  if report.news(world) is some(news) { announce(news) }
+}
+
+action announce(news: News) {
+  overlap if running
+
+  match news {
+    :dusk(text) => toasts.show(text, kind: :success, duration: 12s)
+    :landing(text) => if await toasts.show_with_button(text, "Start again") { start_new_morning() }
+  }
+}

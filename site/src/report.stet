@@ -1,0 +1,67 @@
+// What the page says about the world, in words and figures.
+import ./rules/glider
+import ./rules/heat { Account }
+import ./sim/day
+import ./sim/flight { Flight }
+import ./sim/land
+import ./sim/world { World }
+
+pub table Trend | label: Str {
+  waiting       | "Ready"
+  climbing      | "Climbing"
+  gliding       | "Gliding"
+  sinking       | "Sinking air"
+  landed        | "Landed"
+}
+
+// `day_percent` is how much of the way from morning to dusk has gone.
+pub data Report {
+  clock: Text,
+  day_percent: Int,
+  meters_up: Int,
+  meters_flown: Int,
+  trend: Trend,
+  heat: Account,
+}
+
+pub fn Report.of(world: World) -> Report {
+  hour = world.hour()
+  Report {
+    clock: day.clock(hour),
+    day_percent: (
+      (hour - day.morning_hour) / (day.dusk_hour - day.morning_hour) * 100.0
+    ).to_int_clamped(0, 100),
+    meters_up: world.flight.meters_up(),
+    meters_flown: world.flight.meters_flown(),
+    trend: trend_of(world.flight, world.ticks),
+    heat: world.heat.account().in_degrees(),
+  }
+}
+
+fn trend_of(flight: Flight, now: Int) -> Trend {
+  if flight.glider.has_landed() { return :landed }
+  if not flight.is_aloft(now) { return :waiting }
+  if flight.glider.lift > glider.sink { return :climbing }
+  if flight.glider.lift < -glider.sink / 2 { :sinking } else { :gliding }
+}
+
+pub fn distance(meters: Int) -> Text {
+  if meters < 1000 { "{meters} m" } else { "{meters / 1000}.{(meters % 1000 / 10).zero_pad(2)} km" }
+}
+
+pub type News = dusk(Text) | landing(Text)
+
+// What there is to tell of the tick that has just ended.
+pub fn news(world: World) -> News? {
+  flight = world.flight
+  flown = distance(flight.meters_flown())
+  has_lasted = flight.has_lasted_the_day(world.ticks)
+  if has_lasted and not flight.has_lasted_the_day(world.ticks - 1) {
+    return :dusk("Dusk, and still aloft! One glider, all day, and {flown} of country.")
+  }
+
+  if flight.landed_at != world.ticks - 1 { return none }
+  place = world.ground.fields[land.plot_at(flight.x())].cover.place
+  verb = if has_lasted { "At rest at last" } else { "Down" }
+  :landing("{verb} in {place} at {day.clock(world.hour())}, after {flown}.")
+}

@@ -1,0 +1,53 @@
+import ./sim/helper { Helper }
+import ./sim/world { run_for }
+
+expect [0, 999, 1000, 3057].map(distance) == ["0 m", "999 m", "1.00 km", "3.05 km"]
+
+test "the report follows the glider from the balloon into the first plume" {
+  var world = World(11)
+  expect Report.of(world) is Report {
+    clock: "7:50",
+    day_percent: 0,
+    meters_up: 160,
+    meters_flown: 0,
+    trend: :waiting,
+    ..,
+  }
+
+  run_for(edit world, 4)
+  expect Report.of(world) is Report { clock: "8:00", day_percent: 1, trend: :gliding, .. }
+
+  var seen = Set<Trend>()
+  for _ in 0..15 * 60 {
+    before = world.flight.glider.height
+    world.step()
+    trend = Report.of(world).trend
+    expect (trend == :climbing) == (world.flight.glider.height > before)
+    seen.add(trend)
+  }
+
+  expect seen.has(:climbing) and seen.has(:gliding)
+}
+
+// All the news from morning until the first glider is replaced or the night is half gone.
+fn news_of(take world: World, take player: Helper?) -> List<News> {
+  var told = List<News>()
+  while world.fallen is none and world.ticks < day.ticks_per_day - 5 * 60 {
+    if edit player is some(helper) { world.touch(helper.next_touch(world)) }
+    world.step()
+    if news(world) is some(item) { told.push(item) }
+  }
+
+  told
+}
+
+test "an early landing is told once" {
+  set_time_limit(2m)
+  expect news_of(World(11), none) is [:landing(text)] and text.starts_with("Down in ")
+}
+
+test "a flight that lasts the day is told of at dusk, and again when it comes to rest" {
+  set_time_limit(5m)
+  expect news_of(World(11), Helper()) is [:dusk(_), :landing(text)]
+    and text.starts_with("At rest at last in ")
+}
