@@ -16,6 +16,7 @@ const timetable: [(F64, F64); _] = [
 ]
 
 pub const dawn_ticks = 14 * ticks_per_second
+pub const ticks_per_hour = 20 * ticks_per_second
 pub const ticks_to_dusk = 240 * ticks_per_second
 pub const ticks_per_day = 290 * ticks_per_second
 
@@ -32,7 +33,7 @@ pub fn hour_at(ticks: Int) -> F64 {
 // How many times faster than by day the clock is running.
 pub fn pace(ticks: Int) -> F64 {
   hours = hour_at(ticks + 1) - hour_at(ticks)
-  (if hours < 0.0 { hours + 24.0 } else { hours }) * F64(ticks_to_dusk) / (dusk_hour - morning_hour)
+  (if hours < 0.0 { hours + 24.0 } else { hours }) * F64(ticks_per_hour)
 }
 
 pub fn is_past_dusk(ticks: Int) -> Bool { ticks.floor_mod(ticks_per_day) >= ticks_to_dusk }

@@ -56,7 +56,10 @@ pub fn Flight.meters_flown(self) -> Int {
   max(@glider.x - @balloon_x * glider.per_cell, 0) * grid.meters_per_cell / glider.per_cell
 }
 
-// Whether this one glider was thrown in the morning, and was still aloft at dusk.
+// Whether this one glider was thrown in the morning, and was still aloft at dusk. The throw can be
+// a little late, since the last day's glider may have stayed up until dawn.
 pub fn Flight.has_lasted_the_day(self, now: Int) -> Bool {
-  @thrown_at % day.ticks_per_day == 0 and (@landed_at else now) >= @thrown_at + day.ticks_to_dusk
+  lateness = @thrown_at % day.ticks_per_day
+  lateness < day.ticks_per_hour
+    and (@landed_at else now) >= @thrown_at - lateness + day.ticks_to_dusk
 }

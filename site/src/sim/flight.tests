@@ -33,6 +33,8 @@ test "after a landing late in the day, the next is thrown exactly at morning" {
 test "only a flight that spans morning to dusk has lasted the day" {
   expect Flight(0, 0).has_lasted_the_day(day.ticks_to_dusk)
   expect not Flight(0, 0).has_lasted_the_day(day.ticks_to_dusk - 1)
-  expect not Flight(0, 600).has_lasted_the_day(day.ticks_to_dusk + 600)
+  expect Flight(0, day.ticks_per_day + 600)
+    .has_lasted_the_day(day.ticks_per_day + day.ticks_to_dusk)
+  expect not Flight(0, 1200).has_lasted_the_day(day.ticks_to_dusk + 1200)
   expect not glide(0, 3000).has_lasted_the_day(day.ticks_to_dusk)
 }
