@@ -1,4 +1,9 @@
 import test_tabs { BrowserTab, TestColor, becomes_true, css, open_blank_tab, wait }
+import ./draw/birds { Flock }
+import ./draw/fields
+import ./draw/fireflies
+import ./draw/sky
+import ./draw/view { View }
 import ./rules/grid
 import ./sim/land { Cover }
 import ./sim/world { World, run_for }
@@ -56,8 +61,8 @@ fn is_white(color: TestColor) -> Bool { min(color.r, min(color.g, color.b)) > 20
 test "the first screen has a blue sky, green hills, and each field where the world has it" {
   set_time_limit(3m)
   visit = Visit()
-  (sky, hill) = (visit.color(70.0, 37.0), visit.color(70.0, 4.0))
-  expect sky.b > sky.g > sky.r
+  (blue, hill) = (visit.color(70.0, 37.0), visit.color(70.0, 4.0))
+  expect blue.b > blue.g > blue.r
   expect hill.g > hill.b and hill.g > hill.r
 
   plowed = visit.color(visit.middle_of(:plowed), -6.0)
@@ -257,4 +262,38 @@ test "with Watch on, the helper keeps the glider up where it would have landed" 
 
   wait(2s)
   expect visit.figures()[1] != "0 m" and visit.tab.count(css(".toast")) == 0
+}
+
+test "swifts wheel in the sky by day" {
+  set_time_limit(3m)
+  visit = Visit()
+  var world = World(11), flock = Flock(world)
+  for _ in 0..60 {
+    world.step()
+    flock.step(world, 1.0 / 60.0)
+  }
+
+  // The page may be a few ticks ahead, so this looks along a line through each bird.
+  expect flock.birds.any(bird => any k in 0..8 {
+    brightness(visit.color(F64(bird.at.x), F64(bird.at.y) - 0.6 + F64(k) * 0.15)) < 200
+  })
+}
+
+test "at night the sky is dark, the moon is up, and fireflies glow" {
+  set_time_limit(10m)
+  var visit = Visit()
+  visit.pass(264)
+  expect visit.figures()[0] == "23:50"
+  expect brightness(visit.tab.color_at(css("canvas"), 900.0, 300.0)) < 200
+
+  view = View.of(visit.twin, 1000, 740)
+  moon = sky.moon_at(view)
+  expect is_white(visit.color(F64(moon.x) - 1.8, F64(moon.y) - 0.6))
+
+  flies = fireflies.over(fields.in_view(visit.twin, view), view)
+  expect flies.filter(fly => fly.brightness > 0.9 and view.shows(fly.at.x, -2)).any(fly => {
+    (left, top) = (F64(fly.at.x - view.corner.x) * 10.0, 570.0 - F64(fly.at.y) * 10.0)
+    glow = visit.tab.color_at(css("canvas"), left, top)
+    glow.g > 200 and glow.g > glow.b + 40
+  })
 }

@@ -15,7 +15,7 @@ const plaster = srgb(0xf6ecd6)
 const tile = srgb(0xc4502f)
 const slate = srgb(0x4c5468)
 const straw = srgb(0xf3d27a)
-const lamplight = rgb(1.6, 0.95, 0.3)
+const lamplight = rgb(1, 0.7, 0.12)
 
 // One pixel of a prop. `at` is in the prop's own square, and `color` is scaled by its alpha.
 data Collage { view: View, at: Vec2, size: F32, luck: F32, color: Rgba = transparent }
@@ -78,7 +78,7 @@ fn Collage.poplar(edit self) {
 
 // Windows light up one after another as night comes.
 fn Collage.window(edit self, center: Vec2, half_size: Vec2) {
-  is_lit = smoothstep(0.05, 0.12, @view.light.night - @luck * 0.18)
+  is_lit = smoothstep(0.05, 0.12, @view.light.night - @luck * 0.12)
   @paste_glowing(box(@at, center, half_size), @view.lit(slate).mix(lamplight, is_lit))
 }
 

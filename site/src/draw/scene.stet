@@ -7,9 +7,11 @@ import shading { black, vec2 }
 import ../sim/world { Touch, World }
 import ./air_map { AirMap }
 import ./balloon { Balloon }
+import ./birds { Flock }
 import ./cutouts
 import ./dart { Pose }
 import ./fields
+import ./fireflies
 import ./marks { Mark, Trace }
 import ./props
 import ./shade { Cloud }
@@ -25,19 +27,26 @@ const ripple_seconds: F32 = 0.8
 pub type Scene {
   air: AirMap,
   streaks: Streaks,
+  flock: Flock,
   pose: Pose,
   trail: List<Trace> = [],
   ripples: List<Trace> = [],
 }
 
 pub fn Scene.new(world: World) -> Scene {
-  Scene { air: AirMap(world.air), streaks: Streaks(), pose: Pose.of(world.flight) }
+  Scene {
+    air: AirMap(world.air),
+    streaks: Streaks(),
+    flock: Flock(world),
+    pose: Pose.of(world.flight),
+  }
 }
 
 // Call this after each of the world's ticks, with the touch that it had.
 pub fn Scene.step(edit self, world: World, touch: Touch?) {
   if world.air_lag() == 0.0 { @air.update(world.air) }
   @streaks.step(@air, tick_seconds)
+  @flock.step(world, tick_seconds)
   @pose.follow(Pose.of(world.flight), tick_seconds)
 
   marks.grow_older(edit @trail, tick_seconds / trail_seconds)
@@ -62,6 +71,7 @@ pub fn Scene.draw(self, world: World, view: View, hints: [Mark], canvas: HTMLCan
     draw_foreground(edit pass, view)
     @draw_air(edit pass, view, F32(world.air_lag()))
     draw_clouds(edit pass, view, clouds)
+    @draw_wildlife(edit pass, view, world)
     draw_marks(edit pass, view, @marks(world) + hints)
     @draw_flights(edit pass, view, world)
   })
@@ -137,6 +147,21 @@ fn draw_clouds(edit pass: g.RenderPass, view: View, clouds: gpu.Buffer<Cloud>) {
     :alpha,
     cloud => cloud.quad(view),
     (pixel, cloud) => cloud.color_at(view, pixel.position_2d()),
+  )
+}
+
+fn Scene.draw_wildlife(self, edit pass: g.RenderPass, view: View, world: World) {
+  pass.draw_quads(
+    gpu.Buffer.of(@flock.birds),
+    :alpha,
+    bird => bird.quad(),
+    (pixel, bird) => bird.color_at(view, pixel.position_2d()),
+  )
+  pass.draw_quads(
+    gpu.Buffer.of(fireflies.over(fields.in_view(world, view), view)),
+    :add,
+    fly => fly.quad(),
+    (pixel, fly) => fly.color_at(pixel.position_2d()),
   )
 }
 

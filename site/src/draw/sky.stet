@@ -27,8 +27,10 @@ pub fn gradient(view: View, height: F32) -> Rgb {
 fn open_sky(view: View, at: Vec2) -> Rgb {
   // Very far things stay where they are in the window.
   far = at - vec2(view.middle(), 0)
-  streaks = noise(vec2(far.x * 0.02 + view.time * 0.01, far.y * 0.3 + noise(far * 0.05) * 2))
-  cirrus = smoothstep(0.6, 1, streaks) * smoothstep(0.3, 0.8, noise(far * 0.03 + vec2(7, 3))) * 0.25
+  drawn_out =
+    vec2(far.x * 0.025 + view.time * 0.01, (far.y - far.x * 0.08) * 0.25 + noise(far * 0.05) * 2)
+  streaks = noise(drawn_out) * 0.65 + noise(drawn_out * vec2(2.7, 4.3)) * 0.35
+  cirrus = smoothstep(0.5, 1, streaks).powi(2) * 0.3
   sky = gradient(view, at.y).mix(view.light.low_sky, cirrus) + stars(view, far)
   with_moon(view, at, with_sun(view, at, sky))
 }
@@ -41,8 +43,10 @@ fn with_sun(view: View, at: Vec2, sky: Rgb) -> Rgb {
   sky.mix(color, max(halo, view.cover(outside)))
 }
 
+pub fn moon_at(view: View) -> Vec2 { view.orbit(view.sun_angle - pi) * vec2(1, 0.55) + vec2(0, 2) }
+
 fn with_moon(view: View, at: Vec2, sky: Rgb) -> Rgb {
-  moon = view.orbit(view.sun_angle - pi) * vec2(1, 0.6) + vec2(0, 4)
+  moon = moon_at(view)
   crescent = max(circle(at, moon, 2.6), -circle(at, moon + vec2(1.2, 0.7), 2.3))
   halo = exp(-(at - moon).length() / 4) * 0.1
   sky.mix(rgb(0.9, 0.92, 0.8), max(halo, view.cover(crescent)) * view.light.night)

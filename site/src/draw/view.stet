@@ -44,7 +44,7 @@ pub fn View.shows(self, x: F32, margin: F32) -> Bool {
 
 // Where a body is that has gone this far round the sky. The glider flies toward the sunset.
 pub fn View.orbit(self, angle: F32) -> Vec2 {
-  vec2(@middle(), 9) + direction(angle) * vec2(@size.x * -0.42, 64)
+  vec2(@middle(), 12) + direction(angle) * vec2(@size.x * -0.42, 64)
 }
 
 // The place in the picture for a point of the window, which runs from (0, 0) to (1, 1).

@@ -12,6 +12,7 @@ const mist = srgb(0xb8f4f4)
 const cream = srgb(0xfdffd8)
 const butter = srgb(0xffec94)
 const amber = srgb(0xffbc52)
+const ember = srgb(0xffd8a0)
 const sinking_blue = srgb(0x1c3c96)
 
 // The outermost layer begins at this many degrees.
@@ -34,7 +35,7 @@ fn tissue(view: View, layers: F32, blur: F32) -> Rgba {
 
 // Warm air keeps some color of its own after dark, like an ember.
 pub fn glowing(view: View, color: Rgb) -> Rgb {
-  view.lit(color).mix(color * butter, 0.3 * view.light.night + 0.1)
+  view.lit(color).mix(color * ember, min(0.15 + view.light.night * 2.5, 0.9))
 }
 
 pub fn sky_quad(view: View) -> Quad {
