@@ -33,6 +33,7 @@ canvas { display: block; width: 100%; height: 100%; cursor: pointer; touch-actio
 .panel progress { width: 4rem; height: 0.3rem; vertical-align: middle; }
 
 .figures > div { width: 5.9rem; }
+.figures .flown { width: 7.5rem; }
 .figures dd { font: clamp(1rem, 3.2vh, 1.45rem) / 1.2 var(--font-heading); }
 .trend-climbing :is(dt, dd) { color: #ffd873; }
 .trend-sinking :is(dt, dd) { color: #9cc4ff; }

@@ -199,14 +199,17 @@ test "pausing stops the flight, and a new morning starts another" {
   expect visit.figures()[2] != "0 m"
 }
 
-test "a landing is announced, with a way to start again" {
+test "a landing is announced, with a way to start again, and the best flight is kept" {
   set_time_limit(5m)
   visit = Visit()
   visit.tab.set_gpu_drawing(false)
   expect becomes_true(2m, () => visit.tab.is_visible("Landed"))
   expect visit.tab.has_text(css(".toast"), "Down in ") and visit.figures()[1] == "0 m"
+  flown = visit.figures()[2]
   visit.tab.click("Start again")
   expect visit.figures() == ["7:50", "160 m", "0 m"]
+  visit.tab.reload()
+  expect becomes_true(1s, () => visit.tab.is_visible("Flown (best {flown})"))
 }
 
 test "the flight waits while the GPU is lost, and then goes on" {
@@ -262,6 +265,11 @@ test "with Watch on, the helper keeps the glider up where it would have landed" 
 
   wait(2s)
   expect visit.figures()[1] != "0 m" and visit.tab.count(css(".toast")) == 0
+
+  // A flight that had help sets no record, even if the helper has left by the time that it lands.
+  visit.tab.click("Watch")
+  expect becomes_true(4m, () => visit.tab.is_visible("Landed"))
+  expect visit.tab.texts(css(".flown dt")) == ["Flown"]
 }
 
 test "swifts wheel in the sky by day" {

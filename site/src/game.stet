@@ -5,6 +5,7 @@ import graphics
 import router
 import shading { Vec2 }
 import widgets/toasts
+import ./best
 import ./coach { Lesson }
 import ./draw/marks { Mark }
 import ./draw/scene { Scene }
@@ -131,7 +132,12 @@ fn next_touch(world: World, view: View) -> Touch? {
     return touch
   }
 
-  if edit @stand_in is some(playing) { playing.next_touch(world) } else { none }
+  if edit @stand_in is some(playing) and playing.next_touch(world) is some(touch) {
+    best.note_help()
+    return touch
+  }
+
+  none
 }
 
 fn tick(edit world: World, edit scene: Scene, view: View) {
@@ -140,7 +146,11 @@ fn tick(edit world: World, edit scene: Scene, view: View) {
   world.step()
   scene.step(world, touch)
   if world.ticks % ticks_per_report == 0 { @latest = Report.of(world) }
-  if report.news(world) is some(news) { announce(news) }
+  if world.ticks == world.flight.thrown_at { best.note_new_flight() }
+  if report.news(world) is some(news) {
+    best.note_distance(world.flight.meters_flown())
+    announce(news)
+  }
 }
 
 action announce(news: News) {

@@ -1,5 +1,6 @@
 // The figures and buttons that lie over the foreground hedge.
 import icons { Icon }
+import ./best
 import ./game
 import ./report { Report }
 import ./rules/heat { Account }
@@ -59,7 +60,9 @@ view Figures(latest: Report) {
       <dd>"{latest.meters_up} m"</dd>
     </div>
     <div class="flown">
-      <dt>"Flown"</dt>
+      <dt>
+        if best.meters > 0 { "Flown (best {report.distance(best.meters)})" } else { "Flown" }
+      </dt>
       <dd>{report.distance(latest.meters_flown)}</dd>
     </div>
   </dl>
