@@ -30,7 +30,7 @@ canvas { display: block; width: 100%; height: 100%; cursor: pointer; touch-actio
 .panel dl { display: flex; gap: 0; margin: 0; font-variant-numeric: tabular-nums; white-space: nowrap; }
 .panel dt { height: 1rem; font-size: 0.72rem; line-height: 1rem; color: #b5cdb4; }
 .panel dd { margin: 0; }
-.panel progress { width: 4rem; height: 0.3rem; vertical-align: middle; }
+.panel progress { width: 4rem; height: 0.3rem; vertical-align: middle; background: #ffffff38; }
 
 .figures > div { width: 5.9rem; }
 .figures .flown { width: 7.5rem; }
@@ -67,3 +67,6 @@ canvas { display: block; width: 100%; height: 100%; cursor: pointer; touch-actio
 .help { width: min(38rem, 92vw); max-width: none; }
 .help h2 { font: italic 1.8rem var(--font-heading); outline: none; }
 .help li + li { margin-top: 0.4rem; }
+
+/* An upright window has room for the advice above the clouds. */
+@media (max-aspect-ratio: 3 / 4) { .advice { inset: 6vh 5vw auto; width: auto; text-align: center; } }

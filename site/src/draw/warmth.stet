@@ -9,6 +9,7 @@ import ./fields { Patch }
 import ./view { View }
 
 const mist = srgb(0xb8f4f4)
+const evening_mist = srgb(0xffa0c8)
 const cream = srgb(0xfdffd8)
 const butter = srgb(0xffec94)
 const amber = srgb(0xffbc52)
@@ -25,6 +26,7 @@ fn tissue(view: View, layers: F32, blur: F32) -> Rgba {
   part = fract(layers)
   stepped = floor(layers) + smoothstep(0, blur * 1.5, part) * 0.55 + part * 0.45
   color = mist
+    .mix(evening_mist, saturate(view.light.night * 3))
     .mix(cream, smoothstep(1.5, 4.5, stepped))
     .mix(butter, smoothstep(4, 6, stepped))
     .mix(amber, smoothstep(6, 8.5, stepped))
