@@ -77,7 +77,7 @@ fn rise_at(wind: Wind, x: Int, height: Size) -> Int {
   )
 }
 
-spec fn strongest_rise_near(wind: Wind, x: Int, height: Size) -> Int {
+pub spec fn strongest_rise_near(wind: Wind, x: Int, height: Size) -> Int {
   (left, right) = columns_around(x)
   (below, above) = levels_around(height)
   max(

@@ -1,4 +1,5 @@
 // The whole world, which goes forward one tick at a time. Nothing here knows how it's drawn.
+import ../rules/glider
 import ../rules/grid { ticks_per_second }
 import ../rules/heat { Heat }
 import ./air { Air }
@@ -73,6 +74,13 @@ pub fn World.touch(edit self, touch: Touch?) {
 }
 
 pub fn World.step(edit self) {
+  // Until the glider lands, the only thing that can raise it is this world's wind.
+  spec before = old @flight.glider
+  claim if (old @flight).landed_at is none and @flight.glider.height > before.height {
+    glider.strongest_rise_near(old @air.wind, before.x, before.height)
+      > @flight.glider.height - before.height
+  }
+
   @clouds.drift(tick_seconds)
   @flight.step(@air.wind, @ticks)
   @focus += (@flight.x() - @focus) * 0.8 * tick_seconds
