@@ -1,5 +1,5 @@
 // A helper that plays the game, so that a person can watch how it's done. It has only a player's
-// touches, makes about one a second, and looks no farther ahead than a window shows.
+// touches, makes about one a second, and looks no farther ahead than a wide window shows.
 import ../rules/glider
 import ../rules/wind
 import ./ground { Field }
