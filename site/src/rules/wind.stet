@@ -54,10 +54,10 @@ pub proof fn rising_air_draws_air_down(wind: Wind, rising: Column, level: Level)
     any other in 0..columns { wind.up(other, level) < 0 }
   }
 
+  // If none sank, the stream would only grow along the level, and couldn't meet itself again.
   if every other in 0..columns { wind.up(other, level) >= 0 } {
     stream_only_grows(wind, level, 0, rising)
     if rising < columns - 1 { stream_only_grows(wind, level, rising + 1, columns - 1) }
-    prove wind.up(columns - 1, level) >= 0
   }
 }
 
@@ -66,8 +66,5 @@ proof fn stream_only_grows(wind: Wind, level: Level, from: Column, to: Column) {
   require every column in 0..columns { wind.up(column, level) >= 0 }
   claim wind.stream(from, level) <= wind.stream(to, level)
 
-  if from < to {
-    stream_only_grows(wind, level, from, to - 1)
-    prove wind.up(to - 1, level) >= 0
-  }
+  if from < to { stream_only_grows(wind, level, from, to - 1) }
 }
