@@ -305,3 +305,16 @@ test "at night the sky is dark, the moon is up, and fireflies glow" {
     glow.g > 200 and glow.g > glow.b + 40
   })
 }
+
+test "a finger keeps hold of its cloud when another finger lifts" {
+  set_time_limit(3m)
+  var visit = Visit()
+  visit.tab.finger_down(css("canvas"), 100.0, 620.0, finger: 1)
+  visit.tab.finger_down(css("canvas"), 700.0, 60.0, finger: 2)
+  visit.tab.finger_up(finger: 1)
+  visit.pass(1)
+  visit.tab.finger_move(css("canvas"), 560.0, 60.0, finger: 2)
+  expect not is_white(visit.tab.color_at(css("canvas"), 560.0, 52.0))
+  visit.pass(1)
+  expect is_white(visit.tab.color_at(css("canvas"), 560.0, 52.0))
+}
