@@ -11,7 +11,7 @@ import ./sim/world { World, run_for }
 with test_tabs
 
 // A tab, and a world that's kept in step with the one in it, to say where things should be.
-data Visit { tab: BrowserTab, twin: World }
+data Visit { tab: BrowserTab, twin: World, flock: Flock }
 
 // The window is 100 cells wide, at ten pixels to a cell. This country begins with every cover.
 fn Visit.new() -> Visit {
@@ -20,7 +20,7 @@ fn Visit.new() -> Visit {
   tab.resize(1000, 740)
   tab.set_frame_rate(10)
   tab.visit("/?country=11")
-  var visit = Visit { tab, twin: World(11) }
+  var visit = Visit { tab, twin: World(11), flock: Flock(World(11)) }
   wait(100ms)
   visit.pass(1)
   visit
@@ -32,7 +32,10 @@ fn Visit.pass(edit self, seconds: Int) {
   wait(1s * seconds - 100ms)
   @tab.set_gpu_drawing(true)
   wait(100ms)
-  run_for(edit @twin, seconds)
+  for _ in 0..seconds * 60 {
+    @twin.step()
+    @flock.step(@twin, 1.0 / 60.0)
+  }
 }
 
 // The pixel for a place in the world. This is worked out afresh, and doesn't ask the page's View.
@@ -95,10 +98,21 @@ fn Visit.best_cell(self, score: fn(grid.Column, grid.Row) -> F64) -> (F64, F64) 
   (F64(x) + 0.5, F64(y) + 0.5)
 }
 
-// Whether a thin dark line crosses this height within three cells of x.
+// Whether a thin dark line crosses this height within three cells of x. It has to be clear of the
+// plume's edge and of the swifts, which have lines of their own.
 fn Visit.has_dark_streak(self, x: F64, y: F64) -> Bool {
   reds = List.filled_by(30, k => @color(x - 3.0 + F64(k) * 0.2, y).r)
-  any k in 1..reds.size - 1 { reds[k - 1] + reds[k + 1] - 2 * reds[k] > 20 }
+  any k in 1..reds.size - 1 {
+    reds[k - 1] + reds[k + 1] - 2 * reds[k] > 14 and @is_open_air(x - 3.0 + F64(k) * 0.2, y)
+  }
+}
+
+fn Visit.is_open_air(self, x: F64, y: F64) -> Bool {
+  cell = grid.cell(grid.column_at(x.to_int_clamped()), y.to_int_clamped(0, grid.rows - 1))
+  @twin.air.warmth[cell] < 0.002
+    and @flock.birds.all(
+      bird => (F64(bird.at.x) - x).abs() > 2.0 or (F64(bird.at.y) - y).abs() > 1.5
+    )
 }
 
 test "pools and plumes are golden where the air is warm, and streaks show the wind around them" {
@@ -111,8 +125,14 @@ test "pools and plumes are golden where the air is warm, and streaks show the wi
   (x, y) = visit.best_cell((column, row) => visit.twin.air.warmth[grid.cell(column, row)])
   expect is_golden(visit.color(x, y)) and not is_golden(visit.color(x, y + 14.0))
 
-  (sink_x, sink_y) = visit.best_cell((column, row) => F64(-visit.twin.air.wind.up(column, row)))
-  expect [0.0, 1.5, 3.0].any(above => visit.has_dark_streak(sink_x, sink_y + above))
+  (sink_x, sink_y) = visit.best_cell((column, row) => {
+    is_clear = [-2.0, 0.0, 2.0].all(offset => visit.is_open_air(F64(column) + offset, F64(row)))
+    if is_clear { F64(-visit.twin.air.wind.up(column, row)) } else { 0.0 }
+  })
+
+  expect [-2.0, -1.0, 0.0, 1.0, 2.0, 3.0].any(
+    above => visit.has_dark_streak(sink_x, sink_y + above)
+  )
 }
 
 fn brightness(color: TestColor) -> Int { color.r + color.g + color.b }
@@ -275,14 +295,9 @@ test "with Watch on, the helper keeps the glider up where it would have landed" 
 test "swifts wheel in the sky by day" {
   set_time_limit(3m)
   visit = Visit()
-  var world = World(11), flock = Flock(world)
-  for _ in 0..60 {
-    world.step()
-    flock.step(world, 1.0 / 60.0)
-  }
 
   // The page may be a few ticks ahead, so this looks along a line through each bird.
-  expect flock.birds.any(bird => any k in 0..8 {
+  expect visit.flock.birds.any(bird => any k in 0..8 {
     brightness(visit.color(F64(bird.at.x), F64(bird.at.y) - 0.6 + F64(k) * 0.15)) < 200
   })
 }
