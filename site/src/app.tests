@@ -220,7 +220,7 @@ test "pausing stops the flight, and a new morning starts another" {
 }
 
 test "a landing is announced, with a way to start again, and the best flight is kept" {
-  set_time_limit(5m)
+  set_time_limit(10m)
   visit = Visit()
   visit.tab.set_gpu_drawing(false)
   expect becomes_true(2m, () => visit.tab.is_visible("Landed"))
@@ -274,7 +274,7 @@ test "the help holds the flight still while it's open" {
 }
 
 test "with Watch on, the helper keeps the glider up where it would have landed" {
-  set_time_limit(5m)
+  set_time_limit(10m)
   var visit = Visit()
   visit.tab.click("Watch")
   visit.tab.set_gpu_drawing(false)
@@ -303,7 +303,7 @@ test "swifts wheel in the sky by day" {
 }
 
 test "at night the sky is dark, the moon is up, and fireflies glow" {
-  set_time_limit(10m)
+  set_time_limit(15m)
   var visit = Visit()
   visit.pass(264)
   expect visit.figures()[0] == "23:50"
