@@ -5,6 +5,7 @@ import ./draw/fireflies
 import ./draw/sky
 import ./draw/view { View }
 import ./rules/grid
+import ./rules/heat
 import ./sim/land { Cover }
 import ./sim/world { World, run_for }
 
@@ -202,6 +203,33 @@ test "the panel gives the time, height and distance, and an account of heat that
   heat = visit.tab.texts(css(".heat dd")).filter_map(text => text.replace(",", "").to_int())
   expect heat.size == 5 and heat[0] == heat[1..].sum() and heat.all(amount => amount > 0)
   expect (heat[3] - visit.twin.heat.account().air / 10_000).abs() < 10
+}
+
+test "each figure in the account of heat is what the world has in the place that it's named for" {
+  set_time_limit(3m)
+  var visit = Visit()
+  visit.pass(4)
+  expect visit.tab.texts(css(".heat dt")) == ["Sun's heat", "Soil", "Pools", "Air", "Sky"]
+  shown = visit.tab.texts(css(".heat dd")).filter_map(text => text.replace(",", "").to_int())
+
+  // The figures lag by a few ticks, so this finds the moment that they were taken at.
+  var then = World(11)
+  while then.heat.from_sun / 10_000 < shown[0] and then.ticks < visit.twin.ticks + 12 {
+    then.step()
+  }
+
+  expect (then.ticks - visit.twin.ticks).abs() < 24
+
+  var soil = 0, pools = 0, air = 0
+  for plot in 0..grid.plot_count {
+    soil += then.heat.held(heat.soil(plot))
+    pools += then.heat.held(heat.pool(plot))
+  }
+
+  for cell in 0..grid.cell_count { air += then.heat.held(heat.air(cell)) }
+  for k, held in [then.heat.from_sun, soil, pools, air, then.heat.to_sky] {
+    expect (shown[k] * 10_000 - held).abs() < 10_000
+  }
 }
 
 test "pausing stops the flight, and a new morning starts another" {

@@ -1,6 +1,6 @@
 // What the page says about the world, in words and figures.
 import ./rules/glider
-import ./rules/heat { Account }
+import ./rules/heat { Account, is_rounded }
 import ./sim/day
 import ./sim/flight { Flight }
 import ./sim/land
@@ -25,6 +25,13 @@ pub data Report {
 }
 
 pub fn Report.of(world: World) -> Report {
+  // Each figure of the sum is what this world has in that place, to the degree.
+  claim is_rounded(result.heat.sun, world.heat.from_sun)
+  claim is_rounded(result.heat.soil, world.heat.in_soil())
+  claim is_rounded(result.heat.pools, world.heat.in_pools())
+  claim is_rounded(result.heat.air, world.heat.in_air())
+  claim is_rounded(result.heat.sky, world.heat.to_sky)
+
   hour = world.hour()
   Report {
     clock: day.clock(hour),

@@ -21,6 +21,12 @@ pub fn soil(plot: Plot) -> Store { cell_count + plot }
 
 pub fn pool(plot: Plot) -> Store { cell_count + plot_count + plot }
 
+// No two places share a store, and each kind has a stretch of its own.
+pub proof fn each_place_has_its_own_store(cell: Cell, plot: Plot) {
+  claim air(cell) == air(0) + cell and soil(plot) == soil(0) + plot and pool(plot) == pool(0) + plot
+  claim air(cell) < soil(0) and soil(plot) < pool(0)
+}
+
 // Every unit that the sun has given is either in a store or has gone to the sky.
 pub type Heat { stores: List<Size>, pub readonly from_sun: Size, pub readonly to_sky: Size }
   where stores.size == store_count
@@ -31,6 +37,12 @@ pub fn Heat.new() -> Heat {
 }
 
 pub fn Heat.held(self, store: Store) -> Size { @stores[store] }
+
+pub spec fn Heat.in_air(self) -> Int { @stores[air(0)..air(0) + cell_count].sum() }
+
+pub spec fn Heat.in_soil(self) -> Int { @stores[soil(0)..soil(0) + plot_count].sum() }
+
+pub spec fn Heat.in_pools(self) -> Int { @stores[pool(0)..pool(0) + plot_count].sum() }
 
 // Sunlight warms only the soil.
 pub fn Heat.shine(edit self, plot: Plot, amount: Size) {
@@ -72,11 +84,18 @@ pub fn Heat.radiate(edit self, from: Store, amount: Size) {
 }
 
 // Where the sun's heat is now.
-pub data Account { sun: Int, soil: Int, pools: Int, air: Int, sky: Int }
+pub type Account {
+  pub readonly sun: Size,
+  pub readonly soil: Size,
+  pub readonly pools: Size,
+  pub readonly air: Size,
+  pub readonly sky: Size,
+}
+  claim @soil + @pools + @air + @sky == @sun
 
 pub fn Heat.account(self) -> Account {
   claim result.sun == @from_sun and result.sky == @to_sky
-  claim result.soil + result.pools + result.air + result.sky == result.sun
+  claim result.soil == @in_soil() and result.pools == @in_pools() and result.air == @in_air()
 
   Account {
     sun: @from_sun,
@@ -90,13 +109,20 @@ pub fn Heat.account(self) -> Account {
 // The same in units that a person can read. Rounding the running total, and not each part, keeps
 // the sum exact.
 pub fn Account.in_degrees(self) -> Account {
-  claim result.soil + result.pools + result.air + result.sky == result.sun
+  claim is_rounded(result.sun, @sun) and is_rounded(result.sky, @sky)
+  claim is_rounded(result.soil, @soil) and is_rounded(result.pools, @pools)
+  claim is_rounded(result.air, @air)
 
   soil = @soil / per_degree
   on_ground = (@soil + @pools) / per_degree
   below_sky = (@soil + @pools + @air) / per_degree
   sun = @sun / per_degree
   Account { sun, soil, pools: on_ground - soil, air: below_sky - on_ground, sky: sun - below_sky }
+}
+
+// Whether `degrees` is less than one degree away from this much heat.
+pub spec fn is_rounded(degrees: Int, heat: Int) -> Bool {
+  (degrees * per_degree - heat).abs() < per_degree
 }
 
 // No store can hold heat that the sun didn't give.
