@@ -25,6 +25,8 @@ pub type Glider {
 
 // The place is in cells.
 pub fn Glider.new(x: Int, height: Size) -> Glider {
+  claim result.x == x * per_cell and result.height == height * per_cell
+
   Glider { x: x * per_cell, height: height * per_cell }
 }
 
@@ -37,19 +39,18 @@ pub fn Glider.heading(self) -> F64 { F64(@turned) * tau / F64(circle_ticks) }
 
 // Flies for one tick.
 pub fn Glider.fly(edit self, wind: Wind) {
-  spec rise = rise_at(wind, old @x, old @height)
-
   // It always sinks through its own air, and once it's down it stays down.
-  claim if old @has_landed() {
-    identical(self, old self)
-  } else {
-    @height == max(old @height + rise - sink, 0)
-  }
+  claim if old @height == 0 { identical(self, old self) } else { @has_flown(old self, wind) }
 
   // It never gets height for nothing: some side of a cell beside it has to be carrying air upward
   // faster than the glider climbs.
   claim if @height > old @height {
     strongest_rise_near(wind, old @x, old @height) > @height - old @height
+  }
+
+  // Nor does it hang in the air. Where none is rising beside it, it comes down.
+  claim if strongest_rise_near(wind, old @x, old @height) <= 0 {
+    @height < old @height or @height == 0
   }
 
   if @has_landed() { return }
@@ -63,9 +64,21 @@ pub fn Glider.fly(edit self, wind: Wind) {
   @lift = lift
 }
 
+// Whether this is where one tick in that wind leaves the glider `before`. Its height has changed by
+// the air's rise less its sink, and it has gone no faster than its airspeed through that air.
+pub spec fn Glider.has_flown(self, before: Glider, wind: Wind) -> Bool {
+  rise = rise_at(wind, before.x, before.height)
+  drift =
+    wind.across(column_at(before.x.floor_div(per_cell)), min(before.height / per_cell, rows - 1))
+
+  @height == max(before.height + rise - sink, 0)
+    and @lift == rise
+    and (@x - before.x - drift).abs() <= airspeed
+}
+
 // How fast the air is rising at a place, blended from the four nearest flows.
 fn rise_at(wind: Wind, x: Int, height: Size) -> Int {
-  claim result <= strongest_rise_near(wind, x, height)
+  claim weakest_rise_near(wind, x, height) <= result <= strongest_rise_near(wind, x, height)
 
   (left, right) = columns_around(x)
   (below, above) = levels_around(height)
@@ -86,19 +99,41 @@ pub spec fn strongest_rise_near(wind: Wind, x: Int, height: Size) -> Int {
   )
 }
 
+pub spec fn weakest_rise_near(wind: Wind, x: Int, height: Size) -> Int {
+  (left, right) = columns_around(x)
+  (below, above) = levels_around(height)
+  min(
+    min(wind.up(left, below), wind.up(right, below)),
+    min(wind.up(left, above), wind.up(right, above)),
+  )
+}
+
 // A column's upward flow is measured at its middle.
 fn columns_around(x: Int) -> (Column, Column) {
+  // These are the columns that lie half a cell to each side.
+  claim result.0 == (x - per_cell / 2).floor_div(per_cell).floor_mod(grid.columns)
+  claim result.1 == (x + per_cell / 2).floor_div(per_cell).floor_mod(grid.columns)
+
   left = column_at((x - per_cell / 2).floor_div(per_cell))
   (left, grid.right_of(left))
 }
 
 fn levels_around(height: Size) -> (Level, Level) {
+  claim if height < rows * per_cell {
+    result.0 * per_cell <= height < result.1 * per_cell and result.1 == result.0 + 1
+  } else {
+    result == (rows, rows)
+  }
+
   (min(height / per_cell, rows), min(height / per_cell + 1, rows))
 }
 
 fn between(from: Flow, to: Flow, part: Int) -> Flow {
   require 0 <= part < per_cell
   claim min(from, to) <= result <= max(from, to)
+
+  // Each end counts by how near it is, to within one unit.
+  claim (result * per_cell - (from * (per_cell - part) + to * part)).abs() < per_cell
 
   from + (to - from) * part / per_cell
 }

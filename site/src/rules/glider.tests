@@ -1,3 +1,5 @@
+import random
+
 // The air rises at this speed through columns 0 to 99, and comes down in column 100.
 fn rising_at(speed: F64) -> Wind {
   var air = Wind.calm()
@@ -56,4 +58,46 @@ test "it lands, and no wind lifts it again" {
   expect glider.has_landed()
   glider.fly(rising_at(5.0))
   expect glider.has_landed()
+}
+
+// The blend worked out another way: every flow counts by how near it is, and not at all from a
+// whole cell away. The place is in cells.
+fn plain_rise(air: Wind, x: F64, height: F64) -> F64 {
+  var rise = 0.0
+  for column in -6..6 {
+    for level in 0..=rows {
+      sideways = max(1.0 - (F64(column) + 0.5 - x).abs(), 0.0)
+      upward = max(1.0 - (F64(level) - height).abs(), 0.0)
+      rise += F64(air.up(column.floor_mod(grid.columns), level)) * sideways * upward
+    }
+  }
+
+  rise
+}
+
+test "the rise at the glider is the plain blend, across the join and above the sky too" (
+  seed: u16,
+) {
+  var dice = random.new(seed), air = Wind.calm()
+  for column in -6..=6 {
+    for level in 0..=rows {
+      air.set_stream(column_at(column), level, dice.float() * 20.0)
+    }
+  }
+
+  for _ in 0..20 {
+    (x, height) = (dice.below(8 * per_cell) - 4 * per_cell, dice.below((rows + 2) * per_cell))
+    plain = plain_rise(air, F64(x) / F64(per_cell), F64(height) / F64(per_cell))
+    expect (F64(rise_at(air, x, height)) - plain).abs() < 2.0
+  }
+}
+
+test "a level wind carries it along, and doesn't hold it up" {
+  var air = Wind.calm()
+  for column in 0..grid.columns {
+    for level in 0..=rows { air.set_stream(column, level, F64(level) * -2.0) }
+  }
+
+  glider = after_a_second(air)
+  expect (glider.x, glider.height) == (154 * per_cell / 10, 19 * per_cell)
 }

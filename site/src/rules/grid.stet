@@ -21,15 +21,28 @@ pub const plot_width = 12
 
 pub type Plot = Int where 0 <= it < plot_count
 
-pub fn cell(column: Column, row: Row) -> Cell { row * columns + column }
+// The rules are worded with these four, so each has a claim of its own.
+pub fn cell(column: Column, row: Row) -> Cell {
+  claim result % columns == column and result / columns == row
 
-pub fn column_at(x: Int) -> Column { x.floor_mod(columns) }
+  row * columns + column
+}
+
+pub fn column_at(x: Int) -> Column {
+  claim (x - result) % columns == 0
+
+  x.floor_mod(columns)
+}
 
 pub fn right_of(column: Column) -> Column {
+  claim result == (column + 1) % columns
+
   if column == columns - 1 { 0 } else { column + 1 }
 }
 
 pub fn left_of(column: Column) -> Column {
+  claim right_of(result) == column
+
   if column == 0 { columns - 1 } else { column - 1 }
 }
 
