@@ -21,12 +21,37 @@ pub type Flight {
   pub readonly thrown_at: Int,
   pub readonly landed_at: Int? = none,
 }
+  // A flight is over just when its glider is on the ground.
+  claim (@landed_at is none) == (@glider.height > 0)
 
 pub fn Flight.new(balloon_x: Int, thrown_at: Int) -> Flight {
+  claim result.is_ready_for(thrown_at)
+
   Flight { glider: Glider(balloon_x, balloon_height), balloon_x, thrown_at }
 }
 
+// Whether its glider is in the balloon, to be thrown at this tick.
+pub spec fn Flight.is_ready_for(self, tick: Int) -> Bool {
+  @thrown_at == tick
+    and @glider.x == @balloon_x * glider.per_cell
+    and @glider.height == balloon_height * glider.per_cell
+}
+
+// Whether this is the flight `before`, after the tick `now`. From its throw until it's down, the
+// glider flies in every tick, and at any other time nothing changes.
+pub spec fn Flight.follows(self, before: Flight, air: Wind, now: Int) -> Bool {
+  if now >= before.thrown_at and before.glider.height > 0 {
+    @glider.has_flown(before.glider, air)
+      and (@balloon_x, @thrown_at) == (before.balloon_x, before.thrown_at)
+      and (@landed_at is none or @landed_at == now)
+  } else {
+    identical(self, before)
+  }
+}
+
 pub fn Flight.step(edit self, air: Wind, now: Int) {
+  claim @follows(old self, air, now)
+
   if not @is_aloft(now) { return }
   @glider.fly(air)
   if @glider.has_landed() { @landed_at = now }
@@ -34,11 +59,22 @@ pub fn Flight.step(edit self, air: Wind, now: Int) {
 
 pub fn Flight.is_aloft(self, now: Int) -> Bool { now >= @thrown_at and @landed_at is none }
 
-// The flight that follows this one, once it's time to make it ready. Nobody throws a glider in the
-// last hour before dusk or at night, so then it waits for the morning.
+// Whether it's time to make the next glider ready. Nobody throws one in the last hour before dusk
+// or at night, so then it waits for the morning.
+pub spec fn Flight.is_due_to_be_replaced(self, now: Int) -> Bool {
+  @landed_at is some(landed_at)
+    and now - landed_at >= rest_ticks
+    and (now + ready_ticks).floor_mod(day.ticks_per_day) <= day.ticks_to_dusk - day.ticks_per_hour
+}
+
+// The flight that follows this one, once it's time to make it ready.
 pub fn Flight.next(self, now: Int) -> Flight? {
+  claim (result is not none) == @is_due_to_be_replaced(now)
+  claim if result is some(next) { next.is_ready_for(now + ready_ticks) }
+
+  // The last throw of the day is exactly an hour before dusk.
   thrown_at = now + ready_ticks
-  is_too_late = day.is_past_dusk(thrown_at) or day.hour_at(thrown_at) > day.dusk_hour - 1.0
+  is_too_late = day.is_past_dusk(thrown_at) or day.is_past_dusk(thrown_at + day.ticks_per_hour - 1)
   if now < (try @landed_at) + rest_ticks or is_too_late { return none }
   Flight(@glider.x / glider.per_cell + walk, thrown_at)
 }
@@ -49,6 +85,9 @@ pub fn Flight.x(self) -> F64 { F64(@glider.x) / F64(glider.per_cell) }
 pub fn Flight.height(self) -> F64 { F64(@glider.height) / F64(glider.per_cell) }
 
 pub fn Flight.meters_up(self) -> Int {
+  claim (result == 0) == (@landed_at is not none)
+  claim 0 <= result * glider.per_cell - @glider.height * grid.meters_per_cell < glider.per_cell
+
   (@glider.height * grid.meters_per_cell).ceil_div(glider.per_cell)
 }
 

@@ -38,3 +38,11 @@ test "only a flight that spans morning to dusk has lasted the day" {
   expect not Flight(0, 1200).has_lasted_the_day(day.ticks_to_dusk + 1200)
   expect not glide(0, 3000).has_lasted_the_day(day.ticks_to_dusk)
 }
+
+test "no glider is thrown after 19:00 by the clock, or before 8:00" {
+  flight = glide(0, 3000)
+  for thrown_at in day.ticks_per_day..=2 * day.ticks_per_day {
+    is_allowed = 8.0 <= day.hour_at(thrown_at) <= 19.0
+    expect (flight.next(thrown_at - ready_ticks) is not none) == is_allowed
+  }
+}

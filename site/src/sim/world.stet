@@ -33,6 +33,8 @@ pub type World {
   pub readonly fallen: Flight? = none,
   pub readonly focus: F64 = 0.0,
 }
+  // Only a step moves the glider, or the clock. This covers any method that's added later.
+  claim every pub method except [step] { identical(@flight, old @flight) and @ticks == old @ticks }
 
 // The world a moment before the first glider is thrown.
 pub fn World.new(seed: Int) -> World {
@@ -74,11 +76,28 @@ pub fn World.touch(edit self, touch: Touch?) {
 }
 
 pub fn World.step(edit self) {
+  claim @ticks == old @ticks + 1
+
+  // On any day and at any hour, the glider flies through this world's wind. The only other thing
+  // that can happen to it is that, some time after it has landed, a new one takes its place.
+  claim if (old @flight).is_due_to_be_replaced(@ticks) {
+    @flight.is_ready_for(@ticks + flight.ready_ticks) and identical(@fallen, some(old @flight))
+  } else {
+    @flight.follows(old @flight, old @air.wind, old @ticks) and identical(@fallen, old @fallen)
+  }
+
   // Until the glider lands, the only thing that can raise it is this world's wind.
   spec before = old @flight.glider
   claim if (old @flight).landed_at is none and @flight.glider.height > before.height {
     glider.strongest_rise_near(old @air.wind, before.x, before.height)
       > @flight.glider.height - before.height
+  }
+
+  // And without a rising wind beside it, a glider that has been thrown always comes down.
+  claim if old @ticks >= old @flight.thrown_at
+      and before.height > 0
+      and glider.strongest_rise_near(old @air.wind, before.x, before.height) <= 0 {
+    @flight.glider.height < before.height
   }
 
   @clouds.drift(tick_seconds)
