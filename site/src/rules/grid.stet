@@ -46,5 +46,10 @@ pub fn left_of(column: Column) -> Column {
   if column == 0 { columns - 1 } else { column - 1 }
 }
 
+pub spec fn share_a_side(a: Cell, b: Cell) -> Bool {
+  (column, row) = (a % columns, a / columns)
+  b == cell(left_of(column), row) or b == cell(right_of(column), row) or (a - b).abs() == columns
+}
+
 expect right_of(columns - 1) == 0 and left_of(0) == columns - 1
 expect column_at(-1) == columns - 1 and column_at(columns + 3) == 3

@@ -31,8 +31,11 @@ pub proof fn each_place_has_its_own_store(cell: Cell, plot: Plot) {
 pub type Heat { stores: List<Size>, pub readonly from_sun: Size, pub readonly to_sky: Size }
   where stores.size == store_count
   claim @from_sun == @stores.sum() + @to_sky
+  claim every method { @follows(old self) }
 
 pub fn Heat.new() -> Heat {
+  claim result.from_sun == 0
+
   Heat { stores: List.filled(store_count, 0), from_sun: 0, to_sky: 0 }
 }
 
@@ -43,6 +46,34 @@ pub spec fn Heat.in_air(self) -> Int { @stores[air(0)..air(0) + cell_count].sum(
 pub spec fn Heat.in_soil(self) -> Int { @stores[soil(0)..soil(0) + plot_count].sum() }
 
 pub spec fn Heat.in_pools(self) -> Int { @stores[pool(0)..pool(0) + plot_count].sum() }
+
+// Whether this could be the account `before`, carried forward. Heat only goes one way, so the total
+// that has ever reached the soil, the pools, the air or the sky can't fall.
+pub spec fn Heat.follows(self, before: Heat) -> Bool {
+  @from_sun >= before.from_sun
+    and @in_pools() + @in_air() + @to_sky >= before.in_pools() + before.in_air() + before.to_sky
+    and @in_air() + @to_sky >= before.in_air() + before.to_sky
+    and @to_sky >= before.to_sky
+}
+
+// Whether the sun has given nothing since `before`, and no soil or pool has changed.
+pub spec fn Heat.has_same_ground(self, before: Heat) -> Bool {
+  @from_sun == before.from_sun and every plot: Plot {
+    @held(soil(plot)) == before.held(soil(plot)) and @held(pool(plot)) == before.held(pool(plot))
+  }
+}
+
+// The only ways that heat may pass: from a plot's soil to its pool, from a pool to the air, and
+// from a cell of air to one that it touches.
+pub spec fn leads_to(from: Store, to: Store) -> Bool {
+  if from >= pool(0) {
+    to < soil(0)
+  } else if from >= soil(0) {
+    to == pool(from - soil(0))
+  } else {
+    to < soil(0) and grid.share_a_side(from, to)
+  }
+}
 
 // Sunlight warms only the soil.
 pub fn Heat.shine(edit self, plot: Plot, amount: Size) {
@@ -58,6 +89,7 @@ pub fn Heat.shine(edit self, plot: Plot, amount: Size) {
 
 // Moves the amount, or all that there is if that's less. What one store gains, the other spends.
 pub fn Heat.pass(edit self, from: Store, to: Store, amount: Size) {
+  proved require leads_to(from, to)
   spec spent = min(amount, old @held(from))
   claim @from_sun == old @from_sun and @to_sky == old @to_sky
   claim from == to or @held(from) == old @held(from) - spent

@@ -14,20 +14,33 @@ pub fn Air.still() -> Air {
 }
 
 pub fn Air.step(edit self, edit account: Heat, seconds: F64) {
+  // The air only moves and loses the heat that it has. It takes none from the sun or the ground.
+  claim account.follows(old account) and account.has_same_ground(old account)
+
+  // The warmth that drives the wind is the heat that's in the account.
+  claim every k: Cell {
+    @warmth[k] == F64((old account).held(heat.air(k))) / F64(heat.per_degree)
+  }
+
   for k in 0..cell_count {
     @warmth[k] = F64(account.held(heat.air(k))) / F64(heat.per_degree)
   }
 
   @swirl.step(@warmth, seconds)
   @swirl.blow(edit @wind)
+  @carry_everywhere(edit account, seconds)
+  @cool(edit account, seconds)
+}
+
+fn Air.carry_everywhere(self, edit account: Heat, seconds: F64) {
+  claim account.follows(old account) and account.has_same_ground(old account)
+
   for row in 0..rows {
     for column in 0..columns {
       @carry_across(edit account, column, row, seconds)
       if row > 0 { @carry_up(edit account, column, row, seconds) }
     }
   }
-
-  @cool(edit account, seconds)
 }
 
 // Carries heat through a cell's left side.
@@ -43,6 +56,8 @@ fn Air.carry_across(self, edit account: Heat, column: Column, row: Row, seconds:
 
 // Carries heat through a cell's floor.
 fn Air.carry_up(self, edit account: Heat, column: Column, row: Row, seconds: F64) {
+  proved require row > 0
+
   flow = @wind.up(column, row)
   (below, here) = (cell(column, row - 1), cell(column, row))
   if flow > 0 {
@@ -63,10 +78,26 @@ fn Air.carry(
   flow: Flow,
   seconds: F64,
 ) {
+  // Heat only goes downwind, and by the very flows that balance.
+  proved require flow >= 0 and @flow_between(from, to) == flow
+  claim before Heat.pass(_, source, target, _) {
+    source == heat.air(from) and target == heat.air(to)
+  }
+
   share = min(F64(flow) / F64(wind.per_cell) * seconds, 1.0)
   slope = safe_slope(@warmth[from] - @warmth[behind], @warmth[to] - @warmth[from])
   at_edge = @warmth[from] + slope * (1.0 - share) / 2.0
   account.pass(heat.air(from), heat.air(to), heat.of_degrees(at_edge * share))
+}
+
+// The wind from one cell to another, if they share a side.
+spec fn Air.flow_between(self, from: Cell, to: Cell) -> Int? {
+  (column, row) = (from % columns, from / columns)
+  if to == cell(right_of(column), row) { return @wind.across(right_of(column), row) }
+  if to == cell(left_of(column), row) { return -@wind.across(column, row) }
+  if to == from + columns { return @wind.up(column, row + 1) }
+  if to == from - columns { return -@wind.up(column, row) }
+  none
 }
 
 // Van Leer's mean of the slopes on a cell's two sides, which makes no new peak or trough.
@@ -76,6 +107,8 @@ fn safe_slope(before: F64, after: F64) -> F64 {
 
 // Air loses its heat to the sky slowly near the ground, and quickly near the top.
 fn Air.cool(self, edit account: Heat, seconds: F64) {
+  claim account.follows(old account) and account.has_same_ground(old account)
+
   for row in 0..rows {
     share = (0.045 + 0.6 * (F64(row) / F64(rows)).powi(5)) * seconds
     for column in 0..columns {

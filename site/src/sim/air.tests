@@ -1,3 +1,4 @@
+import random
 import ../rules/glider
 
 const step_seconds = 0.05
@@ -62,4 +63,38 @@ test "a bubble far hotter than any field could make doesn't blow the air up" {
   air = after(10, edit account)
   expect air.warmth.all(degrees => degrees < 200.0)
   for column in 0..columns { expect air.wind.up(column, rows / 2).abs() < 40_000 }
+}
+
+// This is what balanced air means for heat: each cell gets just as much as it gives.
+test "evenly warm air stays even, in any wind" (seed: u16) {
+  set_time_limit(120s)
+  var dice = random.new(seed), air = Air.still(), account = Heat()
+  for k in 0..cell_count {
+    air.warmth[k] = 2.0
+    account.shine(0, heat.of_degrees(2.0))
+    account.pass(heat.soil(0), heat.air(k), heat.of_degrees(2.0))
+    air.wind.set_stream(k % columns, k / columns, dice.float() * 4.0)
+  }
+
+  // What crosses each of its four sides is rounded down.
+  air.carry_everywhere(edit account, step_seconds)
+  for k in 0..cell_count {
+    expect (account.held(heat.air(k)) - heat.of_degrees(2.0)).abs() <= 4
+  }
+}
+
+test "an eddy carries heat round with it, as fast as it blows" {
+  var air = Air.still(), account = Heat()
+  air.wind.set_stream(0, 5, 2.0)
+
+  // The four cells about that corner, in the order that the air goes through them.
+  ring = [cell(columns - 1, 4), cell(columns - 1, 5), cell(0, 5), cell(0, 4)]
+  start = each(0..4)
+  air.warmth[ring[start]] = 1.0
+  account.shine(0, 10_000)
+  account.pass(heat.soil(0), heat.air(ring[start]), 10_000)
+
+  // Two cells a second, for a twentieth of a second, is a tenth of the cell.
+  air.carry_everywhere(edit account, step_seconds)
+  expect [0, 1, 2, 3].map(k => account.held(heat.air(ring[(start + k) % 4]))) == [9000, 1000, 0, 0]
 }

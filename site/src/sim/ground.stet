@@ -58,6 +58,8 @@ pub fn Ground.step(
   air_start: F64,
   seconds: F64,
 ) {
+  claim account.follows(old account)
+
   for plot in 0..plot_count {
     edit field = @fields[plot]
     field.shade = clouds.shade_on(plot)

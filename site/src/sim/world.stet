@@ -36,6 +36,9 @@ pub type World {
   // Only a step moves the glider, or the clock. This covers any method that's added later.
   claim every pub method except [step] { identical(@flight, old @flight) and @ticks == old @ticks }
 
+  // There's one account of heat for the world's whole life, and it's only ever carried forward.
+  claim every method { @heat.follows(old @heat) and Heat.new never called }
+
 // The world a moment before the first glider is thrown.
 pub fn World.new(seed: Int) -> World {
   var world = World {
@@ -98,6 +101,13 @@ pub fn World.step(edit self) {
       and before.height > 0
       and glider.strongest_rise_near(old @air.wind, before.x, before.height) <= 0 {
     @flight.glider.height < before.height
+  }
+
+  // The weather never stops, and nothing else moves heat or changes the wind.
+  spec weather_steps = if (old @ticks + 1) % ticks_per_air_step == 0 { 1 } else { 0 }
+  claim Ground.step.calls.size == weather_steps and Air.step.calls.size == weather_steps
+  claim if weather_steps == 0 {
+    identical(@heat, old @heat) and identical(@air, old @air) and identical(@ground, old @ground)
   }
 
   @clouds.drift(tick_seconds)
