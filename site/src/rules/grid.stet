@@ -51,5 +51,11 @@ pub spec fn share_a_side(a: Cell, b: Cell) -> Bool {
   b == cell(left_of(column), row) or b == cell(right_of(column), row) or (a - b).abs() == columns
 }
 
+// Whether a plume from this plot could begin in this cell. That's in the lowest three rows, and
+// either over the plot or within three columns of it.
+pub spec fn is_just_over(plot: Plot, cell: Cell) -> Bool {
+  cell / columns < 3 and (cell - (plot * plot_width - 3)).floor_mod(columns) < plot_width + 6
+}
+
 expect right_of(columns - 1) == 0 and left_of(0) == columns - 1
 expect column_at(-1) == columns - 1 and column_at(columns + 3) == 3

@@ -63,11 +63,29 @@ pub spec fn Heat.has_same_ground(self, before: Heat) -> Bool {
   }
 }
 
-// The only ways that heat may pass: from a plot's soil to its pool, from a pool to the air, and
-// from a cell of air to one that it touches.
+// Whether nothing but the sun, the sky and this plot's own heat has had a part in what's changed
+// since `before`. Only the air just over the plot can have changed, and only by warming.
+pub spec fn Heat.differs_only_at(self, plot: Plot, before: Heat) -> Bool {
+  (every other: Plot {
+    other == plot
+      or (@held(soil(other)) == before.held(soil(other))
+        and @held(pool(other)) == before.held(pool(other)))
+  })
+    and every cell: Cell {
+      @held(air(cell)) == before.held(air(cell))
+        or (@held(air(cell)) > before.held(air(cell)) and grid.is_just_over(plot, cell))
+    }
+}
+
+pub spec fn Heat.has_same_air(self, before: Heat) -> Bool {
+  every cell: Cell { @held(air(cell)) == before.held(air(cell)) }
+}
+
+// The only ways that heat may pass: from a plot's soil to its pool, from a pool to the air just
+// over it, and from a cell of air to one that it touches.
 pub spec fn leads_to(from: Store, to: Store) -> Bool {
   if from >= pool(0) {
-    to < soil(0)
+    to < soil(0) and grid.is_just_over(from - pool(0), to)
   } else if from >= soil(0) {
     to == pool(from - soil(0))
   } else {

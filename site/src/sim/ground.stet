@@ -1,7 +1,7 @@
 // The way from sunlight to a plume. The sun warms a plot's soil, the soil warms a pool of air that
 // clings to it, and the pool breaks loose when it's ripe or when it's nudged.
 import math { pi }
-import ../rules/grid { Plot, columns, plot_count }
+import ../rules/grid { Cell, Plot, columns, plot_count, plot_width }
 import ../rules/heat { Heat, pool, soil }
 import ./clouds { Clouds }
 import ./land { Cover }
@@ -60,17 +60,54 @@ pub fn Ground.step(
 ) {
   claim account.follows(old account)
 
-  for plot in 0..plot_count {
-    edit field = @fields[plot]
-    field.shade = clouds.shade_on(plot)
-    field.gather(edit account, plot, sunshine, seconds)
-    if field.ripeness >= 1.0 and field.release is none and not field.is_held() {
-      field.break_loose(0.0)
-    }
-
-    field.feed_plume(edit account, plot, is_under_air(plot, air_start), seconds)
-    field.ripeness = degrees_in(account, pool(plot)) / ripe_pool
+  // Air is only warmed just over a pool that's breaking loose, and the ground never cools it.
+  claim every cell: Cell {
+    account.held(heat.air(cell)) == (old account).held(heat.air(cell))
+      or (account.held(heat.air(cell)) > (old account).held(heat.air(cell))
+        and any plot in 0..plot_count {
+          grid.is_just_over(plot, cell)
+            and (old @fields)[plot].is_loose_under(clouds.shade_on(plot))
+        })
   }
+
+  // Every field has its own shade, and shows how full its own pool is.
+  claim every plot in 0..plot_count {
+    identical(@fields[plot].shade, clouds.shade_on(plot))
+      and identical(@fields[plot].ripeness, degrees_in(account, pool(plot)) / ripe_pool)
+  }
+
+  for plot in 0..plot_count {
+    has_air = is_under_air(plot, air_start)
+    @fields[plot].step(edit account, plot, clouds.shade_on(plot), sunshine, has_air, seconds)
+  }
+}
+
+// Whether its pool is on its way up already, or would go by itself with this much shade on it.
+pub spec fn Field.is_loose_under(self, shade: F64) -> Bool {
+  @release is not none or (@ripeness >= 1.0 and not (shade >= shade_to_hold))
+}
+
+fn Field.step(
+  edit self,
+  edit account: Heat,
+  plot: Plot,
+  shade: F64,
+  sunshine: F64,
+  has_air: Bool,
+  seconds: F64,
+) {
+  claim account.follows(old account) and account.differs_only_at(plot, old account)
+  claim identical(@shade, shade)
+    and identical(@ripeness, degrees_in(account, pool(plot)) / ripe_pool)
+
+  // A pool that's unripe or shaded lies still until it's nudged.
+  claim (old self).is_loose_under(shade) or (@release is none and account.has_same_air(old account))
+
+  @shade = shade
+  @gather(edit account, plot, sunshine, seconds)
+  if @ripeness >= 1.0 and @release is none and not @is_held() { @break_loose(0.0) }
+  @feed_plume(edit account, plot, has_air, seconds)
+  @ripeness = degrees_in(account, pool(plot)) / ripe_pool
 }
 
 fn is_under_air(plot: Plot, air_start: F64) -> Bool {
@@ -93,6 +130,17 @@ fn Field.gather(self, edit account: Heat, plot: Plot, sunshine: F64, seconds: F6
 // A plume's foot wanders from side to side, which makes it curl. One that's too far from the
 // glider to have any cells over it gives its heat straight to the sky.
 fn Field.feed_plume(edit self, edit account: Heat, plot: Plot, has_air: Bool, seconds: F64) {
+  // Whatever a plume gives to the air or the sky, its own pool spends.
+  claim account.in_air() + account.to_sky - (old account.in_air() + old account.to_sky)
+    == old account.held(pool(plot)) - account.held(pool(plot))
+  claim account.follows(old account) and account.differs_only_at(plot, old account)
+  claim if old @release is none {
+    identical(account, old account) and identical(self, old self)
+  }
+
+  claim if not has_air { account.has_same_air(old account) }
+  claim identical(self, Field { ..old self, release: @release })
+
   release = @release else return
   progress = min(release.progress + seconds / release_seconds, 1.0)
   due = release.heat * (share_spent(progress) - share_spent(release.progress))
@@ -114,8 +162,15 @@ fn share_spent(progress: F64) -> F64 { (progress * pi / 2.0).sin() }
 const foot: [F64; _] = [0.06, 0.16, 0.28, 0.28, 0.16, 0.06]
 const foot_rows = 3
 
+// A foot's middle is always on its own plot, since an offset and a wander add up to less than half
+// of one. Those are floats, so the clamp says it where a proof can see it.
 fn pour(edit account: Heat, plot: Plot, x: F64, degrees: F64) {
-  first = x.round().to_int_clamped() - foot.size / 2
+  claim account.in_air() - old account.in_air()
+    == old account.held(pool(plot)) - account.held(pool(plot))
+  claim account.to_sky == old account.to_sky
+  claim account.follows(old account) and account.differs_only_at(plot, old account)
+
+  first = x.round().to_int_clamped(plot * plot_width, (plot + 1) * plot_width) - foot.size / 2
   for k, share in foot {
     for row in 0..foot_rows {
       cell = grid.cell(grid.column_at(first + k), row)

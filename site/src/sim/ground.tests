@@ -93,3 +93,45 @@ test "a plume far from the glider doesn't turn up in the air beside it" {
   farm.run(11, sunshine: 0.0)
   expect farm.account.account().air == 0 and farm.ground.fields[16].ripeness < 0.3
 }
+
+// The places are at a plot's two edges and its middle, on the second time round the country.
+test "every plot's plume rises where it was nudged, and empties its own pool" {
+  (plot, along) = (each(0..plot_count), each(0.0, 6.0, 11.9))
+  x = land.length + F64(plot * plot_width) + along
+  var farm = Farm()
+  farm.fill_pool(plot, 1.0)
+  farm.ground.nudge(x)
+  for _ in 0..120 {
+    farm.ground.step(edit farm.account, shadows_at([]), 0.0, x - 60.0, 0.1)
+  }
+
+  expect farm.account.held(pool(plot)) < farm.account.from_sun / 50
+
+  // A foot keeps to within 3.5 cells of its plot's middle, before it wanders.
+  foot_x = land.middle_of(plot) + (along - 6.0).clamp(-3.5, 3.5)
+  var total = 0.0, moment = 0.0
+  for column in plot * plot_width - 6..plot * plot_width + 18 {
+    held = F64(farm.air_over(grid.column_at(column)))
+    total += held
+    moment += held * (F64(column) + 0.5 - foot_x)
+  }
+
+  expect total * 3.0 > F64(farm.account.from_sun) * 0.8 and (moment / total).abs() < 0.5
+}
+
+test "the plots that have air are the ones under its cells, so no two share a column" (start: i16) {
+  air_start = F64(start) + 0.25
+  first = land.number_at(air_start + 6.0)
+  under = List.filled_by(columns / plot_width, k => land.plot_of(first + k))
+  for plot in 0..plot_count { expect is_under_air(plot, air_start) == under.has(plot) }
+}
+
+test "a plume that's nudged again goes on as it was" {
+  var farm = Farm()
+  farm.fill_pool(1, 1.0)
+  farm.ground.nudge(15.0)
+  farm.run(2, sunshine: 0.0)
+  before = farm.field(:roofs)
+  farm.ground.nudge(21.0)
+  expect before.release is not none and farm.field(:roofs) == before
+}
