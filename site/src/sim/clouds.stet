@@ -44,8 +44,17 @@ pub fn Clouds.nearest(self, x: F64) -> CloudId {
   found
 }
 
+// Whether these are the clouds `before`, after a pull at x. The one that was held is still held, or
+// else the nearest is, and no other has moved.
+pub spec fn Clouds.is_pulled(self, before: Clouds, x: F64) -> Bool {
+  @held == (before.held else before.nearest(x))
+    and every id in 0..count { @held == id or identical(@shadows[id], before.shadows[id]) }
+}
+
 // Draws the shadow that's held toward x. If none is held, it takes hold of the nearest.
 pub fn Clouds.pull(edit self, x: F64, seconds: F64) {
+  claim @is_pulled(old self, x)
+
   id = @held else @nearest(x)
   @held = id
   @shadows[id] += land.gap(@shadows[id], x) * min(seconds * 9.0, 1.0)

@@ -32,3 +32,24 @@ test "clouds drift, unless they're held" {
   clouds.drift(4.0)
   expect clouds.shadows[..2] == [10.0, 51.0]
 }
+
+// The distance round the ring, found by trying each lap.
+fn apart(a: F64, b: F64) -> F64 {
+  List.filled_by(9, lap => (a - b + F64(lap - 4) * land.length).abs()).min() else panic("no laps")
+}
+
+// Shadows anywhere in three laps of the country.
+fn scattered(seed: Int) -> Clouds {
+  var dice = random.new(seed)
+  Clouds { shadows: List.filled_by(count, _ => (dice.float() * 3.0 - 1.0) * land.length) }
+}
+
+test "a pull takes the nearest cloud, and brings it nearer, on any lap" (seed: u16, at: u8) {
+  before = scattered(seed)
+  x = F64(at) * 7.5
+  var clouds = copy before
+  clouds.pull(x, 0.05)
+  id = clouds.held else panic("no cloud is held")
+  expect before.shadows.all(shadow => apart(shadow, x) >= apart(before.shadows[id], x))
+  expect (apart(clouds.shadows[id], x) - apart(before.shadows[id], x) * 0.55).abs() < 0.001
+}

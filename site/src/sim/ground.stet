@@ -28,6 +28,11 @@ pub data Release { offset: F64, heat: F64, progress: F64 = 0.0 }
 pub data Field { cover: Cover, shade: F64 = 0.0, ripeness: F64 = 0.0, release: Release? = none }
 
 pub type Ground { pub readonly fields: List<Field> } where fields.size == plot_count
+  claim every method { @has_same_covers(old self) }
+
+pub spec fn Ground.has_same_covers(self, before: Ground) -> Bool {
+  every plot in 0..plot_count { @fields[plot].cover == before.fields[plot].cover }
+}
 
 pub fn Ground.of(covers: [Cover]) -> Ground {
   Ground { fields: List.filled_by(plot_count, plot => Field { cover: covers[plot] }) }
@@ -37,14 +42,35 @@ pub fn Field.is_held(self) -> Bool { @shade >= shade_to_hold }
 
 pub fn Field.can_be_nudged(self) -> Bool { @release is none and @ripeness >= least_ripeness }
 
-// Breaks loose the pool that lies at x, if there's enough of it.
+// Whether this is the ground `before`, after a nudge at x. The pool that lies there has begun to
+// break loose, if there's enough of it and it hadn't already. Nothing else has changed.
+pub spec fn Ground.is_nudged(self, before: Ground, x: F64) -> Bool {
+  every plot in 0..plot_count {
+    (was, now) = (before.fields[plot], @fields[plot])
+    if plot == land.plot_at(x) and was.release is none and was.ripeness >= least_ripeness {
+      now.release is some(release)
+        and release.progress == 0.0
+        and identical(now, Field { ..was, release })
+    } else {
+      identical(now, was)
+    }
+  }
+}
+
 pub fn Ground.nudge(edit self, x: F64) {
+  claim @is_nudged(old self, x)
+
   edit field = @fields[land.plot_at(x)]
   if field.can_be_nudged() { field.break_loose(x - land.middle_of(land.number_at(x))) }
 }
 
 // A thin pool clings to the ground. Of one that's half full only half comes away, in a feeble puff.
 fn Field.break_loose(edit self, offset: F64) {
+  // A plume is never promised more heat than its pool holds.
+  claim if 0.0 <= @ripeness <= 1000.0 {
+    @release is some(release) and 0.0 <= release.heat <= @ripeness * ripe_pool + 0.001
+  }
+
   loose = @ripeness * ripe_pool * min(@ripeness, 1.0)
   @release = Release { offset: offset.clamp(-3.5, 3.5), heat: loose }
 }

@@ -47,11 +47,21 @@ fn has_twins(covers: [Cover]) -> Bool {
 }
 
 // Plots are numbered along the glider's way without end, and the numbers go round the ring.
-pub fn number_at(x: F64) -> Int { (x / F64(plot_width)).floor().to_int_clamped() }
+pub fn number_at(x: F64) -> Int {
+  claim if x.abs() <= 1e9 {
+    -0.001 <= x - F64(result) * F64(plot_width) <= F64(plot_width) + 0.001
+  }
+
+  (x / F64(plot_width)).floor().to_int_clamped()
+}
 
 pub fn plot_of(number: Int) -> Plot { number.floor_mod(plot_count) }
 
-pub fn plot_at(x: F64) -> Plot { plot_of(number_at(x)) }
+pub fn plot_at(x: F64) -> Plot {
+  claim result == number_at(x).floor_mod(plot_count)
+
+  plot_of(number_at(x))
+}
 
 pub fn middle_of(number: Int) -> F64 { (F64(number) + 0.5) * F64(plot_width) }
 

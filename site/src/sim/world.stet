@@ -39,6 +39,9 @@ pub type World {
   // There's one account of heat for the world's whole life, and it's only ever carried forward.
   claim every method { @heat.follows(old @heat) and Heat.new never called }
 
+  // Nothing turns a field into another kind.
+  claim every method { @ground.has_same_covers(old @ground) }
+
 // The world a moment before the first glider is thrown.
 pub fn World.new(seed: Int) -> World {
   var world = World {
@@ -73,6 +76,19 @@ pub fn World.air_lag(self) -> F64 { F64(@ticks.floor_mod(ticks_per_air_step)) * 
 pub fn World.touch(edit self, touch: Touch?) {
   // The player can't reach the glider, the air or any heat, but only the ground and its shade.
   claim identical(self, World { ..old self, ground: @ground, clouds: @clouds })
+
+  // A nudge only sets one pool loose, and shading only moves one cloud.
+  claim if touch is some(:nudge(x)) {
+    @ground.is_nudged(old @ground, x)
+  } else {
+    identical(@ground, old @ground)
+  }
+
+  claim if touch is some(:shade(x)) {
+    @clouds.is_pulled(old @clouds, x)
+  } else {
+    @clouds.held is none and identical(@clouds.shadows, old @clouds.shadows)
+  }
 
   if touch is some(:shade(x)) { @clouds.pull(x, tick_seconds) } else { @clouds.let_go() }
   if touch is some(:nudge(x)) { @ground.nudge(x) }

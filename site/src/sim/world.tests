@@ -27,3 +27,15 @@ test "left alone, the glider comes down, and another is thrown" {
   run_for(edit world, 5)
   expect world.flight.is_aloft(world.ticks) and (world.flight.x() - world.focus).abs() < 10.0
 }
+
+test "a nudge sets loose the pool that it's on, and a cloud that's pulled there shades it" {
+  var world = World(11)
+  plot = world.ground.fields.find_last_where(field => field.can_be_nudged()) else panic("no pool")
+  var nudged = copy world
+  nudged.touch(:nudge(land.middle_of(plot)))
+  expect nudged.ground.fields[plot].release is not none
+
+  expect not world.ground.fields[plot].is_held()
+  run_for(edit world, 1, touch: :shade(land.middle_of(plot)))
+  expect world.ground.fields[plot].shade == 1.0 and world.ground.fields[plot].release is none
+}
