@@ -53,3 +53,11 @@ test "a pull takes the nearest cloud, and brings it nearer, on any lap" (seed: u
   expect before.shadows.all(shadow => apart(shadow, x) >= apart(before.shadows[id], x))
   expect (apart(clouds.shadows[id], x) - apart(before.shadows[id], x) * 0.55).abs() < 0.001
 }
+
+test "a plot's shade is the share of its ground that some shadow covers" (seed: u16, at: u8) {
+  clouds = scattered(seed)
+  plot = land.plot_of(at)
+  spots = List.filled_by(120, k => F64(plot * plot_width) + (F64(k) + 0.5) / 10.0)
+  shaded = spots.count(spot => clouds.shadows.any(shadow => apart(shadow, spot) < reach))
+  expect (clouds.shade_on(plot) - F64(shaded) / 120.0).abs() < 0.01
+}

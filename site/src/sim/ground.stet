@@ -85,6 +85,7 @@ pub fn Ground.step(
   seconds: F64,
 ) {
   claim account.follows(old account)
+  claim if sunshine == 0.0 { account.from_sun == old account.from_sun }
 
   // Air is only warmed just over a pool that's breaking loose, and the ground never cools it.
   claim every cell: Cell {
@@ -126,6 +127,9 @@ fn Field.step(
   claim identical(@shade, shade)
     and identical(@ripeness, degrees_in(account, pool(plot)) / ripe_pool)
 
+  // Without sunlight, a field gains nothing.
+  claim if sunshine == 0.0 or shade == 1.0 { account.from_sun == old account.from_sun }
+
   // A pool that's unripe or shaded lies still until it's nudged.
   claim (old self).is_loose_under(shade) or (@release is none and account.has_same_air(old account))
 
@@ -146,6 +150,10 @@ fn degrees_in(account: Heat, store: heat.Store) -> F64 {
 }
 
 fn Field.gather(self, edit account: Heat, plot: Plot, sunshine: F64, seconds: F64) {
+  claim account.follows(old account) and account.differs_only_at(plot, old account)
+  claim account.has_same_air(old account)
+  claim if sunshine == 0.0 or @shade == 1.0 { account.from_sun == old account.from_sun }
+
   taken_in = full_sun * sunshine * (1.0 - @shade) * @cover.darkness * seconds
   account.shine(plot, heat.of_degrees(taken_in))
   given_up = degrees_in(account, soil(plot)) * seconds / @cover.lag

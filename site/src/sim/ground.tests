@@ -135,3 +135,22 @@ test "a plume that's nudged again goes on as it was" {
   farm.ground.nudge(21.0)
   expect before.release is not none and farm.field(:roofs) == before
 }
+
+test "a field takes in the sun by how dark it is, how high the sun is and how little is shaded" {
+  var farm = Farm()
+
+  // The shadow covers a quarter of the first plot, which is plowed, and all but a twelfth of the
+  // last.
+  farm.ground.step(edit farm.account, shadows_at([-4.0]), 0.5, 0.0, 0.1)
+  taken_in = plot_totals(farm.account)
+  for plot, by_hand in [7125, 8075, 5700, 3325, 5225, 4750, 9500] {
+    expect (taken_in[plot] - by_hand).abs() <= 2
+  }
+
+  expect (taken_in[plot_count - 1] - 9500 / 12).abs() <= 2
+}
+
+// What each plot has in its soil and its pool.
+fn plot_totals(account: Heat) -> List<Int> {
+  List.filled_by(plot_count, plot => account.held(soil(plot)) + account.held(pool(plot)))
+}

@@ -39,3 +39,45 @@ test "a nudge sets loose the pool that it's on, and a cloud that's pulled there 
   run_for(edit world, 1, touch: :shade(land.middle_of(plot)))
   expect world.ground.fields[plot].shade == 1.0 and world.ground.fields[plot].release is none
 }
+
+// The claims say which way heat may go. This sees that it goes on doing so, by fair amounts.
+test "through the night and into the second day, the sun keeps its hours and the air still rises" {
+  set_time_limit(5m)
+  var world = World(3), strongest_lift = 0
+  while world.ticks < day.ticks_per_day + day.ticks_per_hour {
+    (sun, sky) = (world.heat.from_sun, world.heat.to_sky)
+    run_for(edit world, 1)
+    if 6.5 < world.hour() < 20.0 { expect world.heat.from_sun > sun }
+    if not (5.7 < world.hour() < 21.0) { expect world.heat.from_sun == sun }
+
+    // A second never takes more than a part of what was there, even when the night hurries.
+    expect 0 < world.heat.to_sky - sky < (sun - sky) / 4
+    if world.ticks > day.ticks_per_day {
+      strongest_lift = max(strongest_lift, strongest_low_rise(world))
+    }
+  }
+
+  expect world.flight.thrown_at == day.ticks_per_day and world.flight.meters_flown() > 100
+  expect strongest_lift > glider.sink
+}
+
+// The strongest rise that there is low down in the air.
+fn strongest_low_rise(world: World) -> Int {
+  List.filled_by(grid.columns, column => world.air.wind.up(column, 8)).max() else panic("no air")
+}
+
+test "the air's cells keep up with the glider, however far it has gone" {
+  set_time_limit(3m)
+  var world = World(11)
+
+  // Three laps of the air on, and then one lap of the country as well.
+  x = each(600, 1560)
+  (world.flight, world.focus) = (Flight(x, 0), F64(x))
+  ahead = List.filled_by(6, k => land.middle_of(land.number_at(F64(x)) + 2 + k))
+  target = ahead.max_by(at => world.ground.fields[land.plot_at(at)].ripeness) else panic("none")
+  column = grid.column_at(target.to_int_clamped())
+  expect world.air.wind.up(column, 4) < glider.sink / 2
+  world.touch(:nudge(target))
+  run_for(edit world, 5)
+  expect world.air.wind.up(column, 4) > glider.sink
+}
