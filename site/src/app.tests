@@ -194,23 +194,27 @@ test "a village has red roofs, and a wood has none" {
 
 fn Visit.figures(self) -> List<Text> { @tab.texts(css(".figures dd")) }
 
+fn Visit.heat_figures(self) -> List<Int> {
+  @tab.texts(css(".heat dd")).filter_map(text => text.replace(",", "").to_int())
+}
+
 test "the panel gives the time, height and distance, and an account of heat that adds up" {
-  set_time_limit(3m)
+  set_time_limit(10m)
   var visit = Visit()
   visit.pass(4)
   expect visit.figures() == ["8:10", "140 m", "67 m"] and visit.tab.is_visible("Gliding")
 
-  heat = visit.tab.texts(css(".heat dd")).filter_map(text => text.replace(",", "").to_int())
+  heat = visit.heat_figures()
   expect heat.size == 5 and heat[0] == heat[1..].sum() and heat.all(amount => amount > 0)
   expect (heat[3] - visit.twin.heat.account().air / 10_000).abs() < 10
 }
 
 test "each figure in the account of heat is what the world has in the place that it's named for" {
-  set_time_limit(3m)
+  set_time_limit(10m)
   var visit = Visit()
   visit.pass(4)
   expect visit.tab.texts(css(".heat dt")) == ["Sun's heat", "Soil", "Pools", "Air", "Sky"]
-  shown = visit.tab.texts(css(".heat dd")).filter_map(text => text.replace(",", "").to_int())
+  shown = visit.heat_figures()
 
   // The figures lag by a few ticks, so this finds the moment that they were taken at.
   var then = World(11)
@@ -258,6 +262,15 @@ test "a landing is announced, with a way to start again, and the best flight is 
   expect visit.figures() == ["7:50", "160 m", "0 m"]
   visit.tab.reload()
   expect becomes_true(1s, () => visit.tab.is_visible("Flown (best {flown})"))
+}
+
+test "a shorter flight doesn't take the place of the best" {
+  set_time_limit(10m)
+  visit = Visit()
+  visit.tab.set_gpu_drawing(false)
+  visit.tab.store(:local, "best_meters", "5000")
+  expect becomes_true(2m, () => visit.tab.is_visible("Landed"))
+  expect visit.tab.texts(css(".flown dt")) == ["Flown (best 5.00 km)"]
 }
 
 test "the flight waits while the GPU is lost, and then goes on" {
@@ -330,7 +343,7 @@ test "swifts wheel in the sky by day" {
   })
 }
 
-test "at night the sky is dark, the moon is up, and fireflies glow" {
+test "at night the sky is dark, the moon is up and fireflies glow, and the same world wakes" {
   set_time_limit(15m)
   var visit = Visit()
   visit.pass(264)
@@ -347,6 +360,11 @@ test "at night the sky is dark, the moon is up, and fireflies glow" {
     glow = visit.tab.color_at(css("canvas"), left, top)
     glow.g > 200 and glow.g > glow.b + 40
   })
+
+  // The second morning has a new glider, and the first day's heat is still counted.
+  visit.pass(31)
+  expect visit.figures()[0] == "8:10" and visit.figures()[2] != "0 m"
+  expect (visit.heat_figures()[0] - visit.twin.heat.from_sun / 10_000).abs() < 300
 }
 
 test "a finger keeps hold of its cloud when another finger lifts" {

@@ -37,3 +37,17 @@ test "the keyboard nudges or shades the spot that it's aiming at" {
   hand.tap_at_aim(:sky, view)
   expect hand.next_touch(view) is some(:shade(shaded)) and (shaded - 30.0).abs() < 0.01
 }
+
+// A place that wasn't a number would spoil a cloud, and then the shade on every field.
+test "a press in a window of any shape touches a real place" (
+  width: u16,
+  height: u16,
+  x: i8,
+  y: i8,
+) {
+  set_time_limit(3m)
+  var hand = Hand()
+  hand.put_down(vec2(F32(x) / 50, F32(y) / 50))
+  view = View.of(World(1), F32(max(width, 1)), F32(max(height, 1)))
+  expect hand.next_touch(view) is some(:nudge(at) | :shade(at)) and at.is_finite()
+}

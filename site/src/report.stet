@@ -32,6 +32,10 @@ pub fn Report.of(world: World) -> Report {
   claim is_rounded(result.heat.air, world.heat.in_air())
   claim is_rounded(result.heat.sky, world.heat.to_sky)
 
+  // It reads 0 m, and says "Landed", just when the glider is on the ground.
+  claim (result.meters_up == 0) == (world.flight.glider.height == 0)
+  claim (result.trend == :landed) == (world.flight.glider.height == 0)
+
   hour = world.hour()
   Report {
     clock: day.clock(hour),

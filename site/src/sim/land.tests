@@ -1,10 +1,10 @@
 test "any eight plots that are dealt together have every cover, and none is beside its twin" (
-  seed: u16,
+  seed: Int,
 ) {
   covers = lay_out(seed)
   expect covers.size == plot_count
   for stretch in covers.chunks(8) { expect Cover.all.all(cover => stretch.has(cover)) }
-  for k in 1..plot_count { expect covers[k - 1] != covers[k] }
+  for k in 1..=plot_count { expect covers[k - 1] != covers[k % plot_count] }
 }
 
 expect lay_out(1) != lay_out(2)
