@@ -77,6 +77,10 @@ pub spec fn Heat.differs_only_at(self, plot: Plot, before: Heat) -> Bool {
     }
 }
 
+pub spec fn Heat.is_air_cold(self) -> Bool {
+  every cell: Cell { @held(air(cell)) == 0 }
+}
+
 pub spec fn Heat.has_same_air(self, before: Heat) -> Bool {
   every cell: Cell { @held(air(cell)) == before.held(air(cell)) }
 }

@@ -17,6 +17,12 @@ pub fn Air.step(edit self, edit account: Heat, seconds: F64) {
   // The air only moves and loses the heat that it has. It takes none from the sun or the ground.
   claim account.follows(old account) and account.has_same_ground(old account)
 
+  // Heat can't stay in the air for ever. While there's any, some goes to the sky in every step.
+  claim account.to_sky > old account.to_sky or account.is_air_cold()
+
+  // Nor can a wind outlast its cause by being left as it was.
+  claim Swirl.step.calls.size == 1 and Swirl.blow.calls.size == 1
+
   // The warmth that drives the wind is the heat that's in the account.
   claim every k: Cell {
     @warmth[k] == F64((old account).held(heat.air(k))) / F64(heat.per_degree)
@@ -108,6 +114,7 @@ fn safe_slope(before: F64, after: F64) -> F64 {
 // Air loses its heat to the sky slowly near the ground, and quickly near the top.
 fn Air.cool(self, edit account: Heat, seconds: F64) {
   claim account.follows(old account) and account.has_same_ground(old account)
+  claim account.to_sky > old account.to_sky or account.is_air_cold()
 
   for row in 0..rows {
     share = (0.045 + 0.6 * (F64(row) / F64(rows)).powi(5)) * seconds

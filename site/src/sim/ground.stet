@@ -93,6 +93,7 @@ pub fn Ground.step(
       or (account.held(heat.air(cell)) > (old account).held(heat.air(cell))
         and any plot in 0..plot_count {
           grid.is_just_over(plot, cell)
+            and is_under_air(plot, air_start)
             and (old @fields)[plot].is_loose_under(clouds.shade_on(plot))
         })
   }
@@ -129,6 +130,9 @@ fn Field.step(
 
   // Without sunlight, a field gains nothing.
   claim if sunshine == 0.0 or shade == 1.0 { account.from_sun == old account.from_sun }
+
+  // A plot that has no cells over it warms none.
+  claim if not has_air { account.has_same_air(old account) }
 
   // A pool that's unripe or shaded lies still until it's nudged.
   claim (old self).is_loose_under(shade) or (@release is none and account.has_same_air(old account))

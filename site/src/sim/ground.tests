@@ -147,6 +147,8 @@ test "a field takes in the sun by how dark it is, how high the sun is and how li
     expect (taken_in[plot] - by_hand).abs() <= 2
   }
 
+  // The other shadows all lie on plots 41 and 42.
+  for plot in 7..plot_count - 1 { expect plot is 41 | 42 or (taken_in[plot] - 9500).abs() <= 2 }
   expect (taken_in[plot_count - 1] - 9500 / 12).abs() <= 2
 }
 

@@ -39,6 +39,9 @@ pub type World {
   // There's one account of heat for the world's whole life, and it's only ever carried forward.
   claim every method { @heat.follows(old @heat) and Heat.new never called }
 
+  // Its air is never swapped for other air, either.
+  claim every method { Air.still never called }
+
   // Nothing turns a field into another kind.
   claim every method { @ground.has_same_covers(old @ground) }
 
@@ -124,6 +127,15 @@ pub fn World.step(edit self) {
   claim Ground.step.calls.size == weather_steps and Air.step.calls.size == weather_steps
   claim if weather_steps == 0 {
     identical(@heat, old @heat) and identical(@air, old @air) and identical(@ground, old @ground)
+  }
+
+  // The fields' shade comes from this world's clouds, and their heat from its sun.
+  claim weather_steps == 0 or every plot in 0..grid.plot_count {
+    identical(@ground.fields[plot].shade, @clouds.shade_on(plot))
+  }
+
+  claim if weather_steps == 1 and day.sunshine(@hour()) == 0.0 {
+    @heat.from_sun == old @heat.from_sun
   }
 
   @clouds.drift(tick_seconds)
