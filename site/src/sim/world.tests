@@ -81,3 +81,10 @@ test "the air's cells keep up with the glider, however far it has gone" {
   run_for(edit world, 5)
   expect world.air.wind.up(column, 4) > glider.sink
 }
+
+test "clouds drift a quarter of a cell a second, whatever the air is doing" {
+  var world = World(11)
+  before = copy world.clouds.shadows
+  run_for(edit world, 4)
+  for id, shadow in world.clouds.shadows { expect (shadow - before[id] - 1.0).abs() < 0.001 }
+}
