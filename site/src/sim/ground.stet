@@ -98,6 +98,8 @@ pub fn Ground.step(
         })
   }
 
+  claim @obeys_shade(old self, account, old account)
+
   // Every field has its own shade, and shows how full its own pool is.
   claim every plot in 0..plot_count {
     identical(@fields[plot].shade, clouds.shade_on(plot))
@@ -105,8 +107,27 @@ pub fn Ground.step(
   }
 
   for plot in 0..plot_count {
+    invariant every later in plot..plot_count {
+      identical(@fields[later], (old @fields)[later])
+        and account.held(soil(later)) == (old account).held(soil(later))
+    }
+
+    invariant every done in 0..plot {
+      @fields[done].shade != 1.0 or account.held(soil(done)) <= (old account).held(soil(done))
+    }
+
     has_air = is_under_air(plot, air_start)
     @fields[plot].step(edit account, plot, clouds.shade_on(plot), sunshine, has_air, seconds)
+  }
+}
+
+// Whether, since `before`, every pool that's unripe or shaded has lain still, and no soil that's in
+// full shade has warmed.
+pub spec fn Ground.obeys_shade(self, before: Ground, account: Heat, earlier: Heat) -> Bool {
+  every plot in 0..plot_count {
+    field = @fields[plot]
+    (field.release is none or before.fields[plot].is_loose_under(field.shade))
+      and (field.shade != 1.0 or account.held(soil(plot)) <= earlier.held(soil(plot)))
   }
 }
 
@@ -129,7 +150,10 @@ fn Field.step(
     and identical(@ripeness, degrees_in(account, pool(plot)) / ripe_pool)
 
   // Without sunlight, a field gains nothing.
-  claim if sunshine == 0.0 or shade == 1.0 { account.from_sun == old account.from_sun }
+  claim if sunshine == 0.0 or shade == 1.0 {
+    account.from_sun == old account.from_sun
+      and account.held(soil(plot)) <= old account.held(soil(plot))
+  }
 
   // A plot that has no cells over it warms none.
   claim if not has_air { account.has_same_air(old account) }
@@ -171,6 +195,7 @@ fn Field.feed_plume(edit self, edit account: Heat, plot: Plot, has_air: Bool, se
   // Whatever a plume gives to the air or the sky, its own pool spends.
   claim account.in_air() + account.to_sky - (old account.in_air() + old account.to_sky)
     == old account.held(pool(plot)) - account.held(pool(plot))
+  claim account.held(soil(plot)) == old account.held(soil(plot))
   claim account.follows(old account) and account.differs_only_at(plot, old account)
   claim if old @release is none {
     identical(account, old account) and identical(self, old self)
@@ -206,6 +231,7 @@ fn pour(edit account: Heat, plot: Plot, x: F64, degrees: F64) {
   claim account.in_air() - old account.in_air()
     == old account.held(pool(plot)) - account.held(pool(plot))
   claim account.to_sky == old account.to_sky
+  claim account.held(soil(plot)) == old account.held(soil(plot))
   claim account.follows(old account) and account.differs_only_at(plot, old account)
 
   first = x.round().to_int_clamped(plot * plot_width, (plot + 1) * plot_width) - foot.size / 2

@@ -134,6 +134,7 @@ pub fn World.step(edit self) {
     identical(@ground.fields[plot].shade, @clouds.shade_on(plot))
   }
 
+  claim @ground.obeys_shade(old @ground, @heat, old @heat)
   claim if weather_steps == 1 and day.sunshine(@hour()) == 0.0 {
     @heat.from_sun == old @heat.from_sun
   }
