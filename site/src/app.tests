@@ -286,6 +286,20 @@ test "the flight waits while the GPU is lost, and then goes on" {
   expect is_golden(visit.color(visit.middle_of(:roofs) + 0.5, 1.8))
 }
 
+test "the flight goes on after a GPU that was lost and found while the tab was hidden" {
+  set_time_limit(10m)
+  var visit = Visit()
+  visit.pass(2)
+  visit.tab.hide()
+  visit.tab.lose_gpu(missing_for: 1s)
+  wait(6s)
+  visit.tab.show()
+  before = visit.figures()
+  visit.pass(2)
+  expect visit.figures() != before
+  expect is_golden(visit.color(visit.middle_of(:roofs) + 0.5, 1.8))
+}
+
 test "the keyboard plays too, and the advice moves on as each touch is tried" {
   set_time_limit(3m)
   var visit = Visit()
