@@ -300,6 +300,38 @@ test "the flight goes on after a GPU that was lost and found while the tab was h
   expect is_golden(visit.color(visit.middle_of(:roofs) + 0.5, 1.8))
 }
 
+type Absence = in_view | hidden | paused | reading_help
+
+test "whenever the GPU is lost, and for however long, the same flight goes on afterward" {
+  set_time_limit(15m)
+  var visit = Visit()
+  visit.tab.set_gpu_drawing(false)
+  for absence in Absence.all {
+    for missing_for in [0s, 3s] {
+      sun_before = visit.heat_figures()[0]
+      match absence {
+        :in_view => {}
+        :hidden => visit.tab.hide()
+        :paused => visit.tab.press("p")
+        :reading_help => visit.tab.press("?")
+      }
+
+      visit.tab.lose_gpu(missing_for: missing_for)
+      wait(missing_for + 3s)
+      match absence {
+        :in_view => {}
+        :hidden => visit.tab.show()
+        :paused => visit.tab.press("p")
+        :reading_help => visit.tab.press("escape")
+      }
+
+      sun_after = visit.heat_figures()[0]
+      wait(1s)
+      expect sun_before <= sun_after < visit.heat_figures()[0]
+    }
+  }
+}
+
 test "the keyboard plays too, and the advice moves on as each touch is tried" {
   set_time_limit(3m)
   var visit = Visit()
