@@ -28,6 +28,7 @@ pub var stand_in: Helper? = none
 var screen: HTMLCanvasElement? = none
 var last_view: View? = none
 var hand = Hand()
+var gpus_lost = 0
 
 // The seed that the land is laid out from. An address such as /?country=11 chooses the first one.
 var country = router.query("country")?.to_int() else Random.below(1_000_000)
@@ -66,6 +67,7 @@ task find_gpu {
     if @has_gpu == true {
       await gpu.lost()
       @has_gpu = none
+      @gpus_lost += 1
     }
 
     await sleep(2s)
@@ -86,11 +88,14 @@ task play {
 }
 
 fn play_while_there_is_a_gpu(edit world: World, canvas: HTMLCanvasElement) {
+  lost_before = @gpus_lost
   var scene = Scene(world)
   var last_frame: F64? = none, unspent = tick_seconds / 4.0
   loop {
     now = await Window.next_frame()
-    if @has_gpu != true { return }
+
+    // While the tab is hidden, one GPU can go and another come between two frames.
+    if @gpus_lost != lost_before { return }
 
     // Ticks are all the same length. A hidden tab gets no frames, so the gap is limited.
     seconds = if @is_paused or @shows_help { 0.0 } else { (now - (last_frame else now)) / 1000.0 }
