@@ -273,6 +273,15 @@ test "a shorter flight doesn't take the place of the best" {
   expect visit.tab.texts(css(".flown dt")) == ["Flown (best 5.00 km)"]
 }
 
+test "a flight that's left for a new morning still sets a record" {
+  set_time_limit(10m)
+  var visit = Visit()
+  visit.pass(4)
+  expect visit.figures()[2] == "67 m"
+  visit.tab.click("New morning")
+  expect visit.tab.texts(css(".flown dt")) == ["Flown (best 67 m)"]
+}
+
 test "the flight waits while the GPU is lost, and then goes on" {
   set_time_limit(3m)
   var visit = Visit()
