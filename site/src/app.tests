@@ -282,6 +282,31 @@ test "a flight that's left for a new morning still sets a record" {
   expect visit.tab.texts(css(".flown dt")) == ["Flown (best 67 m)"]
 }
 
+// A figure such as "67 m", of a flight that's shorter than a kilometer.
+fn meters_in(figure: Str) -> Int {
+  figure.strip_suffix(" m")?.to_int() else panic("that isn't in meters")
+}
+
+fn Visit.saved_meters(self) -> Int { @tab.stored(:local, "best_meters")?.to_int() else 0 }
+
+// A page can be closed at any moment, without being told. This flight makes circles, in which the
+// distance falls back.
+test "at every frame, the browser has already kept the farthest distance that the panel has shown" {
+  set_time_limit(10m)
+  visit = Visit()
+  visit.tab.set_gpu_drawing(false)
+  var farthest = 0, has_fallen_back = false
+  for _ in 0..160 {
+    wait(100ms)
+    shown = meters_in(visit.figures()[2])
+    if shown < farthest { has_fallen_back = true }
+    farthest = max(farthest, shown)
+    expect visit.saved_meters() == farthest
+  }
+
+  expect has_fallen_back
+}
+
 test "the flight waits while the GPU is lost, and then goes on" {
   set_time_limit(3m)
   var visit = Visit()
