@@ -314,7 +314,7 @@ test "the flight waits while the GPU is lost, and then goes on" {
   before = visit.figures()
   visit.tab.lose_gpu(missing_for: 3s)
   expect becomes_true(3s, () => visit.tab.is_visible("This page needs a browser with WebGPU."))
-  expect becomes_true(5s, () => visit.tab.is_visible("Flown"))
+  expect becomes_true(5s, () => visit.tab.is_visible("Gliding"))
   expect visit.figures() == before
   visit.pass(1)
   expect is_golden(visit.color(visit.middle_of(:roofs) + 0.5, 1.8))

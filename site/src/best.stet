@@ -1,4 +1,4 @@
-// The longest flight that the player has made without the helper, which the browser keeps.
+// The farthest that the player has flown without the helper, which the browser keeps.
 import storage
 
 live saved = storage.slot("best_meters", 0)
@@ -11,5 +11,5 @@ pub fn note_new_flight() { @was_helped = false }
 pub fn note_help() { @was_helped = true }
 
 pub fn note_distance(flown: Int) {
-  if not @was_helped { @saved.change(it => it = max(it, flown)) }
+  if not @was_helped and flown > @meters { @saved.change(it => it = max(it, flown)) }
 }

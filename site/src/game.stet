@@ -80,7 +80,7 @@ task play {
   restart on @country
 
   var world = World(@country)
-  @latest = Report.of(world)
+  show_figures(world)
   loop {
     _ = await Window.next_frame()
     if @has_gpu == true { await play_while_there_is_a_gpu(edit world, canvas) }
@@ -150,12 +150,18 @@ fn tick(edit world: World, edit scene: Scene, view: View) {
   world.touch(touch)
   world.step()
   scene.step(world, touch)
-  if world.ticks % ticks_per_report == 0 { @latest = Report.of(world) }
   if world.ticks == world.flight.thrown_at { best.note_new_flight() }
-  if report.news(world) is some(news) {
-    best.note_distance(world.flight.meters_flown())
-    announce(news)
-  }
+  news = report.news(world)
+  if world.ticks % ticks_per_report == 0 or news is not none { show_figures(world) }
+  if news is some(item) { announce(item) }
+}
+
+// A flight can be left at any moment, so its distance is kept as soon as it's shown. What's flown
+// with Watch on only counts later, if the helper leaves without having touched anything.
+fn show_figures(world: World) {
+  figures = Report.of(world)
+  if @stand_in is none { best.note_distance(figures.meters_flown) }
+  @latest = figures
 }
 
 action announce(news: News) {
