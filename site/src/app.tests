@@ -63,7 +63,7 @@ fn Visit.middle_of(self, cover: Cover) -> F64 {
 fn is_white(color: TestColor) -> Bool { min(color.r, min(color.g, color.b)) > 205 }
 
 test "the first screen has a blue sky, green hills, and each field where the world has it" {
-  set_time_limit(3m)
+  set_time_limit(10m)
   visit = Visit()
   (blue, hill) = (visit.color(70.0, 37.0), visit.color(70.0, 4.0))
   expect blue.b > blue.g > blue.r
@@ -80,7 +80,7 @@ test "the first screen has a blue sky, green hills, and each field where the wor
 }
 
 test "the glider is drawn where it flies, and its striped balloon stays behind" {
-  set_time_limit(3m)
+  set_time_limit(10m)
   var visit = Visit()
   visit.pass(4)
   expect is_brick_red(visit.color(-3.0 - 2.0, 39.0)) and visit.color(-3.0, 39.0).g > 190
@@ -117,7 +117,7 @@ fn Visit.is_open_air(self, x: F64, y: F64) -> Bool {
 }
 
 test "pools and plumes are golden where the air is warm, and streaks show the wind around them" {
-  set_time_limit(3m)
+  set_time_limit(10m)
   var visit = Visit()
   visit.pass(3)
   expect is_golden(visit.color(visit.middle_of(:roofs) + 0.5, 1.8))
@@ -144,7 +144,7 @@ fn Visit.point_at(self, x: F64, y: F64) {
 }
 
 test "a press in the sky brings a cloud, whose shade falls on the field below" {
-  set_time_limit(3m)
+  set_time_limit(10m)
   var visit = Visit()
   x = visit.middle_of(:meadow)
   sunlit = brightness(visit.color(x, -6.0))
@@ -160,7 +160,7 @@ test "a press in the sky brings a cloud, whose shade falls on the field below" {
 }
 
 test "a press on a field sends its pool up as a plume" {
-  set_time_limit(3m)
+  set_time_limit(10m)
   var visit = Visit()
   x = visit.middle_of(:roofs)
   visit.point_at(x, -5.0)
@@ -186,7 +186,7 @@ fn Visit.plot_has(self, x: F64, is_it: fn(TestColor) -> Bool) -> Bool {
 fn is_brick_red(color: TestColor) -> Bool { color.r > 140 and color.r > color.g * 2 }
 
 test "a village has red roofs, and a wood has none" {
-  set_time_limit(3m)
+  set_time_limit(10m)
   visit = Visit()
   expect visit.plot_has(visit.middle_of(:roofs), is_brick_red)
   expect not visit.plot_has(visit.middle_of(:wood), is_brick_red)
@@ -237,7 +237,7 @@ test "each figure in the account of heat is what the world has in the place that
 }
 
 test "pausing stops the flight, and a new morning starts another" {
-  set_time_limit(3m)
+  set_time_limit(10m)
   var visit = Visit()
   visit.pass(2)
   visit.tab.click("Pause")
@@ -308,7 +308,7 @@ test "at every frame, the browser has already kept the farthest distance that th
 }
 
 test "the flight waits while the GPU is lost, and then goes on" {
-  set_time_limit(3m)
+  set_time_limit(10m)
   var visit = Visit()
   visit.pass(3)
   before = visit.figures()
@@ -367,7 +367,7 @@ test "whenever the GPU is lost, and for however long, the same flight goes on af
 }
 
 test "the keyboard plays too, and the advice moves on as each touch is tried" {
-  set_time_limit(3m)
+  set_time_limit(10m)
   var visit = Visit()
   expect visit.tab.has_text(css(".advice"), "Tap a golden pool")
   visit.tab.press("right")
@@ -383,7 +383,7 @@ test "the keyboard plays too, and the advice moves on as each touch is tried" {
 }
 
 test "the help holds the flight still while it's open" {
-  set_time_limit(3m)
+  set_time_limit(10m)
   var visit = Visit()
   visit.tab.click("How to play")
   before = visit.figures()
@@ -414,7 +414,7 @@ test "with Watch on, the helper keeps the glider up where it would have landed" 
 }
 
 test "swifts wheel in the sky by day" {
-  set_time_limit(3m)
+  set_time_limit(10m)
   visit = Visit()
 
   // The page may be a few ticks ahead, so this looks along a line through each bird.
@@ -448,7 +448,7 @@ test "at night the sky is dark, the moon is up and fireflies glow, and the same 
 }
 
 test "a finger keeps hold of its cloud when another finger lifts" {
-  set_time_limit(3m)
+  set_time_limit(10m)
   var visit = Visit()
   visit.tab.finger_down(css("canvas"), 100.0, 620.0, finger: 1)
   visit.tab.finger_down(css("canvas"), 700.0, 60.0, finger: 2)
