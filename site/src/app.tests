@@ -14,14 +14,19 @@ with test_tabs
 // A tab, and a world that's kept in step with the one in it, to say where things should be.
 data Visit { tab: BrowserTab, twin: World, flock: Flock }
 
-// The window is 100 cells wide, at ten pixels to a cell. This country begins with every cover.
-fn Visit.new() -> Visit {
+// The window is 100 cells wide, at ten pixels to a cell.
+fn open_country(country: Int) -> BrowserTab {
   tab = open_blank_tab()
   tab.add_gpu()
   tab.resize(1000, 740)
   tab.set_frame_rate(10)
-  tab.visit("/?country=11")
-  var visit = Visit { tab, twin: World(11), flock: Flock(World(11)) }
+  tab.visit("/?country={country}")
+  tab
+}
+
+// This country begins with every cover.
+fn Visit.new() -> Visit {
+  var visit = Visit { tab: open_country(11), twin: World(11), flock: Flock(World(11)) }
   wait(100ms)
   visit.pass(1)
   visit
@@ -411,6 +416,20 @@ test "with Watch on, the helper keeps the glider up where it would have landed" 
   visit.tab.click("Watch")
   expect becomes_true(4m, () => visit.tab.is_visible("Landed"))
   expect visit.tab.texts(css(".flown dt")) == ["Flown"]
+}
+
+test "a flight that only had help before its throw sets no record" {
+  set_time_limit(10m)
+
+  // In this country the helper has something to do at once.
+  tab = open_country(3)
+  tab.set_gpu_drawing(false)
+  tab.click("Watch")
+  wait(600ms)
+  expect tab.is_visible("Ready")
+  tab.click("Watch")
+  wait(3s)
+  expect tab.is_visible("Gliding") and tab.texts(css(".flown dt")) == ["Flown"]
 }
 
 test "swifts wheel in the sky by day" {
