@@ -51,7 +51,7 @@ view Page() {
 }
 
 view Advice() {
-  if game.lesson == :finished or game.stand_in is not none { return }
+  if game.lesson == :finished or game.is_watching { return }
   <hgroup class="advice">
     if game.lesson == :nudging { <h1>"Never Quite Landing"</h1> }
     <p role="status">{game.lesson.words}</p>

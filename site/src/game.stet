@@ -10,10 +10,11 @@ import ./coach { Lesson }
 import ./draw/marks { Mark }
 import ./draw/scene { Scene }
 import ./draw/view { View }
-import ./hand { Hand, Reach }
+import ./hand { Reach }
+import ./players { Players }
 import ./report { News, Report }
-import ./sim/helper { Helper }
-import ./sim/world { Touch, World, tick_seconds }
+import ./sim/helper
+import ./sim/world { World, tick_seconds }
 
 // The figures are brought up to date this often, which is as fast as anyone can read them.
 const ticks_per_report = 12
@@ -23,33 +24,32 @@ pub var latest: Report? = none
 pub var is_paused = false
 pub var shows_help = false
 pub var lesson = Lesson.nudging
-pub var stand_in: Helper? = none
 
 var screen: HTMLCanvasElement? = none
 var last_view: View? = none
-var hand = Hand()
+var players = Players()
 var gpus_lost = 0
+
+pub live is_watching = @players.is_watching()
 
 // The seed that the land is laid out from. An address such as /?country=11 chooses the first one.
 var country = router.query("country")?.to_int() else Random.below(1_000_000)
 
 pub fn draw_on(canvas: HTMLCanvasElement) { @screen = canvas }
 
-pub fn press(at: Vec2) { @hand.put_down(at) }
+pub fn press(at: Vec2) { @players.hand.put_down(at) }
 
-pub fn drag(at: Vec2) { @hand.move(at) }
+pub fn drag(at: Vec2) { @players.hand.move(at) }
 
-pub fn lift() { @hand.lift() }
+pub fn lift() { @players.hand.lift() }
 
-pub fn move_aim(steps: Int) { @hand.move_aim(steps) }
+pub fn move_aim(steps: Int) { @players.hand.move_aim(steps) }
 
 pub fn tap_at_aim(reach: Reach) {
-  if @last_view is some(view) { @hand.tap_at_aim(reach, view) }
+  if @last_view is some(view) { @players.hand.tap_at_aim(reach, view) }
 }
 
-pub fn toggle_helper() {
-  @stand_in = if @stand_in is none { Helper() } else { none }
-}
+pub fn toggle_helper() { @players.toggle_helper() }
 
 pub fn show_help(is_shown: Bool) { @shows_help = is_shown }
 
@@ -120,7 +120,7 @@ fn view_of(world: World, canvas: HTMLCanvasElement) -> View {
 // Until the lessons are over, rings close in on a pool when it's time to nudge it.
 fn hints(world: World, view: View) -> List<Mark> {
   var shown = List<Mark>()
-  if @hand.aimed_at(view) is some(spot) { shown.push(marks.aim(spot)) }
+  if @players.hand.aimed_at(view) is some(spot) { shown.push(marks.aim(spot)) }
   if @lesson != :finished
       and world.flight.is_aloft(world.ticks)
       and helper.pool_to_nudge(world) is some(x) {
@@ -130,37 +130,21 @@ fn hints(world: World, view: View) -> List<Mark> {
   shown
 }
 
-// The player's own touch comes before the helper's.
-fn next_touch(world: World, view: View) -> Touch? {
-  if @hand.next_touch(view) is some(touch) {
-    @lesson = @lesson.after(touch)
-    return touch
-  }
-
-  if edit @stand_in is some(playing) and playing.next_touch(world) is some(touch) {
-    best.note_help()
-    return touch
-  }
-
-  none
-}
-
 fn tick(edit world: World, edit scene: Scene, view: View) {
-  touch = next_touch(world, view)
+  touch = @players.next_touch(world, view)
+  if @players.hand.is_touching() and touch is some(own) { @lesson = @lesson.after(own) }
   world.touch(touch)
   world.step()
   scene.step(world, touch)
-  if world.ticks == world.flight.thrown_at { best.note_new_flight() }
   news = report.news(world)
   if world.ticks % ticks_per_report == 0 or news is not none { show_figures(world) }
   if news is some(item) { announce(item) }
 }
 
-// A flight can be left at any moment, so its distance is kept as soon as it's shown. What's flown
-// with Watch on only counts later, if the helper leaves without having touched anything.
+// A flight can be left at any moment, so its distance is kept as soon as it's shown.
 fn show_figures(world: World) {
   figures = Report.of(world)
-  if @stand_in is none { best.note_distance(figures.meters_flown) }
+  if @players.is_unaided(world.flight) { best.note_distance(figures.meters_flown) }
   @latest = figures
 }
 

@@ -47,6 +47,8 @@ pub fn Hand.lift(edit self) {
   if edit @press is some(press) { press.is_down = false }
 }
 
+pub fn Hand.is_touching(self) -> Bool { @press is not none }
+
 // What the hand does in the next tick.
 pub fn Hand.next_touch(edit self, view: View) -> Touch? {
   press = try @press

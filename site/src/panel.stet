@@ -12,7 +12,7 @@ pub view Panel(latest: Report) {
     <div class="row controls">
       <button
         class="ghost"
-        aria-pressed={game.stand_in is not none}
+        aria-pressed={game.is_watching}
         data-tip="Let the helper play"
         on.click={game.toggle_helper()}
       >

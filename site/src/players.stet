@@ -1,0 +1,51 @@
+// Who is touching the world: the player's hand, and the helper while Watch is on.
+import ./draw/view { View }
+import ./hand { Hand }
+import ./sim/flight { Flight }
+import ./sim/helper { Helper }
+import ./sim/world { Touch, World }
+
+// `helped_throw` is when the last glider that had help was to be thrown, which tells it from the
+// world's others.
+pub type Players { pub hand: Hand = Hand(), stand_in: Helper? = none, helped_throw: Int? = none }
+
+pub fn Players.new() -> Players { Players {} }
+
+pub fn Players.is_watching(self) -> Bool { @stand_in is not none }
+
+pub fn Players.toggle_helper(edit self) {
+  claim @is_watching() != old @is_watching() and @helped_throw == old @helped_throw
+
+  @stand_in = if @stand_in is none { Helper() } else { none }
+}
+
+// Whether this flight can set a record. While Watch is on it can't, but it can again if the helper
+// leaves without having touched anything.
+pub fn Players.is_unaided(self, flight: Flight) -> Bool {
+  claim result == not (@is_watching() or @has_helped(flight))
+
+  @stand_in is none and @helped_throw != flight.thrown_at
+}
+
+spec fn Players.has_helped(self, flight: Flight) -> Bool { @helped_throw == flight.thrown_at }
+
+// The player's own touch comes before the helper's.
+pub fn Players.next_touch(edit self, world: World, view: View) -> Touch? {
+  // A flight has had help from the first touch that wasn't the player's, whether its glider is in
+  // the balloon or in the air, and that's never forgotten.
+  claim @has_helped(world.flight)
+    == ((result is not none and not @hand.is_touching()) or (old self).has_helped(world.flight))
+
+  // With Watch off, every touch is the player's.
+  claim @is_watching() == old @is_watching()
+  claim @is_watching() or result is none or @hand.is_touching()
+
+  if world.ticks == world.flight.thrown_at { @helped_throw = none }
+  if @hand.next_touch(view) is some(touch) { return touch }
+  if edit @stand_in is some(playing) and playing.next_touch(world) is some(touch) {
+    @helped_throw = world.flight.thrown_at
+    return touch
+  }
+
+  none
+}
