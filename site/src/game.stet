@@ -80,6 +80,7 @@ task play {
   restart on @country
 
   var world = World(@country)
+  @players.begin_morning()
   show_figures(world)
   loop {
     _ = await Window.next_frame()

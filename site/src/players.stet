@@ -11,6 +11,8 @@ pub type Players { pub hand: Hand = Hand(), stand_in: Helper? = none, helped_thr
 
 pub fn Players.new() -> Players { Players {} }
 
+pub fn Players.begin_morning(edit self) { @helped_throw = none }
+
 pub fn Players.is_watching(self) -> Bool { @stand_in is not none }
 
 pub fn Players.toggle_helper(edit self) {
@@ -40,7 +42,6 @@ pub fn Players.next_touch(edit self, world: World, view: View) -> Touch? {
   claim @is_watching() == old @is_watching()
   claim @is_watching() or result is none or @hand.is_touching()
 
-  if world.ticks == world.flight.thrown_at { @helped_throw = none }
   if @hand.next_touch(view) is some(touch) { return touch }
   if edit @stand_in is some(playing) and playing.next_touch(world) is some(touch) {
     @helped_throw = world.flight.thrown_at
