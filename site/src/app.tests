@@ -256,6 +256,18 @@ test "pausing stops the flight, and a new morning starts another" {
   expect visit.figures()[2] != "0 m"
 }
 
+test "a tap that was made while paused doesn't land in the next morning's country" {
+  set_time_limit(10m)
+  var visit = Visit()
+  visit.tab.click("Pause")
+  visit.tab.press("down")
+  visit.tab.click("New morning")
+  visit.pass(1)
+
+  // The advice moves on at the first nudge.
+  expect visit.tab.has_text(css(".advice"), "Tap a golden pool")
+}
+
 test "a landing is announced, with a way to start again, and the best flight is kept" {
   set_time_limit(10m)
   visit = Visit()
