@@ -11,7 +11,13 @@ pub type Players { pub hand: Hand = Hand(), stand_in: Helper? = none, helped_thr
 
 pub fn Players.new() -> Players { Players {} }
 
-pub fn Players.begin_morning(edit self) { @helped_throw = none }
+pub fn Players.begin_morning(edit self) {
+  // Nothing that was done in the last country reaches the new one, and Watch stays as it was.
+  claim not @hand.is_touching() and @helped_throw is none
+  claim identical(@stand_in, if old @is_watching() { some(Helper()) } else { none })
+
+  @helped_throw = none
+}
 
 pub fn Players.is_watching(self) -> Bool { @stand_in is not none }
 
