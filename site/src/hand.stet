@@ -47,6 +47,9 @@ pub fn Hand.lift(edit self) {
   if edit @press is some(press) { press.is_down = false }
 }
 
+// Ends the press at once, without letting it finish.
+pub fn Hand.withdraw(edit self) { @press = none }
+
 pub fn Hand.is_touching(self) -> Bool { @press is not none }
 
 // What the hand does in the next tick.

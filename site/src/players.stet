@@ -16,6 +16,8 @@ pub fn Players.begin_morning(edit self) {
   claim not @hand.is_touching() and @helped_throw is none
   claim identical(@stand_in, if old @is_watching() { some(Helper()) } else { none })
 
+  @hand.withdraw()
+  if @is_watching() { @stand_in = Helper() }
   @helped_throw = none
 }
 
