@@ -1,5 +1,5 @@
 import shading { vec2 }
-import ./sim/world { World }
+import ./sim/world { World, run_for }
 
 // It shows x from -26 to 74, and the ground is 77% of the way down.
 fn first_view() -> View { View.of(World(1), 1000, 740) }
@@ -50,4 +50,24 @@ test "a press in a window of any shape touches a real place" (
   hand.put_down(vec2(F32(x) / 50, F32(y) / 50))
   view = View.of(World(1), F32(max(width, 1)), F32(max(height, 1)))
   expect hand.next_touch(view) is some(:nudge(at) | :shade(at)) and at.is_finite()
+}
+
+// The point of the window at which this place in the picture is.
+pub fn point_for(view: View, x: F64, y: F32) -> Vec2 {
+  vec2((F32(x) - view.corner.x) / view.size.x, 1 - (y - view.corner.y) / view.size.y)
+}
+
+test "a tap at the end of a field leaves the next field's pool alone" {
+  var world = World(11), hand = Hand()
+  run_for(edit world, 4)
+
+  // The wheat ends at 72, where a plowed field begins.
+  hand.put_down(point_for(View.of(world, 1000, 740), 71.5, 0))
+  hand.lift()
+  for _ in 0..60 {
+    world.touch(hand.next_touch(View.of(world, 1000, 740)))
+    world.step()
+  }
+
+  expect world.ground.fields[5].release is not none and world.ground.fields[6].can_be_nudged()
 }
