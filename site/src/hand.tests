@@ -1,4 +1,5 @@
 import shading { vec2 }
+import ./draw/light { Light }
 import ./sim/world { World, run_for }
 
 // It shows x from -26 to 74, and the ground is 77% of the way down.
@@ -70,4 +71,43 @@ test "a tap at the end of a field leaves the next field's pool alone" {
   }
 
   expect world.ground.fields[5].release is not none and world.ground.fields[6].can_be_nudged()
+}
+
+// A view that has slid along at `speed` cells a second. It's about 3 in flight, and 40 on the way
+// to a new balloon.
+pub fn view_after(ticks: Int, speed: i8) -> View {
+  View {
+    corner: vec2(F32(ticks) * F32(speed) / 60, -17),
+    size: vec2(100, 74),
+    pixel: 0.1,
+    time: 0,
+    sun_angle: 1,
+    light: Light.at(10.0),
+  }
+}
+
+test "a tap by finger or key only touches the place that was under it, however the view moves" (
+  x: u8,
+  y: u8,
+  key: Reach?,
+  slowness: u8,
+  speed: i8,
+) {
+  var hand = Hand(), places = Set<Int>()
+  if key is some(reach) {
+    hand.move_aim(Int(x) % 40 - 20)
+    hand.tap_at_aim(reach, view_after(0, speed))
+  } else {
+    hand.put_down(vec2(F32(x) / 255, F32(y) / 255))
+  }
+
+  for tick in 0..120 {
+    // A finger can take up to a third of a second to lift.
+    if tick == slowness % 21 { hand.lift() }
+    if hand.next_touch(view_after(tick, speed)) is some(:nudge(at) | :shade(at)) {
+      _ = places.add((at * 100.0).to_int_clamped())
+    }
+  }
+
+  expect places.size == 1 and not hand.is_touching()
 }
