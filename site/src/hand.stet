@@ -10,8 +10,8 @@ const pool_tops: F32 = 8
 // Even the quickest tap lasts long enough to bring a cloud all the way.
 const shortest_press_ticks = 24
 
-// Places run from (0, 0) at the window's top left to (1, 1).
-data Press { began_at: Vec2, at: Vec2, ticks: Int = 0, is_down: Bool = true }
+// Places run from (0, 0) at the window's top left to (1, 1). `view` is what they were last read in.
+data Press { began_at: Vec2, at: Vec2, view: View? = none, ticks: Int = 0, is_down: Bool = true }
 
 pub type Reach = fields | sky
 
@@ -55,10 +55,15 @@ pub fn Hand.is_touching(self) -> Bool { @press is not none }
 // What the hand does in the next tick.
 pub fn Hand.next_touch(edit self, view: View) -> Touch? {
   press = try @press
-  is_over = not press.is_down and press.ticks >= shortest_press_ticks
-  @press = if is_over { none } else { Press { ..press, ticks: press.ticks + 1 } }
-  if is_over { return none }
+  if not press.is_down and press.ticks >= shortest_press_ticks {
+    @press = none
+    return none
+  }
 
-  x = F64(view.x_under(view.place_of(press.at)))
-  if view.place_of(press.began_at).y < pool_tops { :nudge(x) } else { :shade(x) }
+  // The country slides under the window. A tap stays on the spot that it was aimed at, and only a
+  // press that's held for longer goes along with the window.
+  seen = if press.ticks < shortest_press_ticks { press.view else view } else { view }
+  @press = Press { ..press, view: seen, ticks: press.ticks + 1 }
+  x = F64(seen.x_under(seen.place_of(press.at)))
+  if seen.place_of(press.began_at).y < pool_tops { :nudge(x) } else { :shade(x) }
 }

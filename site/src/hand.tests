@@ -111,3 +111,10 @@ test "a tap by finger or key only touches the place that was under it, however t
 
   expect places.size == 1 and not hand.is_touching()
 }
+
+test "a press that's held still goes along with the window" {
+  var hand = Hand()
+  hand.put_down(point_for(view_after(0, 3), 50.0, 0))
+  for tick in 0..120 { _ = hand.next_touch(view_after(tick, 3)) }
+  expect hand.next_touch(view_after(120, 3)) is some(:nudge(x)) and (x - 56.0).abs() < 0.01
+}
