@@ -1,4 +1,5 @@
 import shading { Vec2 }
+import ./sim/clouds { CloudId }
 import ./hand { point_for, view_after }
 
 // A world whose clock stands still, so that only a touch can move a cloud.
@@ -23,4 +24,57 @@ test "a tap on one cloud, just after a tap on another, leaves the first where it
   }
 
   expect (table.world.clouds.shadows[0] - before[0]).abs() < 0.01 and table.world.clouds.held == 1
+}
+
+type Move = press(x: u8) | drag(x: u8) | lift | key | toggle_helper | wait(ticks: u8)
+
+// In this country the helper wants to move a cloud from the start.
+test "whatever else goes on, a press moves only the cloud that it began on, and the helper its own" (
+  moves: List<Move>,
+) {
+  set_time_limit(5m)
+  var table = Table { world: World(3) }
+
+  // Where the latest press began, until its first tick, and then the cloud that was nearest.
+  var began_at: F64? = none, pressed: CloudId = 0
+
+  // The place that the helper is shading, and the cloud that it's doing that with.
+  var errand: (F64, CloudId)? = none
+  for move in [Move.toggle_helper, Move.wait(2)] + moves + [Move.wait(30)] {
+    match move {
+      :press(x) => {
+        began_at = F64(x) / 2.9
+        table.players.hand.put_down(table.point_over(F64(x) / 2.9))
+      }
+      :drag(x) => table.players.hand.move(table.point_over(F64(x) / 2.9))
+      :lift => table.players.hand.lift()
+      :key => {
+        table.players.hand.tap_at_aim(:sky, table.view)
+        began_at = F64(table.players.hand.aimed_at(table.view)?.x else panic("there's no aim"))
+      }
+      :toggle_helper => {
+        table.players.toggle_helper()
+        errand = none
+      }
+      :wait(ticks) => for _ in 0..Int(ticks) % 40 {
+        before = copy table.world.clouds
+        if began_at.take() is some(x) { pressed = before.nearest(x) }
+        touch = table.tick()
+        var moved: CloudId? = none
+        if table.players.hand.is_touching() {
+          moved = pressed
+        } else if touch is some(:shade(x)) {
+          if errand?.0 != x { errand = (x, before.nearest(x)) }
+          moved = errand?.1
+        } else {
+          errand = none
+        }
+
+        expect table.world.clouds.held == moved
+        for id, shadow in table.world.clouds.shadows {
+          expect moved == id or shadow == before.shadows[id]
+        }
+      }
+    }
+  }
 }
