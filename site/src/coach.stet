@@ -10,10 +10,10 @@ pub table Lesson | words: Str {
 pub fn Lesson.after(self, touch: Touch) -> Lesson {
   match (self, touch) {
     (:nudging, :nudge(_)) => :shading
-    (:shading, :shade(_)) => :finished
+    (:shading, :shade(_, _)) => :finished
     else => self
   }
 }
 
-expect Lesson.nudging.after(:shade(0.0)) == :nudging
-expect Lesson.nudging.after(:nudge(0.0)).after(:shade(0.0)) == :finished
+expect Lesson.nudging.after(:shade(0, 0.0)) == :nudging
+expect Lesson.nudging.after(:nudge(0.0)).after(:shade(0, 0.0)) == :finished

@@ -1,7 +1,9 @@
 // Turns presses in the window into touches in the world. A press on the fields nudges them, and one
-// in the sky draws a cloud's shade to it. Either lasts as it began, wherever it's dragged.
+// in the sky draws the nearest cloud's shade to it. Either lasts as it began, wherever it's
+// dragged.
 import shading { Vec2, vec2 }
 import ./draw/view { View }
+import ./sim/clouds { CloudId, Clouds }
 import ./sim/world { Touch }
 
 // A press that begins below this height is on the fields or their pools.
@@ -10,8 +12,16 @@ const pool_tops: F32 = 8
 // Even the quickest tap lasts long enough to bring a cloud all the way.
 const shortest_press_ticks = 24
 
-// Places run from (0, 0) at the window's top left to (1, 1). `view` is what they were last read in.
-data Press { began_at: Vec2, at: Vec2, view: View? = none, ticks: Int = 0, is_down: Bool = true }
+// Places run from (0, 0) at the window's top left to (1, 1). `view` is what they were last read in,
+// and `cloud` is the one that a press in the sky has taken.
+data Press {
+  began_at: Vec2,
+  at: Vec2,
+  view: View? = none,
+  cloud: CloudId? = none,
+  ticks: Int = 0,
+  is_down: Bool = true,
+}
 
 pub type Reach = fields | sky
 
@@ -53,7 +63,7 @@ pub fn Hand.withdraw(edit self) { @press = none }
 pub fn Hand.is_touching(self) -> Bool { @press is not none }
 
 // What the hand does in the next tick.
-pub fn Hand.next_touch(edit self, view: View) -> Touch? {
+pub fn Hand.next_touch(edit self, view: View, sky: Clouds) -> Touch? {
   press = try @press
   if not press.is_down and press.ticks >= shortest_press_ticks {
     @press = none
@@ -63,7 +73,15 @@ pub fn Hand.next_touch(edit self, view: View) -> Touch? {
   // The country slides under the window. A tap stays on the spot that it was aimed at, and only a
   // press that's held for longer goes along with the window.
   seen = if press.ticks < shortest_press_ticks { press.view else view } else { view }
-  @press = Press { ..press, view: seen, ticks: press.ticks + 1 }
-  x = F64(seen.x_under(seen.place_of(press.at)))
-  if seen.place_of(press.began_at).y < pool_tops { :nudge(x) } else { :shade(x) }
+  cloud = if press.ticks == 0 { cloud_for(press.began_at, seen, sky) } else { press.cloud }
+  @press = Press { ..press, view: seen, cloud, ticks: press.ticks + 1 }
+  x = ground_under(press.at, seen)
+  if cloud is some(id) { :shade(id, x) } else { :nudge(x) }
 }
+
+// The cloud that a press takes if it begins here, which is none on the fields.
+fn cloud_for(point: Vec2, view: View, sky: Clouds) -> CloudId? {
+  if view.place_of(point).y < pool_tops { none } else { sky.nearest(ground_under(point, view)) }
+}
+
+fn ground_under(point: Vec2, view: View) -> F64 { F64(view.x_under(view.place_of(point))) }

@@ -8,11 +8,11 @@ fn first_view() -> View { View.of(World(1), 1000, 740) }
 test "a press nudges if it begins on the fields, and goes on nudging when it's dragged off them" {
   var hand = Hand()
   view = first_view()
-  expect hand.next_touch(view) is none
+  expect hand.next_touch(view, Clouds(1)) is none
   hand.put_down(vec2(0.6, 0.77))
-  expect hand.next_touch(view) is some(:nudge(x)) and (x - 34.0).abs() < 0.1
+  expect hand.next_touch(view, Clouds(1)) is some(:nudge(x)) and (x - 34.0).abs() < 0.1
   hand.move(vec2(0.6, 0.1))
-  expect hand.next_touch(view) is some(:nudge(_))
+  expect hand.next_touch(view, Clouds(1)) is some(:nudge(_))
 }
 
 test "a tap in the sky that ends before the next tick still shades, and then lets go" {
@@ -20,12 +20,12 @@ test "a tap in the sky that ends before the next tick still shades, and then let
   view = first_view()
   hand.put_down(vec2(0.6, 0.3))
   hand.lift()
-  first = hand.next_touch(view)
-  expect first is some(:shade(_))
+  first = hand.next_touch(view, Clouds(1))
+  expect first is some(:shade(_, _))
 
   hand.move(vec2(0.9, 0.9))
-  for _ in 1..shortest_press_ticks { expect hand.next_touch(view) == first }
-  expect hand.next_touch(view) is none
+  for _ in 1..shortest_press_ticks { expect hand.next_touch(view, Clouds(1)) == first }
+  expect hand.next_touch(view, Clouds(1)) is none
 }
 
 test "the keyboard nudges or shades the spot that it's aiming at" {
@@ -34,9 +34,10 @@ test "the keyboard nudges or shades the spot that it's aiming at" {
   expect hand.aimed_at(view) is none
   hand.move_aim(2)
   hand.tap_at_aim(:fields, view)
-  expect hand.next_touch(view) is some(:nudge(nudged)) and (nudged - 30.0).abs() < 0.01
+  expect hand.next_touch(view, Clouds(1)) is some(:nudge(nudged)) and (nudged - 30.0).abs() < 0.01
   hand.tap_at_aim(:sky, view)
-  expect hand.next_touch(view) is some(:shade(shaded)) and (shaded - 30.0).abs() < 0.01
+  expect hand.next_touch(view, Clouds(1)) is some(:shade(_, shaded))
+    and (shaded - 30.0).abs() < 0.01
 }
 
 // A place that wasn't a number would spoil a cloud, and then the shade on every field.
@@ -50,7 +51,7 @@ test "a press in a window of any shape touches a real place" (
   var hand = Hand()
   hand.put_down(vec2(F32(x) / 50, F32(y) / 50))
   view = View.of(World(1), F32(max(width, 1)), F32(max(height, 1)))
-  expect hand.next_touch(view) is some(:nudge(at) | :shade(at)) and at.is_finite()
+  expect hand.next_touch(view, Clouds(1)) is some(:nudge(at) | :shade(_, at)) and at.is_finite()
 }
 
 // The point of the window at which this place in the picture is.
@@ -66,7 +67,7 @@ test "a tap at the end of a field leaves the next field's pool alone" {
   hand.put_down(point_for(View.of(world, 1000, 740), 71.5, 0))
   hand.lift()
   for _ in 0..60 {
-    world.touch(hand.next_touch(View.of(world, 1000, 740)))
+    world.touch(hand.next_touch(View.of(world, 1000, 740), world.clouds))
     world.step()
   }
 
@@ -104,7 +105,7 @@ test "a tap by finger or key only touches the place that was under it, however t
   for tick in 0..120 {
     // A finger can take up to a third of a second to lift.
     if tick == slowness % 21 { hand.lift() }
-    if hand.next_touch(view_after(tick, speed)) is some(:nudge(at) | :shade(at)) {
+    if hand.next_touch(view_after(tick, speed), Clouds(1)) is some(:nudge(at) | :shade(_, at)) {
       _ = places.add((at * 100.0).to_int_clamped())
     }
   }
@@ -115,6 +116,7 @@ test "a tap by finger or key only touches the place that was under it, however t
 test "a press that's held still goes along with the window" {
   var hand = Hand()
   hand.put_down(point_for(view_after(0, 3), 50.0, 0))
-  for tick in 0..120 { _ = hand.next_touch(view_after(tick, 3)) }
-  expect hand.next_touch(view_after(120, 3)) is some(:nudge(x)) and (x - 56.0).abs() < 0.01
+  for tick in 0..120 { _ = hand.next_touch(view_after(tick, 3), Clouds(1)) }
+  expect hand.next_touch(view_after(120, 3), Clouds(1)) is some(:nudge(x))
+    and (x - 56.0).abs() < 0.01
 }

@@ -50,7 +50,7 @@ pub fn Players.next_touch(edit self, world: World, view: View) -> Touch? {
   claim @is_watching() == old @is_watching()
   claim @is_watching() or result is none or @hand.is_touching()
 
-  if @hand.next_touch(view) is some(touch) { return touch }
+  if @hand.next_touch(view, world.clouds) is some(touch) { return touch }
   if edit @stand_in is some(playing) and playing.next_touch(world) is some(touch) {
     @helped_throw = world.flight.thrown_at
     return touch

@@ -63,7 +63,7 @@ test "whatever else goes on, a press moves only the cloud that it began on, and 
         var moved: CloudId? = none
         if table.players.hand.is_touching() {
           moved = pressed
-        } else if touch is some(:shade(x)) {
+        } else if touch is some(:shade(_, x)) {
           if errand?.0 != x { errand = (x, before.nearest(x)) }
           moved = errand?.1
         } else {

@@ -36,6 +36,10 @@ pub fn Clouds.drift(edit self, seconds: F64) {
 }
 
 pub fn Clouds.nearest(self, x: F64) -> CloudId {
+  claim not any id in 0..count {
+    land.gap(x, @shadows[id]).abs() < land.gap(x, @shadows[result]).abs()
+  }
+
   var found: CloudId = 0
   for id in 1..count {
     if land.gap(x, @shadows[id]).abs() < land.gap(x, @shadows[found]).abs() { found = id }
@@ -44,18 +48,16 @@ pub fn Clouds.nearest(self, x: F64) -> CloudId {
   found
 }
 
-// Whether these are the clouds `before`, after a pull at x. The one that was held is still held, or
-// else the nearest is, and no other has moved.
-pub spec fn Clouds.is_pulled(self, before: Clouds, x: F64) -> Bool {
-  @held == (before.held else before.nearest(x))
-    and every id in 0..count { @held == id or identical(@shadows[id], before.shadows[id]) }
+// Whether these are the clouds `before`, after a pull on one. That's held, and no other has moved.
+pub spec fn Clouds.is_pulled(self, before: Clouds, pulled: CloudId) -> Bool {
+  @held == pulled
+    and every id in 0..count { id == pulled or identical(@shadows[id], before.shadows[id]) }
 }
 
-// Draws the shadow that's held toward x. If none is held, it takes hold of the nearest.
-pub fn Clouds.pull(edit self, x: F64, seconds: F64) {
-  claim @is_pulled(old self, x)
+// Takes hold of a cloud, and draws its shadow toward x.
+pub fn Clouds.pull(edit self, id: CloudId, x: F64, seconds: F64) {
+  claim @is_pulled(old self, id)
 
-  id = @held else @nearest(x)
   @held = id
   @shadows[id] += land.gap(@shadows[id], x) * min(seconds * 9.0, 1.0)
 }

@@ -15,20 +15,20 @@ test "ground under two shadows is shaded once" {
   expect shadows_at([17.0, 19.0]).shade_on(1) == 1.0
 }
 
-test "a pull moves the nearest shadow, and keeps hold of it while passing another" {
+test "a pull moves its own shadow, even while passing another" {
   var clouds = shadows_at([10.0, 50.0])
-  clouds.pull(20.0, 0.1)
-  for _ in 0..20 { clouds.pull(60.0, 0.1) }
+  clouds.pull(0, 20.0, 0.1)
+  for _ in 0..20 { clouds.pull(0, 60.0, 0.1) }
   expect (clouds.shadows[0] - 60.0).abs() < 0.01 and clouds.shadows[1] == 50.0
 
   clouds.let_go()
-  clouds.pull(45.0, 1.0)
+  clouds.pull(1, 45.0, 1.0)
   expect clouds.shadows[1] == 45.0
 }
 
 test "clouds drift, unless they're held" {
   var clouds = shadows_at([10.0, 50.0])
-  clouds.pull(10.0, 0.1)
+  clouds.pull(0, 10.0, 0.1)
   clouds.drift(4.0)
   expect clouds.shadows[..2] == [10.0, 51.0]
 }
@@ -44,11 +44,11 @@ fn scattered(seed: Int) -> Clouds {
   Clouds { shadows: List.filled_by(count, _ => (dice.float() * 3.0 - 1.0) * land.length) }
 }
 
-test "a pull takes the nearest cloud, and brings it nearer, on any lap" (seed: u16, at: u8) {
+test "the nearest cloud is found, and a pull brings it nearer, on any lap" (seed: u16, at: u8) {
   before = scattered(seed)
   x = F64(at) * 7.5
   var clouds = copy before
-  clouds.pull(x, 0.05)
+  clouds.pull(clouds.nearest(x), x, 0.05)
   id = clouds.held else panic("no cloud is held")
   expect before.shadows.all(shadow => apart(shadow, x) >= apart(before.shadows[id], x))
   expect (apart(clouds.shadows[id], x) - apart(before.shadows[id], x) * 0.55).abs() < 0.001

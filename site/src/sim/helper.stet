@@ -29,12 +29,14 @@ fn choose(world: World) -> Touch? {
   if world.flight.landed_at is not none { return none }
   if pool_to_nudge(world) is some(x) { return :nudge(x) }
   for prospect in prospects(world) {
-    if prospect.should_be_held() { return :shade(prospect.x) }
-    if prospect.should_be_uncovered() { return :shade(place_beside(world, prospect.x)) }
+    if prospect.should_be_held() { return shade_at(world, prospect.x) }
+    if prospect.should_be_uncovered() { return shade_at(world, place_beside(world, prospect.x)) }
   }
 
   none
 }
+
+fn shade_at(world: World, x: F64) -> Touch { :shade(world.clouds.nearest(x), x) }
 
 // A field ahead. The glider would reach it after `seconds`, and at `height`, if the air were still.
 data Prospect { field: Field, x: F64, seconds: F64, height: F64 }

@@ -29,8 +29,8 @@ test "the helper nudges and shades, and only in sight ahead of the glider" {
   for _ in 0..60 * 60 {
     touch = helper.next_touch(world)
     if touch is some(:nudge(_)) { nudges += 1 }
-    if touch is some(:shade(_)) { shadings += 1 }
-    if touch is some(:nudge(x) | :shade(x)) { expect 0.0 < x - world.flight.x() < 96.0 }
+    if touch is some(:shade(_, _)) { shadings += 1 }
+    if touch is some(:nudge(x) | :shade(_, x)) { expect 0.0 < x - world.flight.x() < 96.0 }
     world.touch(touch)
     world.step()
   }

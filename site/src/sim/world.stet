@@ -3,7 +3,7 @@ import ../rules/glider
 import ../rules/grid { ticks_per_second }
 import ../rules/heat { Heat }
 import ./air { Air }
-import ./clouds { Clouds }
+import ./clouds { CloudId, Clouds }
 import ./day
 import ./flight { Flight }
 import ./ground { Ground }
@@ -18,8 +18,9 @@ const air_seconds = tick_seconds * F64(ticks_per_air_step)
 // The air's cells begin this far behind the focus, and all the rest are ahead of it.
 const air_behind = 48.0
 
-// All that the player can do, each at a place along the ground.
-pub type Touch = shade(x: F64) | nudge(x: F64)
+// All that the player can do, each at a place along the ground. Shading names its cloud, so it
+// can't be handed one that someone else was holding.
+pub type Touch = shade(cloud: CloudId, x: F64) | nudge(x: F64)
 
 // `focus` follows the glider smoothly, and the view and the air's cells follow the focus. `fallen`
 // is the flight before this one.
@@ -80,20 +81,25 @@ pub fn World.touch(edit self, touch: Touch?) {
   // The player can't reach the glider, the air or any heat, but only the ground and its shade.
   claim identical(self, World { ..old self, ground: @ground, clouds: @clouds })
 
-  // A nudge only sets one pool loose, and shading only moves one cloud.
+  // A nudge only sets one pool loose, and shading only moves its own cloud.
   claim if touch is some(:nudge(x)) {
     @ground.is_nudged(old @ground, x)
   } else {
     identical(@ground, old @ground)
   }
 
-  claim if touch is some(:shade(x)) {
-    @clouds.is_pulled(old @clouds, x)
+  claim if touch is some(:shade(cloud, _)) {
+    @clouds.is_pulled(old @clouds, cloud)
   } else {
     @clouds.held is none and identical(@clouds.shadows, old @clouds.shadows)
   }
 
-  if touch is some(:shade(x)) { @clouds.pull(x, tick_seconds) } else { @clouds.let_go() }
+  if touch is some(:shade(cloud, x)) {
+    @clouds.pull(cloud, x, tick_seconds)
+  } else {
+    @clouds.let_go()
+  }
+
   if touch is some(:nudge(x)) { @ground.nudge(x) }
 }
 

@@ -36,7 +36,8 @@ test "a nudge sets loose the pool that it's on, and a cloud that's pulled there 
   expect nudged.ground.fields[plot].release is not none
 
   expect not world.ground.fields[plot].is_held()
-  run_for(edit world, 1, touch: :shade(land.middle_of(plot)))
+  x = land.middle_of(plot)
+  run_for(edit world, 1, touch: :shade(world.clouds.nearest(x), x))
   expect world.ground.fields[plot].shade == 1.0 and world.ground.fields[plot].release is none
 }
 
