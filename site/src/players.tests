@@ -26,6 +26,20 @@ test "a tap on one cloud, just after a tap on another, leaves the first where it
   expect (table.world.clouds.shadows[0] - before[0]).abs() < 0.01 and table.world.clouds.held == 1
 }
 
+test "a cloud that's dragged briskly ends up where it was dropped" {
+  var table = Table { world: World(11) }
+  from = table.world.clouds.shadows[0]
+  table.players.hand.put_down(table.point_over(from))
+  for tick in 1..=30 {
+    table.players.hand.move(table.point_over(from + F64(tick)))
+    _ = table.tick()
+  }
+
+  table.players.hand.lift()
+  for _ in 0..60 { _ = table.tick() }
+  expect (table.world.clouds.shadows[0] - from - 30.0).abs() < 1.0
+}
+
 type Move = press(x: u8) | drag(x: u8) | lift | key | toggle_helper | wait(ticks: u8)
 
 // In this country the helper wants to move a cloud from the start.
