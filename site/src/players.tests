@@ -1,5 +1,5 @@
 import shading { Vec2 }
-import ./sim/clouds { CloudId }
+import ./sim/clouds { CloudId, Clouds }
 import ./hand { point_for, view_after }
 
 // A world whose clock stands still, so that only a touch can move a cloud.
@@ -12,13 +12,13 @@ fn Table.tick(edit self) -> Touch? {
 }
 
 // The point in the sky whose shade falls at x.
-fn Table.point_over(self, x: F64) -> Vec2 { point_for(@view, x + F64(@view.sun_lean()) * 50.0, 50) }
+fn point_over(view: View, x: F64) -> Vec2 { point_for(view, x + F64(view.sun_lean()) * 50.0, 50) }
 
 test "a tap on one cloud, just after a tap on another, leaves the first where it is" {
   var table = Table { world: World(11) }
   before = copy table.world.clouds.shadows
   for id in [0, 1] {
-    table.players.hand.put_down(table.point_over(before[id]))
+    table.players.hand.put_down(point_over(table.view, before[id]))
     table.players.hand.lift()
     for _ in 0..15 { _ = table.tick() }
   }
@@ -29,15 +29,45 @@ test "a tap on one cloud, just after a tap on another, leaves the first where it
 test "a cloud that's dragged briskly ends up where it was dropped" {
   var table = Table { world: World(11) }
   from = table.world.clouds.shadows[0]
-  table.players.hand.put_down(table.point_over(from))
+  table.players.hand.put_down(point_over(table.view, from))
   for tick in 1..=30 {
-    table.players.hand.move(table.point_over(from + F64(tick)))
+    table.players.hand.move(point_over(table.view, from + F64(tick)))
     _ = table.tick()
   }
 
   table.players.hand.lift()
   for _ in 0..60 { _ = table.tick() }
   expect (table.world.clouds.shadows[0] - from - 30.0).abs() < 1.0
+}
+
+// Each stop on the path is a place, and the ticks that the pointer stays there.
+test "however a cloud is dragged, it comes to rest where the pointer let go" (
+  path: List<(u8, u8)>,
+  end: u8,
+) {
+  var hand = Hand(), sky = Clouds(1)
+  view = view_after(0, 0)
+  hand.put_down(point_over(view, sky.shadows[0]))
+  follow(edit hand, edit sky, 1)
+  for (x, ticks) in path {
+    hand.move(point_over(view, F64(x) / 2.9))
+    follow(edit hand, edit sky, Int(ticks) % 40)
+  }
+
+  hand.move(point_over(view, F64(end) / 2.9))
+  hand.lift()
+  follow(edit hand, edit sky, 60)
+
+  // A shadow is two cells wider than a field, so one that's a cell out still covers it.
+  expect not hand.is_touching() and (sky.shadows[0] - F64(end) / 2.9).abs() < 1.0
+}
+
+fn follow(edit hand: Hand, edit sky: Clouds, ticks: Int) {
+  for _ in 0..ticks {
+    if hand.next_touch(view_after(0, 0), sky) is some(:shade(cloud, x)) {
+      sky.pull(cloud, x, world.tick_seconds)
+    }
+  }
 }
 
 type Move = press(x: u8) | drag(x: u8) | lift | key | toggle_helper | wait(ticks: u8)
@@ -58,9 +88,9 @@ test "whatever else goes on, a press moves only the cloud that it began on, and 
     match move {
       :press(x) => {
         began_at = F64(x) / 2.9
-        table.players.hand.put_down(table.point_over(F64(x) / 2.9))
+        table.players.hand.put_down(point_over(table.view, F64(x) / 2.9))
       }
-      :drag(x) => table.players.hand.move(table.point_over(F64(x) / 2.9))
+      :drag(x) => table.players.hand.move(point_over(table.view, F64(x) / 2.9))
       :lift => table.players.hand.lift()
       :key => {
         table.players.hand.tap_at_aim(:sky, table.view)
