@@ -9,8 +9,11 @@ import ./sim/world { Touch }
 // A press that begins below this height is on the fields or their pools.
 const pool_tops: F32 = 8
 
-// Even the quickest tap lasts long enough to bring a cloud all the way.
-const shortest_press_ticks = 24
+// Even the quickest tap lasts this long, and a press that's down for longer is being held.
+const tap_ticks = 24
+
+// A cloud trails the pointer. Once that has let go, this is long enough to bring it all the way.
+const settling_ticks = 36
 
 // Places run from (0, 0) at the window's top left to (1, 1). `view` is what they were last read in,
 // and `cloud` is the one that a press in the sky has taken.
@@ -20,6 +23,7 @@ data Press {
   view: View? = none,
   cloud: CloudId? = none,
   ticks: Int = 0,
+  ticks_since_lift: Int = 0,
   is_down: Bool = true,
 }
 
@@ -65,18 +69,24 @@ pub fn Hand.is_touching(self) -> Bool { @press is not none }
 // What the hand does in the next tick.
 pub fn Hand.next_touch(edit self, view: View, sky: Clouds) -> Touch? {
   press = try @press
-  if not press.is_down and press.ticks >= shortest_press_ticks {
+  if press.is_over() {
     @press = none
     return none
   }
 
   // The country slides under the window. A tap stays on the spot that it was aimed at, and only a
-  // press that's held for longer goes along with the window.
-  seen = if press.ticks < shortest_press_ticks { press.view else view } else { view }
+  // press that's being held goes along with the window.
+  seen = if press.is_down and press.ticks >= tap_ticks { view } else { press.view else view }
   cloud = if press.ticks == 0 { cloud_for(press.began_at, seen, sky) } else { press.cloud }
-  @press = Press { ..press, view: seen, cloud, ticks: press.ticks + 1 }
+  ticks_since_lift = if press.is_down { 0 } else { press.ticks_since_lift + 1 }
+  @press = Press { ..press, view: seen, cloud, ticks: press.ticks + 1, ticks_since_lift }
   x = ground_under(press.at, seen)
   if cloud is some(id) { :shade(id, x) } else { :nudge(x) }
+}
+
+fn Press.is_over(self) -> Bool {
+  if @is_down { return false }
+  if @cloud is none { @ticks >= tap_ticks } else { @ticks_since_lift >= settling_ticks }
 }
 
 // The cloud that a press takes if it begins here, which is none on the fields.

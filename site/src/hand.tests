@@ -24,7 +24,7 @@ test "a tap in the sky that ends before the next tick still shades, and then let
   expect first is some(:shade(_, _))
 
   hand.move(vec2(0.9, 0.9))
-  for _ in 1..shortest_press_ticks { expect hand.next_touch(view, Clouds(1)) == first }
+  for _ in 1..settling_ticks { expect hand.next_touch(view, Clouds(1)) == first }
   expect hand.next_touch(view, Clouds(1)) is none
 }
 
