@@ -1,5 +1,6 @@
 import shading { vec2 }
 import ./draw/light { Light }
+import ./sim/clouds { shadows_at }
 import ./sim/world { World, run_for }
 
 // It shows x from -26 to 74, and the ground is 77% of the way down.
@@ -38,6 +39,14 @@ test "the keyboard nudges or shades the spot that it's aiming at" {
   hand.tap_at_aim(:sky, view)
   expect hand.next_touch(view, Clouds(1)) is some(:shade(_, shaded))
     and (shaded - 30.0).abs() < 0.01
+}
+
+test "the up key brings the cloud that's nearest its aim, however the sunbeams lean" {
+  var hand = Hand()
+  view = first_view()
+  hand.move_aim(2)
+  hand.tap_at_aim(:sky, view)
+  expect hand.next_touch(view, shadows_at([24.0, 38.0])) is some(:shade(0, _))
 }
 
 // A place that wasn't a number would spoil a cloud, and then the shade on every field.
