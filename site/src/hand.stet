@@ -15,11 +15,13 @@ const tap_ticks = 24
 // A cloud trails the pointer. Once that has let go, this is long enough to bring it all the way.
 const settling_ticks = 36
 
-// Places run from (0, 0) at the window's top left to (1, 1). `view` is what they were last read in,
-// and `cloud` is the one that a press in the sky has taken.
+// Places run from (0, 0) at the window's top left to (1, 1), and `view` is what they were last read
+// in. A key says what it reaches for, and a pointer's height says so. `cloud` is the one that a
+// press in the sky has taken.
 data Press {
   began_at: Vec2,
   at: Vec2,
+  reach: Reach? = none,
   view: View? = none,
   cloud: CloudId? = none,
   ticks: Int = 0,
@@ -46,11 +48,11 @@ pub fn Hand.move_aim(edit self, steps: Int) {
 // The spot on the ground that the keyboard is pointing at.
 pub fn Hand.aimed_at(self, view: View) -> Vec2? { vec2(view.place_of(vec2(try @aim, 0)).x, 0) }
 
-// The tap lands on the fields' far edge, and counts as having begun at the window's top or bottom.
+// The tap lands on the fields' far edge.
 pub fn Hand.tap_at_aim(edit self, reach: Reach, view: View) {
   aim = @aim else first_aim
-  began_at = vec2(aim, if reach == :sky { 0 } else { 1 })
-  self = Hand { press: Press { began_at, at: vec2(aim, view.horizon()), is_down: false }, aim }
+  at = vec2(aim, view.horizon())
+  self = Hand { press: Press { began_at: at, at, reach, is_down: false }, aim }
 }
 
 pub fn Hand.move(edit self, at: Vec2) {
@@ -77,7 +79,7 @@ pub fn Hand.next_touch(edit self, view: View, sky: Clouds) -> Touch? {
   // The country slides under the window. A tap stays on the spot that it was aimed at, and only a
   // press that's being held goes along with the window.
   seen = if press.is_down and press.ticks >= tap_ticks { view } else { press.view else view }
-  cloud = if press.ticks == 0 { cloud_for(press.began_at, seen, sky) } else { press.cloud }
+  cloud = if press.ticks == 0 { press.cloud_to_take(seen, sky) } else { press.cloud }
   ticks_since_lift = if press.is_down { 0 } else { press.ticks_since_lift + 1 }
   @press = Press { ..press, view: seen, cloud, ticks: press.ticks + 1, ticks_since_lift }
   x = ground_under(press.at, seen)
@@ -89,9 +91,10 @@ fn Press.is_over(self) -> Bool {
   if @cloud is none { @ticks >= tap_ticks } else { @ticks_since_lift >= settling_ticks }
 }
 
-// The cloud that a press takes if it begins here, which is none on the fields.
-fn cloud_for(point: Vec2, view: View, sky: Clouds) -> CloudId? {
-  if view.place_of(point).y < pool_tops { none } else { sky.nearest(ground_under(point, view)) }
+// A press on the fields takes none.
+fn Press.cloud_to_take(self, view: View, sky: Clouds) -> CloudId? {
+  reach = @reach else (if view.place_of(@began_at).y < pool_tops { :fields } else { :sky })
+  if reach == :sky { sky.nearest(ground_under(@began_at, view)) } else { none }
 }
 
 fn ground_under(point: Vec2, view: View) -> F64 { F64(view.x_under(view.place_of(point))) }
