@@ -399,6 +399,15 @@ test "the keyboard plays too, and the advice moves on as each touch is tried" {
   expect visit.tab.count(css(".advice")) == 0
 }
 
+test "holding P down pauses the flight, and leaves it paused" {
+  set_time_limit(10m)
+  visit = Visit()
+  visit.tab.key_down("p")
+  visit.tab.key_repeat("p")
+  visit.tab.key_up("p")
+  expect visit.tab.attribute("Pause", "aria-pressed") == "true"
+}
+
 test "the help holds the flight still while it's open" {
   set_time_limit(10m)
   var visit = Visit()
