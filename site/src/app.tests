@@ -408,6 +408,27 @@ test "holding P down pauses the flight, and leaves it paused" {
   expect visit.tab.attribute("Pause", "aria-pressed") == "true"
 }
 
+test "no key changes what the page says by being held down, and a held arrow goes on aiming" {
+  set_time_limit(10m)
+  var visit = Visit()
+  visit.tab.key_down("right")
+  for _ in 0..4 { visit.tab.key_repeat("right") }
+  visit.tab.key_up("right")
+  visit.pass(1)
+
+  // Five steps put the aim's ring 65% of the way across the window.
+  expect is_white(visit.tab.color_at(css("canvas"), 650.0, 583.0))
+
+  visit.tab.set_gpu_drawing(false)
+  for command in commands.all {
+    visit.tab.key_down(command.keys)
+    after_one = visit.tab.screen()
+    visit.tab.key_repeat(command.keys)
+    visit.tab.key_up(command.keys)
+    expect visit.tab.screen() == after_one
+  }
+}
+
 test "the help holds the flight still while it's open" {
   set_time_limit(10m)
   var visit = Visit()
