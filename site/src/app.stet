@@ -27,7 +27,7 @@ view Page() {
 
   <main
     class="dark"
-    on.keydown={if @keys.press(event, commands.all) is some(id) { commands.run(id) }}
+    on.keydown={if @keys.press(event, commands.all) is some(id) { commands.run(id, event.repeat) }}
   >
     <canvas
       role="img"

@@ -16,7 +16,9 @@ pub const all: List<Command<Action>> = [
   Command { id: :help, label: "How to play", keys: "?" },
 ]
 
-pub fn run(id: Action) {
+// A key that's held goes on aiming or touching, but only switches something once.
+pub fn run(id: Action, is_repeat: Bool) {
+  if is_repeat and id is not (:aim_left | :aim_right | :nudge | :shade) { return }
   match id {
     :aim_left => game.move_aim(-1)
     :aim_right => game.move_aim(1)
