@@ -89,3 +89,42 @@ test "clouds drift a quarter of a cell a second, whatever the air is doing" {
   run_for(edit world, 4)
   for id, shadow in world.clouds.shadows { expect (shadow - before[id] - 1.0).abs() < 0.001 }
 }
+
+// A country of ponds, which are too slow to send anything up, and a full pool at x that has just
+// been nudged.
+fn with_one_plume(glider_x: Int, x: F64) -> World {
+  var world = World {
+    ticks: 0,
+    ground: Ground.of(List.filled(grid.plot_count, land.Cover.pond)),
+    clouds: Clouds(1),
+    flight: Flight(glider_x, 0),
+    focus: F64(glider_x),
+  }
+
+  (plot, amount) = (land.plot_at(x), heat.of_degrees(299.0))
+  world.heat.shine(plot, amount)
+  world.heat.pass(heat.soil(plot), heat.pool(plot), amount)
+  world.step_weather()
+  world.touch(:nudge(x))
+  world
+}
+
+fn World.is_cold_and_still_over(self, x: Int) -> Bool {
+  column = grid.column_at(x)
+  every row in 0..grid.rows {
+    @air.warmth[grid.cell(column, row)] == 0.0
+      and @air.wind.up(column, row).abs() < glider.sink / 10
+  }
+}
+
+test "a plume that's left behind doesn't turn up again ahead" {
+  set_time_limit(2m)
+  var world = with_one_plume(0, -30.0)
+  run_for(edit world, 4)
+  expect not world.is_cold_and_still_over(-30)
+
+  // A wide window now shows the country that's a whole round of the air's cells farther on.
+  run_for(edit world, 8)
+  expect world.focus + 130.0 > -30.0 + F64(grid.columns)
+  expect world.is_cold_and_still_over(-30 + grid.columns)
+}
