@@ -128,3 +128,23 @@ test "a plume that's left behind doesn't turn up again ahead" {
   expect world.focus + 130.0 > -30.0 + F64(grid.columns)
   expect world.is_cold_and_still_over(-30 + grid.columns)
 }
+
+// The widest window shows from 46 cells behind the focus to 132 ahead. The view moves fastest when
+// a new glider is made ready.
+test "wherever a plume rises and however the view moves on, the air far from it stays undisturbed" {
+  set_time_limit(10m)
+
+  // Each plot under the cells has a turn, at a different place on the ring and along the plot.
+  (k, is_new_glider) = (each(0..16), each(false, true))
+  start = k * 67
+  x = F64(start - 46 + k * grid.plot_width)
+  var world = with_one_plume(start, x)
+  for second in 0..10 {
+    if is_new_glider and second == 4 { world.flight = Flight(start + 64, world.ticks) }
+    run_for(edit world, 1)
+    focus = world.focus.floor().to_int_clamped()
+    for far in focus - 46..focus + 132 {
+      if (F64(far) - x).abs() > 96.0 { expect world.is_cold_and_still_over(far) }
+    }
+  }
+}
