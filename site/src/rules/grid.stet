@@ -1,6 +1,6 @@
 // The cells that the air is divided into. Lengths are in cells everywhere, x runs the way that the
 // glider flies, and y runs up from the ground. The last column joins the first, so the same cells
-// serve for whichever stretch of country the glider is over.
+// can serve in turn for each stretch of country that the glider is over.
 
 pub const columns = 192
 pub const rows = 48
@@ -20,6 +20,15 @@ pub const plot_count = 80
 pub const plot_width = 12
 
 pub type Plot = Int where 0 <= it < plot_count
+
+// The columns that are in use lie over this much country. The rest are a gap between its two ends,
+// where the air is emptied of heat and wind before it serves again.
+pub const open_columns = columns - plot_width
+
+// The open columns begin at x = `start`.
+pub fn is_in_gap(column: Column, start: Int) -> Bool {
+  (column - column_at(start)).floor_mod(columns) >= open_columns
+}
 
 // The rules are worded with these four, so each has a claim of its own.
 pub fn cell(column: Column, row: Row) -> Cell {
@@ -58,4 +67,5 @@ pub spec fn is_just_over(plot: Plot, cell: Cell) -> Bool {
 }
 
 expect right_of(columns - 1) == 0 and left_of(0) == columns - 1
+expect [191, 0, 179, 180].map(column => is_in_gap(column, -columns)) == [true, false, false, true]
 expect column_at(-1) == columns - 1 and column_at(columns + 3) == 3

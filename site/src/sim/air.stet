@@ -13,12 +13,14 @@ pub fn Air.still() -> Air {
   Air { wind: Wind.calm(), warmth: List.filled(cell_count, 0.0), swirl: Swirl.still() }
 }
 
-pub fn Air.step(edit self, edit account: Heat, seconds: F64) {
+// The open columns begin at x = `start`.
+pub fn Air.step(edit self, edit account: Heat, start: Int, seconds: F64) {
   // The air only moves and loses the heat that it has. It takes none from the sun or the ground.
   claim account.follows(old account) and account.has_same_ground(old account)
 
   // Heat can't stay in the air for ever. While there's any, some goes to the sky in every step.
   claim account.to_sky > old account.to_sky or account.is_air_cold()
+  claim is_gap_cold(account, start)
 
   // Nor can a wind outlast its cause by being left as it was.
   claim Swirl.step.calls.size == 1 and Swirl.blow.calls.size == 1
@@ -32,10 +34,30 @@ pub fn Air.step(edit self, edit account: Heat, seconds: F64) {
     @warmth[k] = F64(account.held(heat.air(k))) / F64(heat.per_degree)
   }
 
-  @swirl.step(@warmth, seconds)
+  @swirl.step(@warmth, start, seconds)
   @swirl.blow(edit @wind)
   @carry_everywhere(edit account, seconds)
   @cool(edit account, seconds)
+  empty_gap(edit account, start)
+}
+
+pub spec fn is_gap_cold(account: Heat, start: Int) -> Bool {
+  every k: Cell {
+    not grid.is_in_gap(k % columns, start) or account.held(heat.air(k)) == 0
+  }
+}
+
+// Air that the glider has left behind gives all of its heat to the sky.
+fn empty_gap(edit account: Heat, start: Int) {
+  claim account.follows(old account) and account.has_same_ground(old account)
+  claim is_gap_cold(account, start)
+  claim not (old account).is_air_cold() or account.is_air_cold()
+
+  for k in 0..cell_count {
+    if grid.is_in_gap(k % columns, start) {
+      account.radiate(heat.air(k), account.held(heat.air(k)))
+    }
+  }
 }
 
 fn Air.carry_everywhere(self, edit account: Heat, seconds: F64) {

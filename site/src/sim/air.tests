@@ -17,9 +17,13 @@ fn with_bubble(center: Int, degrees: F64 = 5.0) -> Heat {
   account
 }
 
-fn after(seconds: Int, edit account: Heat) -> Air {
+// `center` is in the middle of the open columns.
+fn after(seconds: Int, edit account: Heat, center: Int = 50) -> Air {
   var air = Air.still()
-  for _ in 0..seconds * 20 { air.step(edit account, step_seconds) }
+  for _ in 0..seconds * 20 {
+    air.step(edit account, center - grid.open_columns / 2, step_seconds)
+  }
+
   air
 }
 
@@ -45,7 +49,7 @@ test "a warm bubble rises and swells, and the air beside it sinks" {
 
 test "a plume leans neither way, even across the join in the grid" {
   var account = with_bubble(0)
-  air = after(5, edit account)
+  air = after(5, edit account, center: 0)
   right = air.wind.up(2, 8)
   expect right > 500 and (right - air.wind.up(columns - 3, 8)).abs() < right / 10
 }

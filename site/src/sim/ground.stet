@@ -1,7 +1,7 @@
 // The way from sunlight to a plume. The sun warms a plot's soil, the soil warms a pool of air that
 // clings to it, and the pool breaks loose when it's ripe or when it's nudged.
 import math { pi }
-import ../rules/grid { Cell, Plot, columns, plot_count, plot_width }
+import ../rules/grid { Cell, Plot, open_columns, plot_count, plot_width }
 import ../rules/heat { Heat, pool, soil }
 import ./clouds { Clouds }
 import ./land { Cover }
@@ -75,7 +75,7 @@ fn Field.break_loose(edit self, offset: F64) {
   @release = Release { offset: offset.clamp(-3.5, 3.5), heat: loose }
 }
 
-// The air's cells cover the stretch of country that begins at `air_start`.
+// The air's open columns cover the stretch of country that begins at `air_start`.
 pub fn Ground.step(
   edit self,
   edit account: Heat,
@@ -169,7 +169,7 @@ fn Field.step(
 }
 
 fn is_under_air(plot: Plot, air_start: F64) -> Bool {
-  half = F64(columns) / 2.0
+  half = F64(open_columns) / 2.0
   land.gap(air_start + half, land.middle_of(plot)).abs() < half
 }
 

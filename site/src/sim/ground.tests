@@ -89,7 +89,7 @@ test "a nudge does nothing to a pool that has hardly begun" {
 test "a plume far from the glider doesn't turn up in the air beside it" {
   var farm = Farm()
   farm.fill_pool(16, 1.0)
-  farm.ground.nudge(F64(columns) + 6.0)
+  farm.ground.nudge(F64(grid.columns) + 6.0)
   farm.run(11, sunshine: 0.0)
   expect farm.account.account().air == 0 and farm.ground.fields[16].ripeness < 0.3
 }
@@ -122,7 +122,7 @@ test "every plot's plume rises where it was nudged, and empties its own pool" {
 test "the plots that have air are the ones under its cells, so no two share a column" (start: i16) {
   air_start = F64(start) + 0.25
   first = land.number_at(air_start + 6.0)
-  under = List.filled_by(columns / plot_width, k => land.plot_of(first + k))
+  under = List.filled_by(open_columns / plot_width, k => land.plot_of(first + k))
   for plot in 0..plot_count { expect is_under_air(plot, air_start) == under.has(plot) }
 }
 

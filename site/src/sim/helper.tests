@@ -12,7 +12,7 @@ fn lasts_the_day(seed: Int, take player: Helper?) -> Bool {
 }
 
 // The air is chaotic, so any change to the world changes which days are won. The helper wins about
-// seven in ten.
+// eight in ten.
 test "good play keeps the glider up from morning to dusk on most days" {
   set_time_limit(10m)
   expect [1, 2, 3, 4, 5].count(seed => lasts_the_day(seed, Helper())) >= 3

@@ -30,8 +30,8 @@ pub fn Swirl.still() -> Swirl {
 
 fn corner(column: Column, level: Level) -> Size { level * columns + column }
 
-// `warmth` has each cell's temperature, in degrees.
-pub fn Swirl.step(edit self, warmth: [F64], seconds: F64) {
+// `warmth` has each cell's temperature, in degrees, and the open columns begin at `start`.
+pub fn Swirl.step(edit self, warmth: [F64], start: Int, seconds: F64) {
   for level in 1..rows {
     for column in 0..columns {
       kept = @spin_upwind(column, level, seconds) * (1.0 - drag * seconds)
@@ -41,7 +41,21 @@ pub fn Swirl.step(edit self, warmth: [F64], seconds: F64) {
   }
 
   swap(edit @spin, edit @spare_spin)
-  for _ in 0..sweeps { @relax_stream() }
+  for _ in 0..sweeps {
+    @relax_stream()
+    @still_gap(start)
+  }
+}
+
+// This makes a wall of the gap, so that neither end of the air can stir the other.
+fn Swirl.still_gap(edit self, start: Int) {
+  for column in 0..columns {
+    if not grid.is_in_gap(column, start) { continue }
+    for level in 1..rows {
+      @spin[corner(column, level)] = 0.0
+      @stream[corner(column, level)] = 0.0
+    }
+  }
 }
 
 pub fn Swirl.blow(self, edit wind: Wind) {

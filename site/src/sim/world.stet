@@ -15,7 +15,7 @@ pub const tick_seconds = 1.0 / F64(ticks_per_second)
 const ticks_per_air_step = 3
 const air_seconds = tick_seconds * F64(ticks_per_air_step)
 
-// The air's cells begin this far behind the focus, and all the rest are ahead of it.
+// The air's open columns begin this far behind the focus, and all the rest are ahead of it.
 const air_behind = 48.0
 
 // All that the player can do, each at a place along the ground. Shading names its cloud, so it
@@ -135,6 +135,9 @@ pub fn World.step(edit self) {
     identical(@heat, old @heat) and identical(@air, old @air) and identical(@ground, old @ground)
   }
 
+  // Air that's between the back of the view and its front is left with no heat to bring round.
+  claim weather_steps == 0 or air.is_gap_cold(@heat, @first_column())
+
   // The fields' shade comes from this world's clouds, and their heat from its sun.
   claim weather_steps == 0 or every plot in 0..grid.plot_count {
     identical(@ground.fields[plot].shade, @clouds.shade_on(plot))
@@ -153,9 +156,12 @@ pub fn World.step(edit self) {
   if @flight.next(@ticks) is some(next) { @fallen = replace(edit @flight, next) }
 }
 
+// The x at which the air's open columns begin.
+fn World.first_column(self) -> Int { (@focus - air_behind).floor().to_int_clamped() }
+
 fn World.step_weather(edit self) {
   @step_ground(air_seconds)
-  @air.step(edit @heat, air_seconds)
+  @air.step(edit @heat, @first_column(), air_seconds)
 }
 
 // The ground keeps up with the clock through the night, so that the dawn has time to warm it.
