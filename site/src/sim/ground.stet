@@ -110,10 +110,11 @@ pub fn Ground.step(
     invariant every later in plot..plot_count {
       identical(@fields[later], (old @fields)[later])
         and account.held(soil(later)) == (old account).held(soil(later))
+        and account.held(pool(later)) == (old account).held(pool(later))
     }
 
     invariant every done in 0..plot {
-      @fields[done].shade != 1.0 or account.held(soil(done)) <= (old account).held(soil(done))
+      @fields[done].shade != 1.0 or has_not_warmed(done, account, old account)
     }
 
     has_air = is_under_air(plot, air_start)
@@ -121,14 +122,20 @@ pub fn Ground.step(
   }
 }
 
-// Whether, since `before`, every pool that's unripe or shaded has lain still, and no soil that's in
-// full shade has warmed.
+// Whether, since `before`, every pool that's unripe or shaded has lain still, and no field that's
+// in full shade has gained any heat.
 pub spec fn Ground.obeys_shade(self, before: Ground, account: Heat, earlier: Heat) -> Bool {
   every plot in 0..plot_count {
     field = @fields[plot]
     (field.release is none or before.fields[plot].is_loose_under(field.shade))
-      and (field.shade != 1.0 or account.held(soil(plot)) <= earlier.held(soil(plot)))
+      and (field.shade != 1.0 or has_not_warmed(plot, account, earlier))
   }
+}
+
+spec fn has_not_warmed(plot: Plot, account: Heat, earlier: Heat) -> Bool {
+  account.held(soil(plot)) <= earlier.held(soil(plot))
+    and account.held(soil(plot)) + account.held(pool(plot))
+      <= earlier.held(soil(plot)) + earlier.held(pool(plot))
 }
 
 // Whether its pool is on its way up already, or would go by itself with this much shade on it.
@@ -151,8 +158,7 @@ fn Field.step(
 
   // Without sunlight, a field gains nothing.
   claim if sunshine == 0.0 or shade == 1.0 {
-    account.from_sun == old account.from_sun
-      and account.held(soil(plot)) <= old account.held(soil(plot))
+    account.from_sun == old account.from_sun and has_not_warmed(plot, account, old account)
   }
 
   // A plot that has no cells over it warms none.
@@ -160,6 +166,11 @@ fn Field.step(
 
   // A pool that's unripe or shaded lies still until it's nudged.
   claim (old self).is_loose_under(shade) or (@release is none and account.has_same_air(old account))
+
+  // And one that's ripe and in the open does break loose.
+  claim if old @release is none and (old self).is_loose_under(shade) and 0.0 <= seconds <= 1.0 {
+    @release is not none
+  }
 
   @shade = shade
   @gather(edit account, plot, sunshine, seconds)
@@ -203,6 +214,11 @@ fn Field.feed_plume(edit self, edit account: Heat, plot: Plot, has_air: Bool, se
 
   claim if not has_air { account.has_same_air(old account) }
   claim identical(self, Field { ..old self, release: @release })
+
+  // No plume is over in its first step.
+  claim if old @release is some(begun) and begun.progress == 0.0 and 0.0 <= seconds <= 1.0 {
+    @release is not none
+  }
 
   release = @release else return
   progress = min(release.progress + seconds / release_seconds, 1.0)
