@@ -1,5 +1,6 @@
 // What the page says about the world, in words and figures.
 import ./rules/glider
+import ./rules/grid
 import ./rules/heat { Account, is_rounded }
 import ./sim/day
 import ./sim/flight { Flight }
@@ -36,6 +37,10 @@ pub fn Report.of(world: World) -> Report {
   claim (result.meters_up == 0) == (world.flight.glider.height == 0)
   claim (result.trend == :landed) == (world.flight.glider.height == 0)
 
+  // The distance, which is what a record is made of, is how far the glider is past its balloon.
+  spec past = max(world.flight.glider.x - world.flight.balloon_x * glider.per_cell, 0)
+  claim 0 <= past * grid.meters_per_cell - result.meters_flown * glider.per_cell < glider.per_cell
+
   hour = world.hour()
   Report {
     clock: day.clock(hour),
@@ -64,6 +69,19 @@ pub type News = dusk(Text) | landing(Text)
 
 // What there is to tell of the tick that has just ended.
 pub fn news(world: World) -> News? {
+  // A win is told of just as dusk comes, and only of a glider that's aloft and was thrown in that
+  // day's first hour.
+  spec since_throw = world.ticks - world.flight.thrown_at
+  claim if world.flight.thrown_at >= 0 and world.flight.landed_at is none {
+    (result is some(:dusk(_)))
+      == (world.ticks % day.ticks_per_day == day.ticks_to_dusk
+        and day.ticks_to_dusk - day.ticks_per_hour < since_throw <= day.ticks_to_dusk)
+  }
+
+  claim if world.flight.landed_at is some(landed_at) and landed_at < world.ticks {
+    result is not some(:dusk(_)) and (result is some(:landing(_))) == (landed_at == world.ticks - 1)
+  }
+
   flight = world.flight
   flown = distance(flight.meters_flown())
   has_lasted = flight.has_lasted_the_day(world.ticks)
