@@ -56,6 +56,8 @@ pub spec fn Clouds.is_pulled(self, before: Clouds, pulled: CloudId) -> Bool {
 
 // Takes hold of a cloud, and draws its shadow toward x.
 pub fn Clouds.pull(edit self, id: CloudId, x: F64, seconds: F64) {
+  // A shadow that wasn't a number would quietly spoil the shade on every field, for good.
+  require x.is_finite()
   claim @is_pulled(old self, id)
 
   @held = id
