@@ -8,6 +8,8 @@ import ./sim/world { Touch, World }
 // `helped_throw` is when the last glider that had help was to be thrown, which tells it from the
 // world's others.
 pub type Players { pub hand: Hand = Hand(), stand_in: Helper? = none, helped_throw: Int? = none }
+  // No other method, such as one that turns Watch off, can wipe out the help that a flight has had.
+  claim every method except [begin_morning, next_touch] { @helped_throw == old @helped_throw }
 
 pub fn Players.new() -> Players { Players {} }
 
@@ -24,7 +26,7 @@ pub fn Players.begin_morning(edit self) {
 pub fn Players.is_watching(self) -> Bool { @stand_in is not none }
 
 pub fn Players.toggle_helper(edit self) {
-  claim @is_watching() != old @is_watching() and @helped_throw == old @helped_throw
+  claim @is_watching() != old @is_watching()
 
   @stand_in = if @stand_in is none { Helper() } else { none }
 }
