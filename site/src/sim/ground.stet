@@ -113,6 +113,7 @@ pub fn Ground.step(
         and account.held(pool(later)) == (old account).held(pool(later))
     }
 
+    // A later plot's step leaves an earlier one as its own step did.
     invariant every done in 0..plot {
       @fields[done].shade != 1.0 or has_not_warmed(done, account, old account)
     }
