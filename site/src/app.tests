@@ -491,11 +491,14 @@ test "at night the sky is dark, the moon is up and fireflies glow, and the same 
   expect visit.figures()[0] == "23:50"
   expect brightness(visit.tab.color_at(css("canvas"), 900.0, 300.0)) < 200
 
-  view = View.of(visit.twin, 1000, 740)
-  moon = sky.moon_at(view)
+  moon = sky.moon_at(View.of(visit.twin, 1000, 740))
   expect is_white(visit.color(F64(moon.x) - 1.8, F64(moon.y) - 0.6))
 
-  flies = fireflies.over(fields.in_view(visit.twin, view), view)
+  // The page is one frame ahead of its twin, in which a moving view passes a firefly's whole core.
+  var drawn = copy visit.twin
+  for _ in 0..6 { drawn.step() }
+  view = View.of(drawn, 1000, 740)
+  flies = fireflies.over(fields.in_view(drawn, view), view)
   expect flies.filter(fly => fly.brightness > 0.9 and view.shows(fly.at.x, -2)).any(fly => {
     (left, top) = (F64(fly.at.x - view.corner.x) * 10.0, 570.0 - F64(fly.at.y) * 10.0)
     glow = visit.tab.color_at(css("canvas"), left, top)
