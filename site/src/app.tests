@@ -164,6 +164,11 @@ test "a press in the sky brings a cloud, whose shade falls on the field below" {
   expect is_white(visit.color(x - 7.5, 52.0))
 }
 
+// A plume's foot wanders by two cells, and a pool is never this tall.
+fn Visit.has_plume_over(self, x: F64) -> Bool {
+  [-2.0, 0.0, 2.0].any(offset => is_golden(@color(x + offset, 7.0)))
+}
+
 test "a press on a field sends its pool up as a plume" {
   set_time_limit(10m)
   var visit = Visit()
@@ -173,9 +178,7 @@ test "a press on a field sends its pool up as a plume" {
   visit.tab.pointer_up()
   visit.twin.touch(:nudge(x))
   visit.pass(4)
-
-  // A plume's foot wanders by two cells, and a pool is never this tall.
-  expect [-2.0, 0.0, 2.0].any(offset => is_golden(visit.color(x + offset, 7.0)))
+  expect visit.has_plume_over(x)
   expect not is_golden(visit.color(x - 12.0, 7.0))
 }
 
@@ -522,4 +525,24 @@ test "a finger keeps hold of its cloud when another finger lifts" {
   expect not is_white(visit.tab.color_at(css("canvas"), 560.0, 52.0))
   visit.pass(1)
   expect is_white(visit.tab.color_at(css("canvas"), 560.0, 52.0))
+}
+
+test "a finger keeps hold of its cloud while another taps the village" {
+  set_time_limit(10m)
+  var visit = Visit()
+  village = visit.middle_of(:roofs)
+  expect not is_white(visit.tab.color_at(css("canvas"), 560.0, 52.0))
+  visit.tab.set_gpu_drawing(false)
+  visit.tab.finger_down(css("canvas"), 760.0, 60.0, finger: 1)
+  wait(300ms)
+  for _ in 0..18 { visit.twin.step() }
+  visit.tab.finger_down(css("canvas"), 430.0, 620.0, finger: 2)
+  visit.tab.finger_up(finger: 2)
+  visit.tab.finger_move(css("canvas"), 560.0, 60.0, finger: 1)
+  visit.pass(1)
+  expect is_white(visit.tab.color_at(css("canvas"), 560.0, 52.0))
+
+  // The village's pool is only two thirds full, so it wouldn't have gone by itself.
+  visit.pass(3)
+  expect visit.has_plume_over(village)
 }

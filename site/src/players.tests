@@ -40,6 +40,36 @@ test "a cloud that's dragged briskly ends up where it was dropped" {
   expect (table.world.clouds.shadows[0] - from - 30.0).abs() < 1.0
 }
 
+fn Table.play(edit self, ticks: Int) {
+  for _ in 0..ticks {
+    _ = @tick()
+    @world.step()
+  }
+}
+
+test "a cloud that's sent 80 m gets there, though a field is tapped a tenth of a second later" {
+  var table = Table { world: World(11) }
+  goal = table.world.clouds.shadows[0] + 16.0
+  by_keys = each(false, true)
+  if by_keys {
+    // The aim begins in the middle of the window.
+    table.view.corner.x = F32(goal) - 50
+    table.players.hand.tap_at_aim(:sky, table.view)
+    table.play(6)
+    table.players.hand.tap_at_aim(:fields, table.view)
+  } else {
+    table.players.hand.put_down(point_over(table.view, goal))
+    table.players.hand.lift()
+    table.play(6)
+    table.players.hand.put_down(point_for(table.view, goal, 0))
+    table.players.hand.lift()
+  }
+
+  table.play(60)
+  expect (table.world.clouds.shadows[0] - goal).abs() < 1.0
+  expect table.world.ground.fields[1].release is not none
+}
+
 // Each stop on the path is a place, and the ticks that the pointer stays there.
 test "however a cloud is dragged, it comes to rest where the pointer let go" (
   path: List<(u8, u8)>,
