@@ -176,7 +176,7 @@ test "a press on a field sends its pool up as a plume" {
   visit.point_at(x, -5.0)
   visit.tab.pointer_down()
   visit.tab.pointer_up()
-  visit.twin.touch(:nudge(x))
+  visit.twin.touch([:nudge(x)])
   visit.pass(4)
   expect visit.has_plume_over(x)
   expect not is_golden(visit.color(x - 12.0, 7.0))

@@ -132,11 +132,14 @@ fn hints(world: World, view: View) -> List<Mark> {
 }
 
 fn tick(edit world: World, edit scene: Scene, view: View) {
-  touch = @players.next_touch(world, view)
-  if @players.hand.is_touching() and touch is some(own) { @lesson = @lesson.after(own) }
-  world.touch(touch)
+  touches = @players.next_touches(world, view)
+  if @players.hand.is_touching() {
+    for touch in touches { @lesson = @lesson.after(touch) }
+  }
+
+  world.touch(touches)
   world.step()
-  scene.step(world, touch)
+  scene.step(world, touches)
   news = report.news(world)
   if world.ticks % ticks_per_report == 0 or news is not none { show_figures(world) }
   if news is some(item) { announce(item) }

@@ -76,7 +76,10 @@ test "a tap at the end of a field leaves the next field's pool alone" {
   hand.put_down(point_for(View.of(world, 1000, 740), 71.5, 0))
   hand.lift()
   for _ in 0..60 {
-    world.touch(hand.next_touch(View.of(world, 1000, 740), world.clouds))
+    if hand.next_touch(View.of(world, 1000, 740), world.clouds) is some(touch) {
+      world.touch([touch])
+    }
+
     world.step()
   }
 

@@ -9,7 +9,7 @@ import ./sim/world { Touch, World }
 // world's others.
 pub type Players { pub hand: Hand = Hand(), stand_in: Helper? = none, helped_throw: Int? = none }
   // No other method, such as one that turns Watch off, can wipe out the help that a flight has had.
-  claim every method except [begin_morning, next_touch] { @helped_throw == old @helped_throw }
+  claim every method except [begin_morning, next_touches] { @helped_throw == old @helped_throw }
 
 pub fn Players.new() -> Players { Players {} }
 
@@ -42,21 +42,21 @@ pub fn Players.is_unaided(self, flight: Flight) -> Bool {
 spec fn Players.has_helped(self, flight: Flight) -> Bool { @helped_throw == flight.thrown_at }
 
 // The player's own touch comes before the helper's.
-pub fn Players.next_touch(edit self, world: World, view: View) -> Touch? {
+pub fn Players.next_touches(edit self, world: World, view: View) -> List<Touch> {
   // A flight has had help from the first touch that wasn't the player's, whether its glider is in
   // the balloon or in the air, and that's never forgotten.
   claim @has_helped(world.flight)
-    == ((result is not none and not @hand.is_touching()) or (old self).has_helped(world.flight))
+    == ((not result.is_empty() and not @hand.is_touching()) or (old self).has_helped(world.flight))
 
   // With Watch off, every touch is the player's.
   claim @is_watching() == old @is_watching()
-  claim @is_watching() or result is none or @hand.is_touching()
+  claim @is_watching() or result.is_empty() or @hand.is_touching()
 
-  if @hand.next_touch(view, world.clouds) is some(touch) { return touch }
+  if @hand.next_touch(view, world.clouds) is some(touch) { return [touch] }
   if edit @stand_in is some(playing) and playing.next_touch(world) is some(touch) {
     @helped_throw = world.flight.thrown_at
-    return touch
+    return [touch]
   }
 
-  none
+  []
 }

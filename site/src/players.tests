@@ -5,10 +5,10 @@ import ./hand { point_for, view_after }
 // A world whose clock stands still, so that only a touch can move a cloud.
 data Table { world: World, players: Players = Players(), view: View = view_after(0, 0) }
 
-fn Table.tick(edit self) -> Touch? {
-  touch = @players.next_touch(@world, @view)
-  @world.touch(touch)
-  touch
+fn Table.tick(edit self) -> List<Touch> {
+  touches = @players.next_touches(@world, @view)
+  @world.touch(touches)
+  touches
 }
 
 // The point in the sky whose shade falls at x.
@@ -23,7 +23,8 @@ test "a tap on one cloud, just after a tap on another, leaves the first where it
     for _ in 0..15 { _ = table.tick() }
   }
 
-  expect (table.world.clouds.shadows[0] - before[0]).abs() < 0.01 and table.world.clouds.held == 1
+  expect (table.world.clouds.shadows[0] - before[0]).abs() < 0.01
+    and table.world.clouds.held.keys() == [1]
 }
 
 test "a cloud that's dragged briskly ends up where it was dropped" {
@@ -133,18 +134,18 @@ test "whatever else goes on, a press moves only the cloud that it began on, and 
       :wait(ticks) => for _ in 0..Int(ticks) % 40 {
         before = copy table.world.clouds
         if began_at.take() is some(x) { pressed = before.nearest(x) }
-        touch = table.tick()
+        touches = table.tick()
         var moved: CloudId? = none
         if table.players.hand.is_touching() {
           moved = pressed
-        } else if touch is some(:shade(_, x)) {
+        } else if touches is [:shade(_, x)] {
           if errand?.0 != x { errand = (x, before.nearest(x)) }
           moved = errand?.1
         } else {
           errand = none
         }
 
-        expect table.world.clouds.held == moved
+        expect table.world.clouds.held.size <= 1 and table.world.clouds.held.keys().first() == moved
         for id, shadow in table.world.clouds.shadows {
           expect moved == id or shadow == before.shadows[id]
         }

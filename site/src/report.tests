@@ -1,4 +1,4 @@
-import ./sim/helper { Helper }
+import ./sim/helper { Helper, touches_of }
 import ./sim/world { run_for }
 
 expect [0, 999, 1000, 3057].map(distance) == ["0 m", "999 m", "1.00 km", "3.05 km"]
@@ -33,7 +33,7 @@ test "the report follows the glider from the balloon into the first plume" {
 fn news_of(take world: World, take player: Helper?) -> List<News> {
   var told = List<News>()
   while world.fallen is none and world.ticks < day.ticks_per_day - 5 * 60 {
-    if edit player is some(helper) { world.touch(helper.next_touch(world)) }
+    if edit player is some(helper) { world.touch(touches_of(helper.next_touch(world))) }
     world.step()
     if news(world) is some(item) { told.push(item) }
   }

@@ -42,8 +42,8 @@ pub fn Scene.new(world: World) -> Scene {
   }
 }
 
-// Call this after each of the world's ticks, with the touch that it had.
-pub fn Scene.step(edit self, world: World, touch: Touch?) {
+// Call this after each of the world's ticks, with the touches that it had.
+pub fn Scene.step(edit self, world: World, touches: [Touch]) {
   if world.air_lag() == 0.0 { @air.update(world.air) }
   @streaks.step(@air, tick_seconds)
   @flock.step(world, tick_seconds)
@@ -55,8 +55,10 @@ pub fn Scene.step(edit self, world: World, touch: Touch?) {
     @trail.push(Trace { at: @pose.at })
   }
 
-  if touch is some(:nudge(x)) and @ripples.all(ripple => ripple.age > 0.2) {
-    @ripples.push(Trace { at: vec2(F32(x), 0.5) })
+  if @ripples.all(ripple => ripple.age > 0.2) {
+    for touch in touches {
+      if touch is :nudge(x) { @ripples.push(Trace { at: vec2(F32(x), 0.5) }) }
+    }
   }
 }
 

@@ -21,7 +21,7 @@ pub fn in_view(sky: Clouds, view: View) -> List<Cloud> {
     .filled_by(clouds.count, id => Cloud {
       shadow: view.middle() + F32(land.gap(F64(view.middle()), sky.shadows[id])),
       seed: id * 20,
-      is_held: sky.held == id,
+      is_held: sky.held.has(id),
     })
     .filter(cloud => view.shows(cloud.shadow, 24))
 }

@@ -14,7 +14,7 @@ const drift_speed = 0.25
 pub type CloudId = Int where 0 <= it < count
 
 // `shadows` has the middle of each cloud's shadow on the ground.
-pub type Clouds { pub readonly shadows: List<F64>, pub readonly held: CloudId? = none }
+pub type Clouds { pub readonly shadows: List<F64>, pub readonly held: Set<CloudId> = Set() }
   where shadows.size == count
 
 // The first cloud keeps clear of the first dark plot.
@@ -31,7 +31,7 @@ pub fn Clouds.new(seed: Int) -> Clouds {
 
 pub fn Clouds.drift(edit self, seconds: F64) {
   for id in 0..count {
-    if @held != id { @shadows[id] += drift_speed * seconds }
+    if not @held.has(id) { @shadows[id] += drift_speed * seconds }
   }
 }
 
@@ -48,23 +48,22 @@ pub fn Clouds.nearest(self, x: F64) -> CloudId {
   found
 }
 
-// Whether these are the clouds `before`, after a pull on one. That's held, and no other has moved.
-pub spec fn Clouds.is_pulled(self, before: Clouds, pulled: CloudId) -> Bool {
-  @held == pulled
-    and every id in 0..count { id == pulled or identical(@shadows[id], before.shadows[id]) }
-}
-
 // Takes hold of a cloud, and draws its shadow toward x.
 pub fn Clouds.pull(edit self, id: CloudId, x: F64, seconds: F64) {
   // A shadow that wasn't a number would quietly spoil the shade on every field, for good.
   require x.is_finite()
-  claim @is_pulled(old self, id)
 
-  @held = id
+  // This one is now held too, and no other has moved.
+  claim every other: CloudId {
+    @held.has(other) == (other == id or (old @held).has(other))
+      and (other == id or identical(@shadows[other], (old @shadows)[other]))
+  }
+
+  @held.add(id)
   @shadows[id] += land.gap(@shadows[id], x) * min(seconds * 9.0, 1.0)
 }
 
-pub fn Clouds.let_go(edit self) { @held = none }
+pub fn Clouds.let_go(edit self) { @held.clear() }
 
 // How much of a plot is in shadow, from 0.0 to 1.0. Where two shadows overlap, that ground is only
 // shaded once.

@@ -49,7 +49,7 @@ test "the nearest cloud is found, and a pull brings it nearer, on any lap" (seed
   x = F64(at) * 7.5
   var clouds = copy before
   clouds.pull(clouds.nearest(x), x, 0.05)
-  id = clouds.held else panic("no cloud is held")
+  [id] = clouds.held.keys() else panic("just one cloud should be held")
   expect before.shadows.all(shadow => apart(shadow, x) >= apart(before.shadows[id], x))
   expect (apart(clouds.shadows[id], x) - apart(before.shadows[id], x) * 0.55).abs() < 0.001
 }

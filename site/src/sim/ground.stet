@@ -42,23 +42,23 @@ pub fn Field.is_held(self) -> Bool { @shade >= shade_to_hold }
 
 pub fn Field.can_be_nudged(self) -> Bool { @release is none and @ripeness >= least_ripeness }
 
-// Whether this is the ground `before`, after a nudge at x. The pool that lies there has begun to
-// break loose, if there's enough of it and it hadn't already. Nothing else has changed.
-pub spec fn Ground.is_nudged(self, before: Ground, x: F64) -> Bool {
-  every plot in 0..plot_count {
-    (was, now) = (before.fields[plot], @fields[plot])
-    if plot == land.plot_at(x) and was.release is none and was.ripeness >= least_ripeness {
-      now.release is some(release)
-        and release.progress == 0.0
-        and identical(now, Field { ..was, release })
-    } else {
-      identical(now, was)
-    }
+// Whether this is the field `before`, after a nudge. Its pool has begun to break loose, if there's
+// enough of it and it hadn't already. Nothing else has changed.
+pub spec fn Field.is_nudged(self, before: Field) -> Bool {
+  if before.release is none and before.ripeness >= least_ripeness {
+    @release is some(release)
+      and release.progress == 0.0
+      and identical(self, Field { ..before, release })
+  } else {
+    identical(self, before)
   }
 }
 
 pub fn Ground.nudge(edit self, x: F64) {
-  claim @is_nudged(old self, x)
+  claim every plot in 0..plot_count {
+    (was, now) = ((old @fields)[plot], @fields[plot])
+    if plot == land.plot_at(x) { now.is_nudged(was) } else { identical(now, was) }
+  }
 
   edit field = @fields[land.plot_at(x)]
   if field.can_be_nudged() { field.break_loose(x - land.middle_of(land.number_at(x))) }

@@ -1,10 +1,14 @@
 import ./day
 
+pub fn touches_of(touch: Touch?) -> List<Touch> {
+  if touch is some(one) { [one] } else { [] }
+}
+
 // Plays until the first glider lands or dusk comes, and says whether it lasted.
 fn lasts_the_day(seed: Int, take player: Helper?) -> Bool {
   var world = World(seed)
   while world.flight.landed_at is none and world.ticks < day.ticks_to_dusk {
-    if edit player is some(helper) { world.touch(helper.next_touch(world)) }
+    if edit player is some(helper) { world.touch(touches_of(helper.next_touch(world))) }
     world.step()
   }
 
@@ -31,7 +35,7 @@ test "the helper nudges and shades, and only in sight ahead of the glider" {
     if touch is some(:nudge(_)) { nudges += 1 }
     if touch is some(:shade(_, _)) { shadings += 1 }
     if touch is some(:nudge(x) | :shade(_, x)) { expect 0.0 < x - world.flight.x() < 96.0 }
-    world.touch(touch)
+    world.touch(touches_of(touch))
     world.step()
   }
 

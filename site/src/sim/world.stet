@@ -76,31 +76,39 @@ pub fn World.hour(self) -> F64 { day.hour_at(@ticks) }
 // The seconds since the air last took a step.
 pub fn World.air_lag(self) -> F64 { F64(@ticks.floor_mod(ticks_per_air_step)) * tick_seconds }
 
-// Applies what the player is doing in this tick.
-pub fn World.touch(edit self, touch: Touch?) {
+// Applies all that the player is doing in this tick.
+pub fn World.touch(edit self, touches: [Touch]) {
   // The player can't reach the glider, the air or any heat, but only the ground and its shade.
   claim identical(self, World { ..old self, ground: @ground, clouds: @clouds })
 
-  // A nudge only sets one pool loose, and shading only moves its own cloud.
-  claim if touch is some(:nudge(x)) {
-    @ground.is_nudged(old @ground, x)
-  } else {
-    identical(@ground, old @ground)
+  // However many touches there are, each only sets its own pool loose, or moves its own cloud.
+  claim @shows_only(touches, old self)
+
+  @clouds.let_go()
+  for k, touch in touches {
+    invariant @shows_only(touches[..k], old self)
+
+    match touch {
+      :shade(cloud, x) => @clouds.pull(cloud, x, tick_seconds)
+      :nudge(x) => @ground.nudge(x)
+    }
+  }
+}
+
+// Whether the fields that these touches are on have been nudged, the clouds that they name are
+// held, and every other field and cloud is as it was `before`.
+spec fn World.shows_only(self, touches: [Touch], before: World) -> Bool {
+  has_nudged_its_fields = every plot in 0..grid.plot_count {
+    (was, now) = (before.ground.fields[plot], @ground.fields[plot])
+    is_touched = touches.any(touch => touch is :nudge(x) and land.plot_at(x) == plot)
+    if is_touched { now.is_nudged(was) } else { identical(now, was) }
   }
 
-  claim if touch is some(:shade(cloud, _)) {
-    @clouds.is_pulled(old @clouds, cloud)
-  } else {
-    @clouds.held is none and identical(@clouds.shadows, old @clouds.shadows)
+  has_nudged_its_fields and every id: CloudId {
+    is_named = touches.any(touch => touch is :shade(cloud, _) and cloud == id)
+    @clouds.held.has(id) == is_named
+      and (is_named or identical(@clouds.shadows[id], before.clouds.shadows[id]))
   }
-
-  if touch is some(:shade(cloud, x)) {
-    @clouds.pull(cloud, x, tick_seconds)
-  } else {
-    @clouds.let_go()
-  }
-
-  if touch is some(:nudge(x)) { @ground.nudge(x) }
 }
 
 pub fn World.step(edit self) {

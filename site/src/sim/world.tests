@@ -1,6 +1,6 @@
-pub fn run_for(edit world: World, seconds: Int, touch: Touch? = none) {
+pub fn run_for(edit world: World, seconds: Int, touches: [Touch] = []) {
   for _ in 0..seconds * ticks_per_second {
-    world.touch(touch)
+    world.touch(touches)
     world.step()
   }
 }
@@ -32,13 +32,21 @@ test "a nudge sets loose the pool that it's on, and a cloud that's pulled there 
   var world = World(11)
   plot = world.ground.fields.find_last_where(field => field.can_be_nudged()) else panic("no pool")
   var nudged = copy world
-  nudged.touch(:nudge(land.middle_of(plot)))
+  nudged.touch([:nudge(land.middle_of(plot))])
   expect nudged.ground.fields[plot].release is not none
 
   expect not world.ground.fields[plot].is_held()
   x = land.middle_of(plot)
-  run_for(edit world, 1, touch: :shade(world.clouds.nearest(x), x))
+  run_for(edit world, 1, touches: [:shade(world.clouds.nearest(x), x)])
   expect world.ground.fields[plot].shade == 1.0 and world.ground.fields[plot].release is none
+}
+
+test "touches in one tick each set their own pool loose, or move their own cloud" {
+  var world = World(11)
+  run_for(edit world, 1, touches: [:nudge(18.0), :shade(0, -6.0), :nudge(78.0), :shade(1, 54.0)])
+  expect [1, 5, 6].map(plot => world.ground.fields[plot].release is not none) == [true, false, true]
+  expect (world.clouds.shadows[0] + 6.0).abs() < 0.01
+  expect (world.clouds.shadows[1] - 54.0).abs() < 0.01
 }
 
 // The claims say which way heat may go. This sees that it goes on doing so, by fair amounts.
@@ -78,7 +86,7 @@ test "the air's cells keep up with the glider, however far it has gone" {
   target = ahead.max_by(at => world.ground.fields[land.plot_at(at)].ripeness) else panic("none")
   column = grid.column_at(target.to_int_clamped())
   expect world.air.wind.up(column, 4) < glider.sink / 2
-  world.touch(:nudge(target))
+  world.touch([:nudge(target)])
   run_for(edit world, 5)
   expect world.air.wind.up(column, 4) > glider.sink
 }
@@ -105,7 +113,7 @@ fn with_one_plume(glider_x: Int, x: F64) -> World {
   world.heat.shine(plot, amount)
   world.heat.pass(heat.soil(plot), heat.pool(plot), amount)
   world.step_weather()
-  world.touch(:nudge(x))
+  world.touch([:nudge(x)])
   world
 }
 
