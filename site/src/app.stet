@@ -8,14 +8,10 @@ import ./commands { Help }
 import ./game
 import ./panel { Panel }
 
-// The pointer that pressed last. Any other finger that's still down is ignored.
-var pointer_id: Int? = none
-
 fn press(event: PointerEvent) {
   // Another button may open a menu, and then the page never hears that it was let go.
   if event.button != 0 { return }
-  @pointer_id = event.id
-  game.press(point_of(event))
+  game.press(event.id, point_of(event))
 }
 
 fn point_of(event: PointerEvent) -> Vec2 {
@@ -34,9 +30,9 @@ view Page() {
       aria-label="A paper glider crossing fields, ponds and villages, from which warm air rises in plumes."
       on.mount={game.draw_on(element)}
       on.pointerdown={press(event)}
-      on.pointermove={if @pointer_id == event.id { game.drag(point_of(event)) }}
-      on.pointerup={if @pointer_id == event.id { game.lift() }}
-      on.pointercancel={if @pointer_id == event.id { game.lift() }}
+      on.pointermove={game.drag(event.id, point_of(event))}
+      on.pointerup={game.lift(event.id)}
+      on.pointercancel={game.lift(event.id)}
     ></canvas>
     if game.has_gpu == false {
       <p class="notice">"This page needs a browser with WebGPU."</p>

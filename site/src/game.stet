@@ -37,11 +37,11 @@ var country = router.query("country")?.to_int() else Random.below(1_000_000)
 
 pub fn draw_on(canvas: HTMLCanvasElement) { @screen = canvas }
 
-pub fn press(at: Vec2) { @players.hand.put_down(at) }
+pub fn press(pointer: Int, at: Vec2) { @players.hand.put_down(pointer, at) }
 
-pub fn drag(at: Vec2) { @players.hand.move(at) }
+pub fn drag(pointer: Int, at: Vec2) { @players.hand.move(pointer, at) }
 
-pub fn lift() { @players.hand.lift() }
+pub fn lift(pointer: Int) { @players.hand.lift(pointer) }
 
 pub fn move_aim(steps: Int) { @players.hand.move_aim(steps) }
 

@@ -9,24 +9,24 @@ fn first_view() -> View { View.of(World(1), 1000, 740) }
 test "a press nudges if it begins on the fields, and goes on nudging when it's dragged off them" {
   var hand = Hand()
   view = first_view()
-  expect hand.next_touch(view, Clouds(1)) is none
-  hand.put_down(vec2(0.6, 0.77))
-  expect hand.next_touch(view, Clouds(1)) is some(:nudge(x)) and (x - 34.0).abs() < 0.1
-  hand.move(vec2(0.6, 0.1))
-  expect hand.next_touch(view, Clouds(1)) is some(:nudge(_))
+  expect hand.next_touches(view, Clouds(1)).is_empty()
+  hand.put_down(1, vec2(0.6, 0.77))
+  expect hand.next_touches(view, Clouds(1)) is [:nudge(x)] and (x - 34.0).abs() < 0.1
+  hand.move(1, vec2(0.6, 0.1))
+  expect hand.next_touches(view, Clouds(1)) is [:nudge(_)]
 }
 
 test "a tap in the sky that ends before the next tick still shades, and then lets go" {
   var hand = Hand()
   view = first_view()
-  hand.put_down(vec2(0.6, 0.3))
-  hand.lift()
-  first = hand.next_touch(view, Clouds(1))
-  expect first is some(:shade(_, _))
+  hand.put_down(1, vec2(0.6, 0.3))
+  hand.lift(1)
+  first = hand.next_touches(view, Clouds(1))
+  expect first is [:shade(_, _)]
 
-  hand.move(vec2(0.9, 0.9))
-  for _ in 1..settling_ticks { expect hand.next_touch(view, Clouds(1)) == first }
-  expect hand.next_touch(view, Clouds(1)) is none
+  hand.move(1, vec2(0.9, 0.9))
+  for _ in 1..settling_ticks { expect hand.next_touches(view, Clouds(1)) == first }
+  expect hand.next_touches(view, Clouds(1)).is_empty()
 }
 
 test "the keyboard nudges or shades the spot that it's aiming at" {
@@ -35,10 +35,9 @@ test "the keyboard nudges or shades the spot that it's aiming at" {
   expect hand.aimed_at(view) is none
   hand.move_aim(2)
   hand.tap_at_aim(:fields, view)
-  expect hand.next_touch(view, Clouds(1)) is some(:nudge(nudged)) and (nudged - 30.0).abs() < 0.01
+  expect hand.next_touches(view, Clouds(1)) is [:nudge(nudged)] and (nudged - 30.0).abs() < 0.01
   hand.tap_at_aim(:sky, view)
-  expect hand.next_touch(view, Clouds(1)) is some(:shade(_, shaded))
-    and (shaded - 30.0).abs() < 0.01
+  expect hand.next_touches(view, Clouds(1)) is [:shade(_, shaded)] and (shaded - 30.0).abs() < 0.01
 }
 
 test "the up key brings the cloud that's nearest its aim, however the sunbeams lean" {
@@ -46,7 +45,7 @@ test "the up key brings the cloud that's nearest its aim, however the sunbeams l
   view = first_view()
   hand.move_aim(2)
   hand.tap_at_aim(:sky, view)
-  expect hand.next_touch(view, shadows_at([24.0, 38.0])) is some(:shade(0, _))
+  expect hand.next_touches(view, shadows_at([24.0, 38.0])) is [:shade(0, _)]
 }
 
 // A place that wasn't a number would spoil a cloud, and then the shade on every field.
@@ -58,9 +57,9 @@ test "a press in a window of any shape touches a real place" (
 ) {
   set_time_limit(3m)
   var hand = Hand()
-  hand.put_down(vec2(F32(x) / 50, F32(y) / 50))
+  hand.put_down(1, vec2(F32(x) / 50, F32(y) / 50))
   view = View.of(World(1), F32(max(width, 1)), F32(max(height, 1)))
-  expect hand.next_touch(view, Clouds(1)) is some(:nudge(at) | :shade(_, at)) and at.is_finite()
+  expect hand.next_touches(view, Clouds(1)) is [:nudge(at) | :shade(_, at)] and at.is_finite()
 }
 
 // The point of the window at which this place in the picture is.
@@ -73,12 +72,10 @@ test "a tap at the end of a field leaves the next field's pool alone" {
   run_for(edit world, 4)
 
   // The wheat ends at 72, where a plowed field begins.
-  hand.put_down(point_for(View.of(world, 1000, 740), 71.5, 0))
-  hand.lift()
+  hand.put_down(1, point_for(View.of(world, 1000, 740), 71.5, 0))
+  hand.lift(1)
   for _ in 0..60 {
-    if hand.next_touch(View.of(world, 1000, 740), world.clouds) is some(touch) {
-      world.touch([touch])
-    }
+    world.touch(hand.next_touches(View.of(world, 1000, 740), world.clouds))
 
     world.step()
   }
@@ -111,13 +108,13 @@ test "a tap by finger or key only touches the place that was under it, however t
     hand.move_aim(Int(x) % 40 - 20)
     hand.tap_at_aim(reach, view_after(0, speed))
   } else {
-    hand.put_down(vec2(F32(x) / 255, F32(y) / 255))
+    hand.put_down(1, vec2(F32(x) / 255, F32(y) / 255))
   }
 
   for tick in 0..120 {
     // A finger can take up to a third of a second to lift.
-    if tick == slowness % 21 { hand.lift() }
-    if hand.next_touch(view_after(tick, speed), Clouds(1)) is some(:nudge(at) | :shade(_, at)) {
+    if tick == slowness % 21 { hand.lift(1) }
+    if hand.next_touches(view_after(tick, speed), Clouds(1)) is [:nudge(at) | :shade(_, at)] {
       _ = places.add((at * 100.0).to_int_clamped())
     }
   }
@@ -127,8 +124,84 @@ test "a tap by finger or key only touches the place that was under it, however t
 
 test "a press that's held still goes along with the window" {
   var hand = Hand()
-  hand.put_down(point_for(view_after(0, 3), 50.0, 0))
-  for tick in 0..120 { _ = hand.next_touch(view_after(tick, 3), Clouds(1)) }
-  expect hand.next_touch(view_after(120, 3), Clouds(1)) is some(:nudge(x))
-    and (x - 56.0).abs() < 0.01
+  hand.put_down(1, point_for(view_after(0, 3), 50.0, 0))
+  for tick in 0..120 { _ = hand.next_touches(view_after(tick, 3), Clouds(1)) }
+  expect hand.next_touches(view_after(120, 3), Clouds(1)) is [:nudge(x)] and (x - 56.0).abs() < 0.01
+}
+
+type Finger = Int where 0 <= it < 3
+
+type Step =
+  | press(Finger, x: u8, y: u8)
+  | drag(Finger, x: u8)
+  | lift(Finger)
+  | key(Reach)
+  | aim(i8)
+  | wait(u8)
+
+// One press, made with a hand of its own.
+data Alone { hand: Hand, has_lost_its_cloud: Bool = false }
+
+fn have_same_cloud(one: Touch, other: Touch) -> Bool {
+  one is :shade(first, _) and other is :shade(second, _) and first == second
+}
+
+// Three clouds are in reach, so presses often want the same one.
+test "each press does what it would have done alone, until a later one takes its cloud" (
+  steps: List<Step>,
+) {
+  set_time_limit(3m)
+  var hand = Hand(), presses = List<Alone>(), sky = shadows_at([-10.0, 25.0, 60.0]), now = 0
+  for step in steps + [Step.wait(39)] {
+    match step {
+      :press(finger, x, y) => {
+        // A pointer can only go down again if it came up, even if the page wasn't told.
+        for edit press in presses { press.hand.lift(finger) }
+        var own = Hand()
+        at = vec2(F32(x) / 255, F32(y) / 255)
+        own.put_down(finger, at)
+        hand.put_down(finger, at)
+        presses.push(Alone { hand: own })
+      }
+      :drag(finger, x) => {
+        hand.move(finger, vec2(F32(x) / 255, 0.1))
+        for edit press in presses { press.hand.move(finger, vec2(F32(x) / 255, 0.1)) }
+      }
+      :lift(finger) => {
+        hand.lift(finger)
+        for edit press in presses { press.hand.lift(finger) }
+      }
+      :key(reach) => {
+        var own = Hand { aim: hand.aim }
+        own.tap_at_aim(reach, view_after(now, 3))
+        hand.tap_at_aim(reach, view_after(now, 3))
+        presses.push(Alone { hand: own })
+      }
+      :aim(by) => hand.move_aim(by)
+      :wait(ticks) => for _ in 0..ticks % 40 {
+        view = view_after(now, 3)
+        var wanted = List<(Int, Touch)>()
+        for k in 0..presses.size {
+          for touch in presses[k].hand.next_touches(view, sky) {
+            if not presses[k].has_lost_its_cloud { wanted.push((k, touch)) }
+          }
+        }
+
+        for (k, touch) in wanted {
+          if wanted.any(((later, other)) => later > k and have_same_cloud(touch, other)) {
+            presses[k].has_lost_its_cloud = true
+          }
+        }
+
+        touches = hand.next_touches(view, sky)
+        expect touches
+          == wanted.filter(((k, _)) => not presses[k].has_lost_its_cloud).map(pair => pair.1)
+        for touch in touches {
+          if touch is :shade(cloud, x) { sky.pull(cloud, x, world.tick_seconds) }
+        }
+
+        now += 1
+      }
+    }
+  }
 }

@@ -41,7 +41,7 @@ pub fn Players.is_unaided(self, flight: Flight) -> Bool {
 
 spec fn Players.has_helped(self, flight: Flight) -> Bool { @helped_throw == flight.thrown_at }
 
-// The player's own touch comes before the helper's.
+// The player's own touches come before the helper's.
 pub fn Players.next_touches(edit self, world: World, view: View) -> List<Touch> {
   // A flight has had help from the first touch that wasn't the player's, whether its glider is in
   // the balloon or in the air, and that's never forgotten.
@@ -52,7 +52,8 @@ pub fn Players.next_touches(edit self, world: World, view: View) -> List<Touch> 
   claim @is_watching() == old @is_watching()
   claim @is_watching() or result.is_empty() or @hand.is_touching()
 
-  if @hand.next_touch(view, world.clouds) is some(touch) { return [touch] }
+  own = @hand.next_touches(view, world.clouds)
+  if @hand.is_touching() { return own }
   if edit @stand_in is some(playing) and playing.next_touch(world) is some(touch) {
     @helped_throw = world.flight.thrown_at
     return [touch]

@@ -18,8 +18,8 @@ test "a tap on one cloud, just after a tap on another, leaves the first where it
   var table = Table { world: World(11) }
   before = copy table.world.clouds.shadows
   for id in [0, 1] {
-    table.players.hand.put_down(point_over(table.view, before[id]))
-    table.players.hand.lift()
+    table.players.hand.put_down(1, point_over(table.view, before[id]))
+    table.players.hand.lift(1)
     for _ in 0..15 { _ = table.tick() }
   }
 
@@ -30,13 +30,13 @@ test "a tap on one cloud, just after a tap on another, leaves the first where it
 test "a cloud that's dragged briskly ends up where it was dropped" {
   var table = Table { world: World(11) }
   from = table.world.clouds.shadows[0]
-  table.players.hand.put_down(point_over(table.view, from))
+  table.players.hand.put_down(1, point_over(table.view, from))
   for tick in 1..=30 {
-    table.players.hand.move(point_over(table.view, from + F64(tick)))
+    table.players.hand.move(1, point_over(table.view, from + F64(tick)))
     _ = table.tick()
   }
 
-  table.players.hand.lift()
+  table.players.hand.lift(1)
   for _ in 0..60 { _ = table.tick() }
   expect (table.world.clouds.shadows[0] - from - 30.0).abs() < 1.0
 }
@@ -59,11 +59,11 @@ test "a cloud that's sent 80 m gets there, though a field is tapped a tenth of a
     table.play(6)
     table.players.hand.tap_at_aim(:fields, table.view)
   } else {
-    table.players.hand.put_down(point_over(table.view, goal))
-    table.players.hand.lift()
+    table.players.hand.put_down(1, point_over(table.view, goal))
+    table.players.hand.lift(1)
     table.play(6)
-    table.players.hand.put_down(point_for(table.view, goal, 0))
-    table.players.hand.lift()
+    table.players.hand.put_down(1, point_for(table.view, goal, 0))
+    table.players.hand.lift(1)
   }
 
   table.play(60)
@@ -78,15 +78,15 @@ test "however a cloud is dragged, it comes to rest where the pointer let go" (
 ) {
   var hand = Hand(), sky = Clouds(1)
   view = view_after(0, 0)
-  hand.put_down(point_over(view, sky.shadows[0]))
+  hand.put_down(1, point_over(view, sky.shadows[0]))
   follow(edit hand, edit sky, 1)
   for (x, ticks) in path {
-    hand.move(point_over(view, F64(x) / 2.9))
+    hand.move(1, point_over(view, F64(x) / 2.9))
     follow(edit hand, edit sky, Int(ticks) % 40)
   }
 
-  hand.move(point_over(view, F64(end) / 2.9))
-  hand.lift()
+  hand.move(1, point_over(view, F64(end) / 2.9))
+  hand.lift(1)
   follow(edit hand, edit sky, 60)
 
   // A shadow is two cells wider than a field, so one that's a cell out still covers it.
@@ -95,7 +95,7 @@ test "however a cloud is dragged, it comes to rest where the pointer let go" (
 
 fn follow(edit hand: Hand, edit sky: Clouds, ticks: Int) {
   for _ in 0..ticks {
-    if hand.next_touch(view_after(0, 0), sky) is some(:shade(cloud, x)) {
+    if hand.next_touches(view_after(0, 0), sky) is [:shade(cloud, x)] {
       sky.pull(cloud, x, world.tick_seconds)
     }
   }
@@ -119,10 +119,10 @@ test "whatever else goes on, a press moves only the cloud that it began on, and 
     match move {
       :press(x) => {
         began_at = F64(x) / 2.9
-        table.players.hand.put_down(point_over(table.view, F64(x) / 2.9))
+        table.players.hand.put_down(1, point_over(table.view, F64(x) / 2.9))
       }
-      :drag(x) => table.players.hand.move(point_over(table.view, F64(x) / 2.9))
-      :lift => table.players.hand.lift()
+      :drag(x) => table.players.hand.move(1, point_over(table.view, F64(x) / 2.9))
+      :lift => table.players.hand.lift(1)
       :key => {
         table.players.hand.tap_at_aim(:sky, table.view)
         began_at = F64(table.players.hand.aimed_at(table.view)?.x else panic("there's no aim"))
