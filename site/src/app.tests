@@ -514,6 +514,8 @@ test "at night the sky is dark, the moon is up and fireflies glow, and the same 
   expect (visit.heat_figures()[0] - visit.twin.heat.from_sun / 10_000).abs() < 300
 }
 
+fn Visit.has_cloud_at(self, left: F64) -> Bool { is_white(@tab.color_at(css("canvas"), left, 52.0)) }
+
 test "a finger keeps hold of its cloud when another finger lifts" {
   set_time_limit(10m)
   var visit = Visit()
@@ -522,16 +524,16 @@ test "a finger keeps hold of its cloud when another finger lifts" {
   visit.tab.finger_up(finger: 1)
   visit.pass(1)
   visit.tab.finger_move(css("canvas"), 560.0, 60.0, finger: 2)
-  expect not is_white(visit.tab.color_at(css("canvas"), 560.0, 52.0))
+  expect not visit.has_cloud_at(560.0)
   visit.pass(1)
-  expect is_white(visit.tab.color_at(css("canvas"), 560.0, 52.0))
+  expect visit.has_cloud_at(560.0)
 }
 
 test "a finger keeps hold of its cloud while another taps the village" {
   set_time_limit(10m)
   var visit = Visit()
   village = visit.middle_of(:roofs)
-  expect not is_white(visit.tab.color_at(css("canvas"), 560.0, 52.0))
+  expect not visit.has_cloud_at(560.0)
   visit.tab.set_gpu_drawing(false)
   visit.tab.finger_down(css("canvas"), 760.0, 60.0, finger: 1)
   wait(300ms)
@@ -540,9 +542,29 @@ test "a finger keeps hold of its cloud while another taps the village" {
   visit.tab.finger_up(finger: 2)
   visit.tab.finger_move(css("canvas"), 560.0, 60.0, finger: 1)
   visit.pass(1)
-  expect is_white(visit.tab.color_at(css("canvas"), 560.0, 52.0))
+  expect visit.has_cloud_at(560.0)
 
   // The village's pool is only two thirds full, so it wouldn't have gone by itself.
   visit.pass(3)
   expect visit.has_plume_over(village)
+}
+
+test "two fingers move two clouds, and a third takes one of them for good" {
+  set_time_limit(10m)
+  var visit = Visit()
+  expect not visit.has_cloud_at(400.0) and not visit.has_cloud_at(820.0)
+  visit.tab.set_gpu_drawing(false)
+  visit.tab.finger_down(css("canvas"), 240.0, 60.0, finger: 1)
+  visit.tab.finger_down(css("canvas"), 650.0, 60.0, finger: 2)
+  visit.tab.finger_move(css("canvas"), 400.0, 60.0, finger: 1)
+  visit.tab.finger_move(css("canvas"), 820.0, 60.0, finger: 2)
+  visit.pass(1)
+  expect visit.has_cloud_at(400.0) and visit.has_cloud_at(820.0) and not visit.has_cloud_at(540.0)
+
+  visit.tab.set_gpu_drawing(false)
+  visit.tab.finger_down(css("canvas"), 550.0, 60.0, finger: 3)
+  visit.tab.finger_up(finger: 3)
+  visit.tab.finger_move(css("canvas"), 300.0, 60.0, finger: 1)
+  visit.pass(1)
+  expect visit.has_cloud_at(540.0) and visit.has_cloud_at(820.0) and not visit.has_cloud_at(300.0)
 }

@@ -1,6 +1,6 @@
 // Turns presses in the window into touches in the world. A press on the fields nudges them, and one
 // in the sky draws the nearest cloud's shade to it. Either lasts as it began, wherever it's
-// dragged.
+// dragged, and whatever else is pressed.
 import shading { Vec2, vec2 }
 import ./draw/view { View }
 import ./sim/clouds { CloudId, Clouds }
@@ -15,24 +15,28 @@ const tap_ticks = 24
 // A cloud trails the pointer. Once that has let go, this is long enough to bring it all the way.
 const settling_ticks = 36
 
+// What a press has hold of. It has nothing once a later one has taken its cloud.
+type Grip = fields | cloud(CloudId) | nothing
+
 // Places run from (0, 0) at the window's top left to (1, 1), and `view` is what they were last read
-// in. A key says what it reaches for, and a pointer's height says so. `cloud` is the one that a
-// press in the sky has taken. `pointer` is the browser's number for the one that's holding it down.
+// in. A key says what it reaches for, and a pointer's height says so. `pointer` is the browser's
+// number for the one that's holding the press down. It gets its `grip` in its first tick.
 data Press {
   pointer: Int? = none,
   began_at: Vec2,
   at: Vec2,
   reach: Reach? = none,
   view: View? = none,
-  cloud: CloudId? = none,
+  grip: Grip? = none,
   ticks: Int = 0,
   ticks_since_lift: Int = 0,
 }
 
 pub type Reach = fields | sky
 
-// `aim` is how far across the window the keyboard is pointing, once it has been used.
-pub type Hand { press: Press? = none, aim: F32? = none }
+// `presses` are in the order that they began. `aim` is how far across the window the keyboard is
+// pointing, once it has been used.
+pub type Hand { presses: List<Press> = [], aim: F32? = none }
 
 const first_aim: F32 = 0.5
 const aim_step: F32 = 0.03
@@ -40,7 +44,10 @@ const aim_step: F32 = 0.03
 pub fn Hand.new() -> Hand { Hand {} }
 
 pub fn Hand.put_down(edit self, pointer: Int, at: Vec2) {
-  self = Hand { press: Press { pointer, began_at: at, at } }
+  // The page isn't always told that a pointer has come up.
+  @lift(pointer)
+  @presses.push(Press { pointer, began_at: at, at })
+  @aim = none
 }
 
 pub fn Hand.move_aim(edit self, steps: Int) {
@@ -54,51 +61,71 @@ pub fn Hand.aimed_at(self, view: View) -> Vec2? { vec2(view.place_of(vec2(try @a
 pub fn Hand.tap_at_aim(edit self, reach: Reach, view: View) {
   aim = @aim else first_aim
   at = vec2(aim, view.horizon())
-  self = Hand { press: Press { began_at: at, at, reach }, aim }
+  @presses.push(Press { began_at: at, at, reach })
+  @aim = aim
 }
 
 pub fn Hand.move(edit self, pointer: Int, at: Vec2) {
-  if edit @press is some(press) and press.pointer == pointer { press.at = at }
+  for edit press in @presses {
+    if press.pointer == pointer { press.at = at }
+  }
 }
 
 pub fn Hand.lift(edit self, pointer: Int) {
-  if edit @press is some(press) and press.pointer == pointer { press.pointer = none }
+  for edit press in @presses {
+    if press.pointer == pointer { press.pointer = none }
+  }
 }
 
-// Ends the press at once, without letting it finish.
-pub fn Hand.withdraw(edit self) { @press = none }
+// Ends every press at once, without letting it finish.
+pub fn Hand.withdraw(edit self) { @presses.clear() }
 
-pub fn Hand.is_touching(self) -> Bool { @press is not none }
+pub fn Hand.is_touching(self) -> Bool { not @presses.is_empty() }
 
 // What the hand does in the next tick.
 pub fn Hand.next_touches(edit self, view: View, sky: Clouds) -> List<Touch> {
-  press = @press else return []
-  if press.is_over() {
-    @press = none
-    return []
+  for edit press in @presses { press.step(view, sky) }
+  @presses.retain(press => not press.is_over())
+
+  // Of the presses that have one cloud, the latest keeps it.
+  for k in 0..@presses.size {
+    grip = @presses[k].grip
+    if grip is some(:cloud(_)) and @presses[k + 1..].any(later => later.grip == grip) {
+      @presses[k].grip = :nothing
+    }
   }
 
+  @presses.filter_map(press => press.touch())
+}
+
+fn Press.step(edit self, view: View, sky: Clouds) {
   // The country slides under the window. A tap stays on the spot that it was aimed at, and only a
   // press that's being held goes along with the window.
-  seen = if press.is_down() and press.ticks >= tap_ticks { view } else { press.view else view }
-  cloud = if press.ticks == 0 { press.cloud_to_take(seen, sky) } else { press.cloud }
-  ticks_since_lift = if press.is_down() { 0 } else { press.ticks_since_lift + 1 }
-  @press = Press { ..press, view: seen, cloud, ticks: press.ticks + 1, ticks_since_lift }
-  x = ground_under(press.at, seen)
-  if cloud is some(id) { [:shade(id, x)] } else { [:nudge(x)] }
+  if @view is none or (@is_down() and @ticks >= tap_ticks) { @view = view }
+  if @grip is none { @grip = @first_grip(view, sky) }
+  if not @is_down() { @ticks_since_lift += 1 }
+  @ticks += 1
+}
+
+fn Press.touch(self) -> Touch? {
+  x = ground_under(@at, try @view)
+  match try @grip {
+    :fields => :nudge(x)
+    :cloud(id) => :shade(id, x)
+    :nothing => none
+  }
 }
 
 fn Press.is_down(self) -> Bool { @pointer is not none }
 
 fn Press.is_over(self) -> Bool {
   if @is_down() { return false }
-  if @cloud is none { @ticks >= tap_ticks } else { @ticks_since_lift >= settling_ticks }
+  if @grip is some(:cloud(_)) { @ticks_since_lift > settling_ticks } else { @ticks > tap_ticks }
 }
 
-// A press on the fields takes none.
-fn Press.cloud_to_take(self, view: View, sky: Clouds) -> CloudId? {
+fn Press.first_grip(self, view: View, sky: Clouds) -> Grip {
   reach = @reach else (if view.place_of(@began_at).y < pool_tops { :fields } else { :sky })
-  if reach == :sky { sky.nearest(ground_under(@began_at, view)) } else { none }
+  if reach == :sky { :cloud(sky.nearest(ground_under(@began_at, view))) } else { :fields }
 }
 
 fn ground_under(point: Vec2, view: View) -> F64 { F64(view.x_under(view.place_of(point))) }

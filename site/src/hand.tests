@@ -37,7 +37,8 @@ test "the keyboard nudges or shades the spot that it's aiming at" {
   hand.tap_at_aim(:fields, view)
   expect hand.next_touches(view, Clouds(1)) is [:nudge(nudged)] and (nudged - 30.0).abs() < 0.01
   hand.tap_at_aim(:sky, view)
-  expect hand.next_touches(view, Clouds(1)) is [:shade(_, shaded)] and (shaded - 30.0).abs() < 0.01
+  expect hand.next_touches(view, Clouds(1)) is [:nudge(_), :shade(_, shaded)]
+    and (shaded - 30.0).abs() < 0.01
 }
 
 test "the up key brings the cloud that's nearest its aim, however the sunbeams lean" {

@@ -52,6 +52,12 @@ pub fn Players.next_touches(edit self, world: World, view: View) -> List<Touch> 
   claim @is_watching() == old @is_watching()
   claim @is_watching() or result.is_empty() or @hand.is_touching()
 
+  // The helper waits while any press is under way.
+  claim if @hand.is_touching() { identical(@stand_in, old @stand_in) }
+
+  // Whatever the player is pressing, a touch that the helper makes is counted as help.
+  claim every Helper.next_touch returned touch { touch is none or @has_helped(world.flight) }
+
   own = @hand.next_touches(view, world.clouds)
   if @hand.is_touching() { return own }
   if edit @stand_in is some(playing) and playing.next_touch(world) is some(touch) {

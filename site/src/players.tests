@@ -24,7 +24,7 @@ test "a tap on one cloud, just after a tap on another, leaves the first where it
   }
 
   expect (table.world.clouds.shadows[0] - before[0]).abs() < 0.01
-    and table.world.clouds.held.keys() == [1]
+    and table.world.clouds.held.keys() == [0, 1]
 }
 
 test "a cloud that's dragged briskly ends up where it was dropped" {
@@ -71,6 +71,53 @@ test "a cloud that's sent 80 m gets there, though a field is tapped a tenth of a
   expect table.world.ground.fields[1].release is not none
 }
 
+test "two fingers on two clouds each move their own" {
+  var table = Table { world: World(11) }
+  for id in [0, 1] {
+    table.players.hand.put_down(id, point_over(table.view, table.world.clouds.shadows[id]))
+    table.play(5)
+  }
+
+  table.players.hand.move(0, point_over(table.view, 70.0))
+  table.players.hand.move(1, point_over(table.view, 20.0))
+  table.play(60)
+  expect (table.world.clouds.shadows[0] - 70.0).abs() < 0.01
+  expect (table.world.clouds.shadows[1] - 20.0).abs() < 0.01
+}
+
+test "a cloud follows the later of two fingers, and stays when that one lifts" {
+  var table = Table { world: World(11) }
+  for (finger, x) in [(1, 40.0), (2, 55.0)] {
+    table.players.hand.put_down(finger, point_over(table.view, x))
+    table.play(60)
+    expect (table.world.clouds.shadows[1] - x).abs() < 0.01
+  }
+
+  table.players.hand.lift(2)
+  table.players.hand.move(1, point_over(table.view, 20.0))
+  table.play(120)
+  expect (table.world.clouds.shadows[1] - 55.0).abs() < 0.5 and table.world.clouds.held.is_empty()
+}
+
+test "the helper waits for a finger that has lost its cloud, and what it does then counts as help" {
+  var table = Table { world: World(3) }
+  table.players.toggle_helper()
+  for finger in [1, 2] {
+    table.players.hand.put_down(finger, point_over(table.view, 0.0))
+  }
+
+  table.players.hand.lift(2)
+  for _ in 0..60 { _ = table.tick() }
+  expect table.tick().is_empty() and table.players.helped_throw is none
+
+  table.players.hand.lift(1)
+  expect table.tick() is [:shade(_, _)]
+  table.players.toggle_helper()
+  table.players.hand.put_down(1, point_over(table.view, 0.0))
+  table.play(1)
+  expect not table.players.is_unaided(table.world.flight)
+}
+
 // Each stop on the path is a place, and the ticks that the pointer stays there.
 test "however a cloud is dragged, it comes to rest where the pointer let go" (
   path: List<(u8, u8)>,
@@ -103,29 +150,48 @@ fn follow(edit hand: Hand, edit sky: Clouds, ticks: Int) {
 
 type Move = press(x: u8) | drag(x: u8) | lift | key | toggle_helper | wait(ticks: u8)
 
+// A press in the sky that began at x, and the cloud that was nearest in its first tick.
+data Pull { x: F64, is_down: Bool, cloud: CloudId? = none, ticks_since_lift: Int = 0 }
+
+// Takes these through one tick, and gives the clouds that they have in it.
+fn clouds_taken(edit pulls: List<Pull>, sky: Clouds) -> Set<CloudId> {
+  var latest = Map<CloudId, Pull>()
+  for edit pull in pulls {
+    cloud = pull.cloud else sky.nearest(pull.x)
+    pull.cloud = cloud
+    if not pull.is_down { pull.ticks_since_lift += 1 }
+    latest[cloud] = pull
+  }
+
+  Set.of(latest.keys().filter(cloud => latest[cloud].ticks_since_lift <= 36))
+}
+
 // In this country the helper wants to move a cloud from the start.
 test "whatever else goes on, a press moves only the cloud that it began on, and the helper its own" (
   moves: List<Move>,
 ) {
   set_time_limit(5m)
   var table = Table { world: World(3) }
-
-  // Where the latest press began, until its first tick, and then the cloud that was nearest.
-  var began_at: F64? = none, pressed: CloudId = 0
+  var pulls = List<Pull>()
 
   // The place that the helper is shading, and the cloud that it's doing that with.
   var errand: (F64, CloudId)? = none
   for move in [Move.toggle_helper, Move.wait(2)] + moves + [Move.wait(30)] {
+    if move is :press(_) | :lift {
+      for edit pull in pulls { pull.is_down = false }
+    }
+
     match move {
       :press(x) => {
-        began_at = F64(x) / 2.9
+        pulls.push(Pull { x: F64(x) / 2.9, is_down: true })
         table.players.hand.put_down(1, point_over(table.view, F64(x) / 2.9))
       }
       :drag(x) => table.players.hand.move(1, point_over(table.view, F64(x) / 2.9))
       :lift => table.players.hand.lift(1)
       :key => {
         table.players.hand.tap_at_aim(:sky, table.view)
-        began_at = F64(table.players.hand.aimed_at(table.view)?.x else panic("there's no aim"))
+        aim = table.players.hand.aimed_at(table.view) else panic("there's no aim")
+        pulls.push(Pull { x: F64(aim.x), is_down: false })
       }
       :toggle_helper => {
         table.players.toggle_helper()
@@ -133,21 +199,22 @@ test "whatever else goes on, a press moves only the cloud that it began on, and 
       }
       :wait(ticks) => for _ in 0..Int(ticks) % 40 {
         before = copy table.world.clouds
-        if began_at.take() is some(x) { pressed = before.nearest(x) }
+        var moved = clouds_taken(edit pulls, before)
         touches = table.tick()
-        var moved: CloudId? = none
-        if table.players.hand.is_touching() {
-          moved = pressed
-        } else if touches is [:shade(_, x)] {
-          if errand?.0 != x { errand = (x, before.nearest(x)) }
-          moved = errand?.1
-        } else {
-          errand = none
+        if pulls.any(pull => pull.is_down) { expect table.players.hand.is_touching() }
+        if not table.players.hand.is_touching() {
+          expect moved.is_empty()
+          if touches is [:shade(_, x)] {
+            if errand?.0 != x { errand = (x, before.nearest(x)) }
+            if errand is some((_, cloud)) { moved.add(cloud) }
+          } else {
+            errand = none
+          }
         }
 
-        expect table.world.clouds.held.size <= 1 and table.world.clouds.held.keys().first() == moved
-        for id, shadow in table.world.clouds.shadows {
-          expect moved == id or shadow == before.shadows[id]
+        expect table.world.clouds.held.same_as(moved)
+        for id in 0..clouds.count {
+          expect moved.has(id) or table.world.clouds.shadows[id] == before.shadows[id]
         }
       }
     }
