@@ -514,7 +514,9 @@ test "at night the sky is dark, the moon is up and fireflies glow, and the same 
   expect (visit.heat_figures()[0] - visit.twin.heat.from_sun / 10_000).abs() < 300
 }
 
-fn Visit.has_cloud_at(self, left: F64) -> Bool { is_white(@tab.color_at(css("canvas"), left, 52.0)) }
+fn Visit.has_cloud_at(self, left: F64) -> Bool {
+  is_white(@tab.color_at(css("canvas"), left, 52.0))
+}
 
 test "a finger keeps hold of its cloud when another finger lifts" {
   set_time_limit(10m)
@@ -567,4 +569,34 @@ test "two fingers move two clouds, and a third takes one of them for good" {
   visit.tab.finger_move(css("canvas"), 300.0, 60.0, finger: 1)
   visit.pass(1)
   expect visit.has_cloud_at(540.0) and visit.has_cloud_at(820.0) and not visit.has_cloud_at(300.0)
+}
+
+test "a held up key doesn't take its cloud back from a later finger" {
+  set_time_limit(10m)
+  var visit = Visit()
+  visit.tab.set_gpu_drawing(false)
+  visit.tab.key_down("up")
+  wait(500ms)
+  visit.tab.finger_down(css("canvas"), 400.0, 60.0)
+  for _ in 0..10 {
+    wait(100ms)
+    visit.tab.key_repeat("up")
+  }
+
+  visit.tab.finger_move(css("canvas"), 820.0, 60.0)
+  visit.pass(1)
+  expect visit.has_cloud_at(820.0)
+}
+
+test "a key that's held through a new morning does nothing in it" {
+  set_time_limit(10m)
+  visit = Visit()
+  visit.tab.set_gpu_drawing(false)
+  visit.tab.key_down("down")
+  visit.tab.click("New morning")
+  visit.tab.key_repeat("down")
+  wait(1s)
+
+  // The advice moves on at the first nudge.
+  expect visit.tab.has_text(css(".advice"), "Tap a golden pool")
 }
