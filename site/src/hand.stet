@@ -65,6 +65,10 @@ pub fn Hand.tap_at_aim(edit self, reach: Reach, view: View) {
   @aim = aim
 }
 
+pub fn Hand.repeat_key(edit self, reach: Reach, view: View) { @tap_at_aim(reach, view) }
+
+pub fn Hand.release_key(edit self, _reach: Reach) {}
+
 pub fn Hand.move(edit self, pointer: Int, at: Vec2) {
   for edit press in @presses {
     if press.pointer == pointer { press.at = at }

@@ -136,16 +136,15 @@ type Step =
   | press(Finger, x: u8, y: u8)
   | drag(Finger, x: u8)
   | lift(Finger)
-  | key(Reach)
+  | key_down(Reach)
+  | repeat(Reach)
+  | key_up(Reach)
   | aim(i8)
+  | new_morning
   | wait(u8)
 
-// One press, made with a hand of its own.
-data Alone { hand: Hand, has_lost_its_cloud: Bool = false }
-
-fn have_same_cloud(one: Touch, other: Touch) -> Bool {
-  one is :shade(first, _) and other is :shade(second, _) and first == second
-}
+// One press, made with a hand of its own. `key` is the one that's still holding it down.
+data Alone { hand: Hand, key: Reach? = none, cloud: CloudId? = none }
 
 // Three clouds are in reach, so presses often want the same one.
 test "each press does what it would have done alone, until a later one takes its cloud" (
@@ -154,10 +153,14 @@ test "each press does what it would have done alone, until a later one takes its
   set_time_limit(3m)
   var hand = Hand(), presses = List<Alone>(), sky = shadows_at([-10.0, 25.0, 60.0]), now = 0
   for step in steps + [Step.wait(39)] {
+    // A pointer or a key can only go down again if it came up, even if the page wasn't told.
+    for edit press in presses {
+      if step is :press(finger, _, _) | :lift(finger) { press.hand.lift(finger) }
+      if step is :key_down(reach) | :key_up(reach) and press.key == reach { press.key = none }
+    }
+
     match step {
       :press(finger, x, y) => {
-        // A pointer can only go down again if it came up, even if the page wasn't told.
-        for edit press in presses { press.hand.lift(finger) }
         var own = Hand()
         at = vec2(F32(x) / 255, F32(y) / 255)
         own.put_down(finger, at)
@@ -168,35 +171,40 @@ test "each press does what it would have done alone, until a later one takes its
         hand.move(finger, vec2(F32(x) / 255, 0.1))
         for edit press in presses { press.hand.move(finger, vec2(F32(x) / 255, 0.1)) }
       }
-      :lift(finger) => {
-        hand.lift(finger)
-        for edit press in presses { press.hand.lift(finger) }
-      }
-      :key(reach) => {
+      :lift(finger) => hand.lift(finger)
+      :key_down(reach) => {
         var own = Hand { aim: hand.aim }
         own.tap_at_aim(reach, view_after(now, 3))
         hand.tap_at_aim(reach, view_after(now, 3))
-        presses.push(Alone { hand: own })
+        presses.push(Alone { hand: own, key: reach })
       }
-      :aim(by) => hand.move_aim(by)
+      :repeat(reach) => {
+        hand.repeat_key(reach, view_after(now, 3))
+        for edit press in presses {
+          if press.key == reach { press.hand.repeat_key(reach, view_after(now, 3)) }
+        }
+      }
+      :key_up(reach) => hand.release_key(reach)
+      :aim(by) => {
+        hand.move_aim(by)
+        for edit press in presses { press.hand.move_aim(by) }
+      }
+      :new_morning => {
+        hand.withdraw()
+        presses.clear()
+      }
       :wait(ticks) => for _ in 0..ticks % 40 {
         view = view_after(now, 3)
-        var wanted = List<(Int, Touch)>()
-        for k in 0..presses.size {
-          for touch in presses[k].hand.next_touches(view, sky) {
-            if not presses[k].has_lost_its_cloud { wanted.push((k, touch)) }
-          }
-        }
-
-        for (k, touch) in wanted {
-          if wanted.any(((later, other)) => later > k and have_same_cloud(touch, other)) {
-            presses[k].has_lost_its_cloud = true
-          }
+        var wanted = List<Touch>(), taken_later = Set<CloudId>()
+        for k in reverse 0..presses.size {
+          alone = presses[k].hand.next_touches(view, sky)
+          if alone is [:shade(cloud, _)] { presses[k].cloud = cloud }
+          if presses[k].cloud is some(cloud) and not taken_later.add(cloud) { continue }
+          wanted = alone + wanted
         }
 
         touches = hand.next_touches(view, sky)
-        expect touches
-          == wanted.filter(((k, _)) => not presses[k].has_lost_its_cloud).map(pair => pair.1)
+        expect touches == wanted
         for touch in touches {
           if touch is :shade(cloud, x) { sky.pull(cloud, x, world.tick_seconds) }
         }
