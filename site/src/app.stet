@@ -24,6 +24,7 @@ view Page() {
   <main
     class="dark"
     on.keydown={if @keys.press(event, commands.all) is some(id) { commands.run(id, event.repeat) }}
+    on.keyup={commands.release(event.key)}
   >
     <canvas
       role="img"

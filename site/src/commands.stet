@@ -22,13 +22,18 @@ pub fn run(id: Action, is_repeat: Bool) {
   match id {
     :aim_left => game.move_aim(-1)
     :aim_right => game.move_aim(1)
-    :nudge => game.tap_at_aim(:fields)
-    :shade => game.tap_at_aim(:sky)
+    :nudge => game.tap_at_aim(:fields, is_repeat)
+    :shade => game.tap_at_aim(:sky, is_repeat)
     :helper => game.toggle_helper()
     :pause => game.toggle_pause()
     :new_morning => game.start_new_morning()
     :help => game.show_help(true)
   }
+}
+
+pub fn release(key: Str) {
+  if key == "ArrowDown" { game.release_key(:fields) }
+  if key == "ArrowUp" { game.release_key(:sky) }
 }
 
 pub view Help() {

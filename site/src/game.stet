@@ -45,9 +45,12 @@ pub fn lift(pointer: Int) { @players.hand.lift(pointer) }
 
 pub fn move_aim(steps: Int) { @players.hand.move_aim(steps) }
 
-pub fn tap_at_aim(reach: Reach) {
-  if @last_view is some(view) { @players.hand.tap_at_aim(reach, view) }
+pub fn tap_at_aim(reach: Reach, is_repeat: Bool) {
+  view = @last_view else return
+  if is_repeat { @players.hand.repeat_key(reach, view) } else { @players.hand.tap_at_aim(reach, view) }
 }
+
+pub fn release_key(reach: Reach) { @players.hand.release_key(reach) }
 
 pub fn toggle_helper() { @players.toggle_helper() }
 

@@ -15,14 +15,17 @@ const tap_ticks = 24
 // A cloud trails the pointer. Once that has let go, this is long enough to bring it all the way.
 const settling_ticks = 36
 
+// A pointer goes by the browser's number for it, and a key by what it reaches for.
+type Holder = pointer(Int) | key(Reach)
+
 // What a press has hold of. It has nothing once a later one has taken its cloud.
 type Grip = fields | cloud(CloudId) | nothing
 
 // Places run from (0, 0) at the window's top left to (1, 1), and `view` is what they were last read
-// in. A key says what it reaches for, and a pointer's height says so. `pointer` is the browser's
-// number for the one that's holding the press down. It gets its `grip` in its first tick.
+// in. A key says what it reaches for, and a pointer's height says so. `holder` is what's holding
+// the press down. It gets its `grip` in its first tick.
 data Press {
-  pointer: Int? = none,
+  holder: Holder?,
   began_at: Vec2,
   at: Vec2,
   reach: Reach? = none,
@@ -34,8 +37,8 @@ data Press {
 
 pub type Reach = fields | sky
 
-// `presses` are in the order that they began. `aim` is how far across the window the keyboard is
-// pointing, once it has been used.
+// `presses` are in the order that they began, and a held key's stays between its repeats. `aim` is
+// how far across the window the keyboard is pointing, once it has been used.
 pub type Hand { presses: List<Press> = [], aim: F32? = none }
 
 const first_aim: F32 = 0.5
@@ -44,10 +47,10 @@ const aim_step: F32 = 0.03
 pub fn Hand.new() -> Hand { Hand {} }
 
 pub fn Hand.put_down(edit self, pointer: Int, at: Vec2) {
-  // The page isn't always told that a pointer has come up.
+  // The page isn't always told that a pointer or a key has come up.
   @lift(pointer)
-  @presses.push(Press { pointer, began_at: at, at })
-  @aim = none
+  @presses.push(Press { holder: :pointer(pointer), began_at: at, at })
+  if not @presses.any(press => press.holder is some(:key(_))) { @aim = none }
 }
 
 pub fn Hand.move_aim(edit self, steps: Int) {
@@ -59,37 +62,51 @@ pub fn Hand.aimed_at(self, view: View) -> Vec2? { vec2(view.place_of(vec2(try @a
 
 // The tap lands on the fields' far edge.
 pub fn Hand.tap_at_aim(edit self, reach: Reach, view: View) {
-  aim = @aim else first_aim
-  at = vec2(aim, view.horizon())
-  @presses.push(Press { began_at: at, at, reach })
-  @aim = aim
+  @release_key(reach)
+  @presses.push(@key_tap(reach, view))
+  @aim = @aim else first_aim
 }
 
-pub fn Hand.repeat_key(edit self, reach: Reach, view: View) { @tap_at_aim(reach, view) }
-
-pub fn Hand.release_key(edit self, _reach: Reach) {}
-
-pub fn Hand.move(edit self, pointer: Int, at: Vec2) {
+// A key that's held taps again, but it's still the same press, with whatever it has hold of.
+pub fn Hand.repeat_key(edit self, reach: Reach, view: View) {
+  tap = @key_tap(reach, view)
   for edit press in @presses {
-    if press.pointer == pointer { press.at = at }
+    if press.holder == tap.holder { press = Press { ..tap, grip: press.grip } }
   }
 }
 
-pub fn Hand.lift(edit self, pointer: Int) {
+fn Hand.key_tap(self, reach: Reach, view: View) -> Press {
+  at = vec2(@aim else first_aim, view.horizon())
+  Press { holder: :key(reach), began_at: at, at, reach }
+}
+
+pub fn Hand.move(edit self, pointer: Int, at: Vec2) {
   for edit press in @presses {
-    if press.pointer == pointer { press.pointer = none }
+    if press.holder == some(:pointer(pointer)) { press.at = at }
+  }
+}
+
+pub fn Hand.lift(edit self, pointer: Int) { @let_go(:pointer(pointer)) }
+
+pub fn Hand.release_key(edit self, reach: Reach) { @let_go(:key(reach)) }
+
+fn Hand.let_go(edit self, holder: Holder) {
+  for edit press in @presses {
+    if press.holder == holder { press.holder = none }
   }
 }
 
 // Ends every press at once, without letting it finish.
 pub fn Hand.withdraw(edit self) { @presses.clear() }
 
-pub fn Hand.is_touching(self) -> Bool { not @presses.is_empty() }
+pub spec fn Hand.is_empty(self) -> Bool { @presses.is_empty() }
+
+pub fn Hand.is_touching(self) -> Bool { @presses.any(press => not press.is_over()) }
 
 // What the hand does in the next tick.
 pub fn Hand.next_touches(edit self, view: View, sky: Clouds) -> List<Touch> {
   for edit press in @presses { press.step(view, sky) }
-  @presses.retain(press => not press.is_over())
+  @presses.retain(press => press.holder is not none or not press.is_over())
 
   // Of the presses that have one cloud, the latest keeps it.
   for k in 0..@presses.size {
@@ -112,6 +129,7 @@ fn Press.step(edit self, view: View, sky: Clouds) {
 }
 
 fn Press.touch(self) -> Touch? {
+  if @is_over() { return none }
   x = ground_under(@at, try @view)
   match try @grip {
     :fields => :nudge(x)
@@ -120,7 +138,8 @@ fn Press.touch(self) -> Touch? {
   }
 }
 
-fn Press.is_down(self) -> Bool { @pointer is not none }
+// A key only taps, however long it's held.
+fn Press.is_down(self) -> Bool { @holder is some(:pointer(_)) }
 
 fn Press.is_over(self) -> Bool {
   if @is_down() { return false }

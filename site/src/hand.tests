@@ -49,6 +49,23 @@ test "the up key brings the cloud that's nearest its aim, however the sunbeams l
   expect hand.next_touches(view, shadows_at([24.0, 38.0])) is [:shade(0, _)]
 }
 
+test "a held key taps again wherever its aim is by then, and a pointer only hides an idle aim" {
+  var hand = Hand()
+  view = first_view()
+  hand.tap_at_aim(:fields, view)
+  for _ in 0..=tap_ticks { _ = hand.next_touches(view, Clouds(1)) }
+  expect not hand.is_touching()
+
+  hand.move_aim(2)
+  hand.put_down(1, vec2(0.6, 0.3))
+  hand.repeat_key(:fields, view)
+  expect hand.next_touches(view, Clouds(1)) is [:nudge(x), :shade(_, _)] and (x - 30.0).abs() < 0.01
+
+  hand.release_key(:fields)
+  hand.put_down(1, vec2(0.6, 0.3))
+  expect hand.aimed_at(view) is none
+}
+
 // A place that wasn't a number would spoil a cloud, and then the shade on every field.
 test "a press in a window of any shape touches a real place" (
   width: u16,
