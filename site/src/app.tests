@@ -4,6 +4,7 @@ import ./draw/fields
 import ./draw/fireflies
 import ./draw/sky
 import ./draw/view { View }
+import ./report { Report }
 import ./rules/grid
 import ./rules/heat
 import ./sim/land { Cover }
@@ -257,6 +258,35 @@ test "pausing stops the flight, and a new morning starts another" {
   expect visit.figures() == ["7:50", "160 m", "0 m"]
   visit.pass(3)
   expect visit.figures()[2] != "0 m"
+}
+
+// Whether the panel shows what this country would at some moment so far, if nobody had touched it.
+fn Visit.reads_as_untouched(self) -> Bool {
+  shown = @heat_figures()
+  var then = World(11)
+  while then.heat.account().in_degrees().sun < shown[0] or then.ticks % 12 != 0 { then.step() }
+  due = Report.of(then)
+  shown == [due.heat.sun, due.heat.soil, due.heat.pools, due.heat.air, due.heat.sky]
+    and @figures() == [due.clock, "{due.meters_up} m", "{due.meters_flown} m"]
+}
+
+test "a tap and a key that are pressed while paused do nothing when the flight goes on" {
+  set_time_limit(10m)
+  var visit = Visit()
+  visit.tab.set_gpu_drawing(false)
+  visit.tab.click("Pause")
+  visit.tab.finger_down(css("canvas"), 430.0, 620.0)
+  visit.tab.finger_up()
+  visit.tab.press("up")
+  wait(20s)
+  visit.tab.click("Pause")
+  visit.pass(3)
+  expect visit.tab.has_text(css(".advice"), "Tap a golden pool")
+  expect visit.figures() == ["8:00", "145 m", "50 m"] and visit.reads_as_untouched()
+
+  village = visit.middle_of(:roofs)
+  expect is_golden(visit.color(village + 0.5, 1.8)) and not visit.has_plume_over(village)
+  for shadow in visit.twin.clouds.shadows[..2] { expect is_white(visit.color(shadow - 8.5, 51.0)) }
 }
 
 test "a tap that was made while paused doesn't land in the next morning's country" {
