@@ -6,7 +6,12 @@ import widgets/toasts
 import widgets/tooltips
 import ./commands { Help }
 import ./game
+import ./hand { Hand }
 import ./panel { Panel }
+
+// Every press begins in one of these two, whose claims say when it may.
+claim never uses Hand.put_down except [game.press]
+claim never uses Hand.tap_at_aim except [game.tap_at_aim]
 
 fn press(event: PointerEvent) {
   // Another button may open a menu, and then the page never hears that it was let go.

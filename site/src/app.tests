@@ -289,6 +289,65 @@ test "a tap and a key that are pressed while paused do nothing when the flight g
   for shadow in visit.twin.clouds.shadows[..2] { expect is_white(visit.color(shadow - 8.5, 51.0)) }
 }
 
+type Stillness = paused | reading_help | without_gpu
+
+fn Visit.hold_still(self, stillness: Stillness) {
+  match stillness {
+    :paused => @tab.press("p")
+    :reading_help => @tab.press("?")
+    :without_gpu => @tab.lose_gpu(missing_for: 3s)
+  }
+
+  wait(500ms)
+}
+
+fn Visit.go_on(self, stillness: Stillness) {
+  match stillness {
+    :paused => @tab.press("p")
+    :reading_help => @tab.press("escape")
+    :without_gpu => wait(4s)
+  }
+}
+
+test "whatever holds the flight still, no press that begins then ever changes the world" {
+  set_time_limit(10m)
+  visit = Visit()
+  visit.tab.set_gpu_drawing(false)
+  for stillness in Stillness.all {
+    visit.hold_still(stillness)
+    for key in ["up", "down"] {
+      visit.tab.press(key)
+      visit.tab.key_down(key)
+    }
+
+    // The help covers the canvas. Fingers 1 and 2 tap, and the others stay down.
+    fingers = if stillness == :reading_help { 0 } else { 4 }
+    for finger in 1..=fingers {
+      visit.tab.finger_down(
+        css("canvas"),
+        430.0,
+        if finger % 2 == 0 { 620.0 } else { 60.0 },
+        finger: finger,
+      )
+      if finger <= 2 { visit.tab.finger_up(finger: finger) }
+    }
+
+    visit.go_on(stillness)
+    for key in ["up", "down"] { visit.tab.key_repeat(key) }
+    for finger in 3..=fingers {
+      visit.tab.finger_move(css("canvas"), 900.0, 620.0, finger: finger)
+    }
+
+    sun_before = visit.heat_figures()[0]
+    wait(1s)
+    for key in ["up", "down"] { visit.tab.key_up(key) }
+    for finger in 3..=fingers { visit.tab.finger_up(finger: finger) }
+    wait(1s)
+    expect visit.heat_figures()[0] > sun_before and visit.reads_as_untouched()
+    expect visit.tab.has_text(css(".advice"), "Tap a golden pool")
+  }
+}
+
 test "a tap that was made while paused doesn't land in the next morning's country" {
   set_time_limit(10m)
   var visit = Visit()
@@ -629,4 +688,36 @@ test "a key that's held through a new morning does nothing in it" {
 
   // The advice moves on at the first nudge.
   expect visit.tab.has_text(css(".advice"), "Tap a golden pool")
+}
+
+test "a press from before a pause carries on after it, and the aim moves meanwhile" {
+  set_time_limit(10m)
+  var visit = Visit()
+  visit.tab.set_gpu_drawing(false)
+  visit.tab.finger_down(css("canvas"), 650.0, 60.0)
+  visit.hold_still(:paused)
+  for _ in 0..5 { visit.tab.press("right") }
+  visit.go_on(:paused)
+  visit.tab.finger_move(css("canvas"), 820.0, 60.0)
+  visit.pass(1)
+  expect visit.has_cloud_at(820.0) and is_white(visit.tab.color_at(css("canvas"), 650.0, 583.0))
+}
+
+test "a key that's pressed afresh in the help does nothing, though it was held when that opened" {
+  set_time_limit(10m)
+  visit = Visit()
+  visit.tab.set_gpu_drawing(false)
+
+  // The first tap falls on a pond, and the aim then moves back to the village.
+  for _ in 0..6 { visit.tab.press("right") }
+  visit.tab.key_down("down")
+  wait(500ms)
+  for _ in 0..9 { visit.tab.press("left") }
+  visit.hold_still(:reading_help)
+  visit.tab.key_up("down")
+  visit.tab.key_down("down")
+  visit.go_on(:reading_help)
+  visit.tab.key_repeat("down")
+  wait(1s)
+  expect visit.reads_as_untouched()
 }

@@ -10,7 +10,7 @@ import ./coach { Lesson }
 import ./draw/marks { Mark }
 import ./draw/scene { Scene }
 import ./draw/view { View }
-import ./hand { Reach }
+import ./hand { Hand, Reach }
 import ./players { Players }
 import ./report { News, Report }
 import ./sim/helper
@@ -37,7 +37,15 @@ var country = router.query("country")?.to_int() else Random.below(1_000_000)
 
 pub fn draw_on(canvas: HTMLCanvasElement) { @screen = canvas }
 
-pub fn press(pointer: Int, at: Vec2) { @players.hand.put_down(pointer, at) }
+// Whether the world is taking its ticks.
+fn is_flight_going() -> Bool { not @is_paused and not @shows_help and @has_gpu == true }
+
+pub fn press(pointer: Int, at: Vec2) {
+  // Nothing that's pressed while the flight is held still ever reaches the hand.
+  claim before Hand.put_down() { last is_flight_going returned true }
+
+  @players.hand.put_down(pointer, at)
+}
 
 pub fn drag(pointer: Int, at: Vec2) { @players.hand.move(pointer, at) }
 
@@ -46,8 +54,14 @@ pub fn lift(pointer: Int) { @players.hand.lift(pointer) }
 pub fn move_aim(steps: Int) { @players.hand.move_aim(steps) }
 
 pub fn tap_at_aim(reach: Reach, is_repeat: Bool) {
+  claim before Hand.tap_at_aim() { last is_flight_going returned true }
+
   view = @last_view else return
-  if is_repeat { @players.hand.repeat_key(reach, view) } else { @players.hand.tap_at_aim(reach, view) }
+  if is_repeat {
+    @players.hand.repeat_key(reach, view)
+  } else {
+    @players.hand.tap_at_aim(reach, view)
+  }
 }
 
 pub fn release_key(reach: Reach) { @players.hand.release_key(reach) }
@@ -102,7 +116,7 @@ fn play_while_there_is_a_gpu(edit world: World, canvas: HTMLCanvasElement) {
     if @gpus_lost != lost_before { return }
 
     // Ticks are all the same length. A hidden tab gets no frames, so the gap is limited.
-    seconds = if @is_paused or @shows_help { 0.0 } else { (now - (last_frame else now)) / 1000.0 }
+    seconds = if is_flight_going() { (now - (last_frame else now)) / 1000.0 } else { 0.0 }
     unspent = min(unspent + seconds, 6.25 * tick_seconds)
     last_frame = now
     graphics.resize_to_display(canvas, most_pixels: 3_000_000)
