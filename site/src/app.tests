@@ -721,3 +721,23 @@ test "a key that's pressed afresh in the help does nothing, though it was held w
   wait(1s)
   expect visit.reads_as_untouched()
 }
+
+test "a key that's held through a pause taps again after it, but not where it aimed meanwhile" {
+  set_time_limit(10m)
+  visit = Visit()
+  visit.tab.set_gpu_drawing(false)
+
+  // As above, the aim goes from a pond to the village.
+  for _ in 0..6 { visit.tab.press("right") }
+  visit.tab.key_down("down")
+  visit.hold_still(:paused)
+  for _ in 0..9 { visit.tab.press("left") }
+  visit.tab.key_repeat("down")
+  visit.go_on(:paused)
+  wait(1s)
+  expect visit.reads_as_untouched()
+
+  visit.tab.key_repeat("down")
+  wait(1s)
+  expect not visit.reads_as_untouched()
+}

@@ -44,7 +44,8 @@ pub fn press(pointer: Int, at: Vec2) {
   // Nothing that's pressed while the flight is held still ever reaches the hand.
   claim before Hand.put_down() { last is_flight_going returned true }
 
-  @players.hand.put_down(pointer, at)
+  // If the page missed this pointer's coming up, its last press mustn't follow the new one.
+  if is_flight_going() { @players.hand.put_down(pointer, at) } else { lift(pointer) }
 }
 
 pub fn drag(pointer: Int, at: Vec2) { @players.hand.move(pointer, at) }
@@ -57,10 +58,14 @@ pub fn tap_at_aim(reach: Reach, is_repeat: Bool) {
   claim before Hand.tap_at_aim() { last is_flight_going returned true }
 
   view = @last_view else return
-  if is_repeat {
-    @players.hand.repeat_key(reach, view)
-  } else {
-    @players.hand.tap_at_aim(reach, view)
+  if is_flight_going() {
+    if is_repeat {
+      @players.hand.repeat_key(reach, view)
+    } else {
+      @players.hand.tap_at_aim(reach, view)
+    }
+  } else if not is_repeat {
+    release_key(reach)
   }
 }
 
