@@ -373,6 +373,45 @@ test "a landing is announced, with a way to start again, and the best flight is 
   expect becomes_true(1s, () => visit.tab.is_visible("Flown (best {flown})"))
 }
 
+test "a new morning clears the message about a landing" {
+  set_time_limit(10m)
+  visit = Visit()
+  visit.tab.set_gpu_drawing(false)
+  expect becomes_true(2m, () => visit.tab.is_visible("Landed"))
+  expect visit.tab.is_visible("Down in the wheat at 10:40, after 709 m.")
+  visit.tab.click("New morning")
+  expect visit.tab.count(css(".toast")) == 0
+}
+
+test "a new morning clears the message at dusk" {
+  set_time_limit(15m)
+  tab = open_country(11)
+  tab.set_gpu_drawing(false)
+  tab.click("Watch")
+  wait(242s)
+  expect tab.has_text(css(".toast"), "Dusk, and still aloft!")
+  expect tab.texts(css(".toast button")) == ["×"]
+  tab.press("n")
+  expect tab.count(css(".toast")) == 0
+}
+
+// A test's random numbers are the same on every run, and this is its first country.
+const first_drawn = 888_721
+
+test "a new morning begins even when it draws the same country" {
+  set_time_limit(10m)
+  tab = open_country(first_drawn)
+  tab.set_gpu_drawing(false)
+  wait(100ms)
+  at_morning = tab.texts(css(".panel dd"))
+  wait(3s)
+  expect tab.texts(css(".panel dd")) != at_morning
+
+  // Another country would have another account of heat.
+  tab.click("New morning")
+  expect tab.texts(css(".panel dd")) == at_morning
+}
+
 test "a shorter flight doesn't take the place of the best" {
   set_time_limit(10m)
   visit = Visit()
