@@ -13,6 +13,10 @@ import ./panel { Panel }
 claim never uses Hand.put_down except [game.press]
 claim never uses Hand.tap_at_aim except [game.tap_at_aim]
 
+// A plain toast can't be taken back, so every message waits in the action that a new morning stops.
+claim never uses toasts.show
+claim never uses toasts.show_with_button except [game.announce]
+
 fn press(event: PointerEvent) {
   // Another button may open a menu, and then the page never hears that it was let go.
   if event.button != 0 { return }
