@@ -46,6 +46,7 @@ canvas { display: block; width: 100%; height: 100%; cursor: pointer; touch-actio
 .controls button { color: inherit; }
 
 .toasts { --toasts-inset: 14vh auto auto 1rem; }
+.toast button:empty { display: none; }
 
 @media (max-width: 980px) { .panel .heat { display: none; } }
 @media (max-width: 560px) { .panel { justify-content: center; padding-bottom: 1.5rem; } }

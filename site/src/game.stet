@@ -29,6 +29,7 @@ var screen: HTMLCanvasElement? = none
 var last_view: View? = none
 var players = Players()
 var gpus_lost = 0
+var new_mornings = 0
 
 pub live is_watching = @players.is_watching()
 
@@ -79,7 +80,9 @@ pub fn toggle_pause() { @is_paused = not @is_paused }
 
 pub fn start_new_morning() {
   @country = Random.below(1_000_000)
+  @new_mornings += 1
   @is_paused = false
+  announce.stop()
 }
 
 // A browser may take its GPU away, as after a long sleep, and then have none for a while.
@@ -99,7 +102,7 @@ task find_gpu {
 // The world isn't on the GPU, so if that's lost the flight waits, and only the Scene is made again.
 task play {
   run while @screen is some(canvas)
-  restart on @country
+  restart on @new_mornings
 
   var world = World(@country)
   @players.begin_morning()
@@ -174,11 +177,13 @@ fn show_figures(world: World) {
   @latest = figures
 }
 
+// A message goes when this is stopped. That needs a button, so dusk's has a blank one that's
+// hidden.
 action announce(news: News) {
   overlap if running
 
   match news {
-    :dusk(text) => toasts.show(text, kind: :success, duration: 12s)
+    :dusk(text) => _ = await toasts.show_with_button(text, "", kind: :success, duration: 12s)
     :landing(text) => if await toasts.show_with_button(text, "Start again") { start_new_morning() }
   }
 }
