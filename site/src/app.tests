@@ -16,11 +16,11 @@ with test_tabs
 data Visit { tab: BrowserTab, twin: World, flock: Flock }
 
 // The window is 100 cells wide, at ten pixels to a cell.
-fn open_country(country: Int) -> BrowserTab {
+fn open_country(country: Int, frames_a_second: Int = 10) -> BrowserTab {
   tab = open_blank_tab()
   tab.add_gpu()
   tab.resize(1000, 740)
-  tab.set_frame_rate(10)
+  tab.set_frame_rate(frames_a_second)
   tab.visit("/?country={country}")
   tab
 }
@@ -216,6 +216,14 @@ test "the panel gives the time, height and distance, and an account of heat that
   heat = visit.heat_figures()
   expect heat.size == 5 and heat[0] == heat[1..].sum() and heat.all(amount => amount > 0)
   expect (heat[3] - visit.twin.heat.account().air / 10_000).abs() < 10
+}
+
+test "the day runs at the same pace on any screen" {
+  set_time_limit(10m)
+  tab = open_country(11, frames_a_second: each(30, 60, 144))
+  tab.set_gpu_drawing(false)
+  wait(5100ms)
+  expect tab.texts(css(".figures dd")) == ["8:10", "140 m", "67 m"]
 }
 
 test "each figure in the account of heat is what the world has in the place that it's named for" {
