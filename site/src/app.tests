@@ -7,6 +7,7 @@ import ./draw/view { View }
 import ./report { Report }
 import ./rules/grid
 import ./rules/heat
+import ./sim/helper { Helper, touches_of }
 import ./sim/land { Cover }
 import ./sim/world { World, run_for }
 
@@ -105,6 +106,10 @@ fn Visit.best_cell(self, score: fn(grid.Column, grid.Row) -> F64) -> (F64, F64) 
   (F64(x) + 0.5, F64(y) + 0.5)
 }
 
+fn Visit.warmest_cell(self) -> (F64, F64) {
+  @best_cell((column, row) => @twin.air.warmth[grid.cell(column, row)])
+}
+
 // Whether a thin dark line crosses this height within three cells of x. It has to be clear of the
 // plume's edge and of the swifts, which have lines of their own.
 fn Visit.has_dark_streak(self, x: F64, y: F64) -> Bool {
@@ -129,7 +134,7 @@ test "pools and plumes are golden where the air is warm, and streaks show the wi
   expect is_golden(visit.color(visit.middle_of(:roofs) + 0.5, 1.8))
   expect not is_golden(visit.color(visit.middle_of(:meadow), 3.5))
 
-  (x, y) = visit.best_cell((column, row) => visit.twin.air.warmth[grid.cell(column, row)])
+  (x, y) = visit.warmest_cell()
   expect is_golden(visit.color(x, y)) and not is_golden(visit.color(x, y + 14.0))
 
   (sink_x, sink_y) = visit.best_cell((column, row) => {
@@ -140,6 +145,50 @@ test "pools and plumes are golden where the air is warm, and streaks show the wi
   expect [-2.0, -1.0, 0.0, 1.0, 2.0, 3.0].any(
     above => visit.has_dark_streak(sink_x, sink_y + above)
   )
+}
+
+// Lets the page and its twin both go on, with the helper playing in each.
+fn Visit.watch(edit self, edit helper: Helper, frames: Int) {
+  @tab.set_gpu_drawing(false)
+  wait(100ms * (frames - 1))
+  @tab.set_gpu_drawing(true)
+  wait(100ms)
+  for _ in 0..frames * 6 {
+    @twin.touch(touches_of(helper.next_touch(@twin)))
+    @twin.step()
+  }
+}
+
+// The air's cells go round every 960 m, and the plumes here are on their second and third laps.
+test "plumes are drawn where the air is warm, far into the day" {
+  set_time_limit(20m)
+  var visit = Visit { tab: open_country(102), twin: World(102), flock: Flock(World(102)) }
+  var helper = Helper()
+  visit.tab.set_gpu_drawing(false)
+  wait(500ms)
+  for _ in 0..30 { visit.twin.step() }
+  visit.tab.click("Watch")
+
+  // Two minutes go by, and the next frame is drawn.
+  visit.watch(edit helper, 1201)
+  expect visit.figures() == ["13:50", "195 m", "1.10 km"] and visit.tab.is_visible("Climbing")
+
+  // The glider's plume has spread and paled, with clear blue sky beyond it.
+  (x, y) = (visit.twin.flight.x(), visit.twin.flight.height())
+  for (across, up) in [(-5.0, -2.0), (0.0, 2.0), (5.0, 0.0)] {
+    expect visit.color(x + across, y + up).r > 130
+  }
+
+  expect visit.color(x + 30.0, y).r < 90
+  expect is_golden(visit.color(x + 13.0, 20.0)) and not is_golden(visit.color(x + 33.0, 20.0))
+
+  for _ in 0..3 {
+    visit.watch(edit helper, 370)
+    (warm_x, warm_y) = visit.warmest_cell()
+    expect is_golden(visit.color(warm_x, warm_y))
+  }
+
+  expect visit.twin.focus > 2.0 * F64(grid.columns)
 }
 
 fn brightness(color: TestColor) -> Int { color.r + color.g + color.b }
