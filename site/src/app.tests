@@ -26,9 +26,10 @@ fn open_country(country: Int, frames_a_second: Int = 10) -> BrowserTab {
   tab
 }
 
-// This country begins with every cover.
-fn Visit.new() -> Visit {
-  var visit = Visit { tab: open_country(11), twin: World(11), flock: Flock(World(11)) }
+// Country 11 begins with every cover.
+fn Visit.new(country: Int = 11) -> Visit {
+  twin = World(country)
+  var visit = Visit { tab: open_country(country), twin, flock: Flock(twin) }
   wait(100ms)
   visit.pass(1)
   visit
@@ -145,6 +146,26 @@ test "pools and plumes are golden where the air is warm, and streaks show the wi
   expect [-2.0, -1.0, 0.0, 1.0, 2.0, 3.0].any(
     above => visit.has_dark_streak(sink_x, sink_y + above)
   )
+}
+
+// How high the gold reaches over the middle of a plot, in cells.
+fn Visit.pool_height(self, plot: Int) -> F64 {
+  heights = List.filled_by(40, k => F64(k) * 0.2)
+  heights.last_where(y => is_golden(@color(land.middle_of(plot), y))) else 0.0
+}
+
+test "a pool's height shows how full it is" {
+  set_time_limit(10m)
+
+  // This country soon has these three pools side by side, with nothing in front of them.
+  var visit = Visit(country: 79)
+  visit.pass(11)
+  for (plot, ripeness) in [(7, 1.0), (5, 0.6), (6, 0.3)] {
+    expect (visit.twin.ground.fields[plot].ripeness - ripeness).abs() < 0.04
+  }
+
+  expect visit.pool_height(7) > visit.pool_height(5) + 1.5
+  expect visit.pool_height(5) > visit.pool_height(6) + 1.0 and visit.pool_height(6) > 1.0
 }
 
 // Lets the page and its twin both go on, with the helper playing in each.
