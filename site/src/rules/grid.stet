@@ -15,6 +15,10 @@ pub type Cell = Int where 0 <= it < cell_count
 // A line between two rows. Level 0 is the ground, and the last is the top of the sky.
 pub type Level = Int where 0 <= it <= rows
 
+// A level that no air crosses, with only still air above it. In an open sky that's the very top.
+// There's always room below it for the three rows that a plume begins in.
+pub type Lid = Int where 3 <= it <= rows
+
 // The country is a much longer ring than the air, and is divided into plots of equal width.
 pub const plot_count = 80
 pub const plot_width = 12

@@ -3,7 +3,7 @@
 // A Wind doesn't store those flows. It stores one number at each corner, the stream function, and
 // the flow through a side is the difference between its two ends. Going round a cell, the
 // differences cancel, so whatever is written at the corners, no cell gains or loses air.
-import ./grid { Column, Level, Row, columns, right_of, rows }
+import ./grid { Column, Level, Lid, Row, columns, right_of, rows }
 
 // Flows are in thousandths of a cell a second.
 pub const per_cell = 1000
@@ -13,18 +13,22 @@ const strongest_stream = 1_000_000
 pub type Stream = i32 where -strongest_stream <= it <= strongest_stream
 pub type Flow = Int where -2 * strongest_stream <= it <= 2 * strongest_stream
 
-pub type Wind { corners: List<Stream> } where corners.size == columns * (rows + 1)
+pub type Wind { corners: List<Stream>, pub readonly lid: Lid }
+  where corners.size == columns * (rows + 1)
+  claim every method { @lid == old @lid }
 
-pub fn Wind.calm() -> Wind { Wind { corners: List.filled(columns * (rows + 1), 0) } }
+pub fn Wind.calm(lid: Lid = rows) -> Wind {
+  Wind { corners: List.filled(columns * (rows + 1), 0), lid }
+}
 
-// `stream` is in square cells a second. What's set on the ground or the top of the sky is ignored.
+// `stream` is in square cells a second. What's set on the ground, or from the lid up, is ignored.
 pub fn Wind.set_stream(edit self, column: Column, level: Level, stream: F64) {
   @corners[level * columns + column] =
     Stream((stream * F64(per_cell)).to_int_clamped(-strongest_stream, strongest_stream))
 }
 
 fn Wind.stream(self, column: Column, level: Level) -> Stream {
-  if level == 0 or level == rows { 0 } else { @corners[level * columns + column] }
+  if level == 0 or level >= @lid { 0 } else { @corners[level * columns + column] }
 }
 
 // The flow to the right, through a cell's left side.
@@ -46,6 +50,12 @@ pub proof fn every_cell_balances(wind: Wind, column: Column, row: Row) {
 // No air comes out of the ground, or escapes from the top of the sky.
 pub proof fn the_sky_is_closed(wind: Wind, column: Column) {
   claim wind.up(column, 0) == 0 and wind.up(column, rows) == 0
+}
+
+// No air crosses the lid, and none moves through any side of a cell that's above it.
+pub proof fn the_air_is_still_above_the_lid(wind: Wind, column: Column, level: Level) {
+  claim if level >= wind.lid { wind.up(column, level) == 0 }
+  claim if wind.lid <= level < rows { wind.across(column, level) == 0 }
 }
 
 // If air rises anywhere, then air sinks somewhere else at the same height.

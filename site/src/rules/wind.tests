@@ -11,3 +11,10 @@ test "an eddy reaches across the join between the last column and the first" {
   wind.set_stream(0, 5, 2.0)
   expect (wind.up(columns - 1, 5), wind.up(0, 5)) == (2000, -2000)
 }
+
+test "an eddy just under a lid turns, and one that's set on it or above it doesn't" {
+  var wind = Wind.calm(lid: 24)
+  for level in 23..=25 { wind.set_stream(10, level, 2.0) }
+  expect [23, 24, 25].map(level => wind.up(9, level)) == [2000, 0, 0]
+  expect [22, 23, 24, 25].map(row => wind.across(10, row)) == [-2000, 2000, 0, 0]
+}

@@ -1,6 +1,6 @@
 // The air over the country. Its warmth makes a wind, and that wind hands the warmth from cell to
 // cell, which is all that a plume is.
-import ../rules/grid { Cell, Column, Row, cell, cell_count, columns, left_of, right_of, rows }
+import ../rules/grid { Cell, Column, Lid, Row, cell, cell_count, columns, left_of, right_of, rows }
 import ../rules/heat { Heat }
 import ../rules/wind { Flow, Wind }
 import ./swirl { Swirl }
@@ -9,8 +9,8 @@ import ./swirl { Swirl }
 pub type Air { pub readonly wind: Wind, pub readonly warmth: List<F64>, swirl: Swirl }
   where warmth.size == cell_count
 
-pub fn Air.still() -> Air {
-  Air { wind: Wind.calm(), warmth: List.filled(cell_count, 0.0), swirl: Swirl.still() }
+pub fn Air.still(lid: Lid = rows) -> Air {
+  Air { wind: Wind.calm(lid), warmth: List.filled(cell_count, 0.0), swirl: Swirl.still() }
 }
 
 // The open columns begin at x = `start`.
@@ -34,7 +34,7 @@ pub fn Air.step(edit self, edit account: Heat, start: Int, seconds: F64) {
     @warmth[k] = F64(account.held(heat.air(k))) / F64(heat.per_degree)
   }
 
-  @swirl.step(@warmth, start, seconds)
+  @swirl.step(@warmth, start, @wind.lid, seconds)
   @swirl.blow(edit @wind)
   @carry_everywhere(edit account, seconds)
   @cool(edit account, seconds)
@@ -63,7 +63,7 @@ fn empty_gap(edit account: Heat, start: Int) {
 fn Air.carry_everywhere(self, edit account: Heat, seconds: F64) {
   claim account.follows(old account) and account.has_same_ground(old account)
 
-  for row in 0..rows {
+  for row in 0..@wind.lid {
     for column in 0..columns {
       @carry_across(edit account, column, row, seconds)
       if row > 0 { @carry_up(edit account, column, row, seconds) }
@@ -91,7 +91,7 @@ fn Air.carry_up(self, edit account: Heat, column: Column, row: Row, seconds: F64
   if flow > 0 {
     @carry(edit account, cell(column, max(row - 2, 0)), below, here, flow, seconds)
   } else {
-    @carry(edit account, cell(column, min(row + 1, rows - 1)), here, below, -flow, seconds)
+    @carry(edit account, cell(column, min(row + 1, @wind.lid - 1)), here, below, -flow, seconds)
   }
 }
 
@@ -133,13 +133,13 @@ fn safe_slope(before: F64, after: F64) -> F64 {
   if before * after > 0.0 { 2.0 * before * after / (before + after) } else { 0.0 }
 }
 
-// Air loses its heat to the sky slowly near the ground, and quickly near the top.
+// Air loses its heat to the sky slowly near the ground, and quickly near the lid.
 fn Air.cool(self, edit account: Heat, seconds: F64) {
   claim account.follows(old account) and account.has_same_ground(old account)
   claim account.to_sky > old account.to_sky or account.is_air_cold()
 
   for row in 0..rows {
-    share = (0.045 + 0.6 * (F64(row) / F64(rows)).powi(5)) * seconds
+    share = (0.045 + 0.6 * (F64(row) / F64(@wind.lid)).powi(5)) * seconds
     for column in 0..columns {
       // The one extra unit lets a cell cool all the way, where its share rounds to nothing.
       lost = heat.of_degrees(@warmth[cell(column, row)] * share) + 1

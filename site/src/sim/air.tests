@@ -18,8 +18,8 @@ fn with_bubble(center: Int, degrees: F64 = 5.0) -> Heat {
 }
 
 // `center` is in the middle of the open columns.
-fn after(seconds: Int, edit account: Heat, center: Int = 50) -> Air {
-  var air = Air.still()
+fn after(seconds: Int, edit account: Heat, center: Int = 50, lid: Lid = rows) -> Air {
+  var air = Air.still(lid: lid)
   for _ in 0..seconds * 20 {
     air.step(edit account, center - grid.open_columns / 2, step_seconds)
   }
@@ -60,6 +60,27 @@ test "a plume's heat ends in the sky, and the air comes to rest" {
   air = after(50, edit account)
   expect account.to_sky > account.from_sun * 97 / 100
   for column in 0..columns { expect air.wind.up(column, rows / 2).abs() < 200 }
+}
+
+// How many cells of this row are plainly warm.
+fn Air.warm_width(self, row: Row) -> Int {
+  @warmth[cell(0, row)..][..columns].count(degrees => degrees > 0.02)
+}
+
+test "a plume spreads beneath a lid, where in an open sky it would have gone on up" {
+  set_time_limit(120s)
+  var (open_account, account) = (with_bubble(50), with_bubble(50))
+  (open, capped) = (after(16, edit open_account), after(16, edit account, lid: 24))
+  expect open.warm_width(28) > 0 and capped.warmth[cell(0, 24)..].all(degrees => degrees == 0.0)
+  expect capped.warm_width(21) > 2 * capped.warm_width(8) and capped.warm_width(21) > 20
+  expect capped.wind.across(36, 22) < -500 and capped.wind.across(64, 22) > 500
+}
+
+test "under a lid too, a plume's heat ends in the sky" {
+  set_time_limit(120s)
+  var account = with_bubble(50)
+  _ = after(50, edit account, lid: 24)
+  expect account.to_sky > account.from_sun * 97 / 100
 }
 
 test "a bubble far hotter than any field could make doesn't blow the air up" {

@@ -1,7 +1,7 @@
 // How warmth sets the air moving. Wherever warm air lies beside cool air, the two begin to turn
 // about each other. That spin is carried along and slowly fades, and the wind is worked out from
 // it.
-import ../rules/grid { Column, Level, columns, left_of, right_of, rows }
+import ../rules/grid { Column, Level, Lid, columns, left_of, right_of, rows }
 import ../rules/wind { Wind }
 
 // Air that's one degree warmer than its neighbors gains this many cells a second, each second.
@@ -30,9 +30,10 @@ pub fn Swirl.still() -> Swirl {
 
 fn corner(column: Column, level: Level) -> Size { level * columns + column }
 
-// `warmth` has each cell's temperature, in degrees, and the open columns begin at `start`.
-pub fn Swirl.step(edit self, warmth: [F64], start: Int, seconds: F64) {
-  for level in 1..rows {
+// `warmth` has each cell's temperature, in degrees, and the open columns begin at `start`. The lid
+// is a wall, as the ground is, so air that rises toward it turns aside.
+pub fn Swirl.step(edit self, warmth: [F64], start: Int, lid: Lid, seconds: F64) {
+  for level in 1..lid {
     for column in 0..columns {
       kept = @spin_upwind(column, level, seconds) * (1.0 - drag * seconds)
       gained = warmer_to_the_right(warmth, column, level) * buoyancy * seconds
@@ -42,7 +43,7 @@ pub fn Swirl.step(edit self, warmth: [F64], start: Int, seconds: F64) {
 
   swap(edit @spin, edit @spare_spin)
   for _ in 0..sweeps {
-    @relax_stream()
+    @relax_stream(lid)
     @still_gap(start)
   }
 }
@@ -90,9 +91,9 @@ fn blend(from: F64, to: F64, part: F64) -> F64 { from + (to - from) * part }
 
 // One sweep of successive over-relaxation, toward the stream function that has this spin. It visits
 // the corners as the two colors of a checkerboard, so that it favors neither left nor right.
-fn Swirl.relax_stream(edit self) {
+fn Swirl.relax_stream(edit self, lid: Lid) {
   for color in 0..2 {
-    for level in 1..rows {
+    for level in 1..lid {
       for column in (level + color) % 2..columns by 2 {
         here = corner(column, level)
         around = @stream[corner(left_of(column), level)]

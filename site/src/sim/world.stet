@@ -8,6 +8,7 @@ import ./day
 import ./flight { Flight }
 import ./ground { Ground }
 import ./land
+import ./weather { Weather }
 
 pub const tick_seconds = 1.0 / F64(ticks_per_second)
 
@@ -25,9 +26,10 @@ pub type Touch = shade(cloud: CloudId, x: F64) | nudge(x: F64)
 // `focus` follows the glider smoothly, and the view and the air's cells follow the focus. `fallen`
 // is the flight before this one.
 pub type World {
+  pub readonly weather: Weather,
   pub readonly ticks: Int,
   pub readonly heat: Heat = Heat(),
-  pub readonly air: Air = Air.still(),
+  pub readonly air: Air,
   pub readonly ground: Ground,
   pub readonly clouds: Clouds,
   pub readonly flight: Flight,
@@ -47,9 +49,11 @@ pub type World {
   claim every method { @ground.has_same_covers(old @ground) }
 
 // The world a moment before the first glider is thrown.
-pub fn World.new(seed: Int) -> World {
+pub fn World.new(seed: Int, weather: Weather = :fair) -> World {
   var world = World {
+    weather,
     ticks: -day.dawn_ticks,
+    air: Air.still(lid: weather.lid),
     ground: Ground.of(land.lay_out(seed)),
     clouds: Clouds(seed),
     flight: Flight(0, 0),

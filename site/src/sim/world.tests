@@ -102,7 +102,9 @@ test "clouds drift a quarter of a cell a second, whatever the air is doing" {
 // been nudged.
 fn with_one_plume(glider_x: Int, x: F64) -> World {
   var world = World {
+    weather: :fair,
     ticks: 0,
+    air: Air.still(),
     ground: Ground.of(List.filled(grid.plot_count, land.Cover.pond)),
     clouds: Clouds(1),
     flight: Flight(glider_x, 0),
@@ -155,4 +157,39 @@ test "wherever a plume rises and however the view moves on, the air far from it 
       if (F64(far) - x).abs() > 96.0 { expect world.is_cold_and_still_over(far) }
     }
   }
+}
+
+test "a country has the same fields in every weather" {
+  (seed, weather) = (each(11, 101), each(Weather.all))
+  covers = World(seed, weather: weather).ground.fields.map(field => field.cover)
+  expect covers == land.lay_out(seed)
+}
+
+// The lid is at 120 m, which is 24 cells.
+fn World.is_still_and_cold_above_the_lid(self) -> Bool {
+  every k in grid.cell(0, 24)..grid.cell_count {
+    (column, row) = (k % grid.columns, k / grid.columns)
+    @heat.held(heat.air(k)) == 0
+      and @air.wind.up(column, row) == 0
+      and @air.wind.across(column, row) == 0
+  }
+}
+
+test "on a hazy day the glider is thrown from 160 m, and sinks to the lid through still air" {
+  var world = World(11, weather: :hazy)
+  expect world.flight.meters_up() == 160
+  run_for(edit world, 9)
+  expect (world.flight.meters_up(), world.flight.meters_flown()) == (120, 136)
+  expect world.is_still_and_cold_above_the_lid() and strongest_low_rise(world) > glider.sink
+}
+
+test "the lid lasts through the night, however many pools are sent up at it" {
+  set_time_limit(5m)
+  var world = World(3, weather: :hazy)
+  while world.ticks < day.ticks_per_day + day.ticks_per_hour {
+    run_for(edit world, 1, touches: [:nudge(world.focus + 30.0)])
+    expect world.is_still_and_cold_above_the_lid()
+  }
+
+  expect world.flight.thrown_at == day.ticks_per_day and strongest_low_rise(world) > glider.sink
 }
