@@ -213,7 +213,7 @@ test "whatever else goes on, a press moves only the cloud that it began on, and 
         }
 
         expect table.world.clouds.held.same_as(moved)
-        for id in 0..clouds.count {
+        for id in 0..before.shadows.size {
           expect moved.has(id) or table.world.clouds.shadows[id] == before.shadows[id]
         }
       }

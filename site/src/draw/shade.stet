@@ -18,7 +18,7 @@ pub data Cloud { shadow: F32, seed: Int, is_held: Bool }
 
 pub fn in_view(sky: Clouds, view: View) -> List<Cloud> {
   List
-    .filled_by(clouds.count, id => Cloud {
+    .filled_by(sky.shadows.size, id => Cloud {
       shadow: view.middle() + F32(land.gap(F64(view.middle()), sky.shadows[id])),
       seed: id * 20,
       is_held: sky.held.has(id),

@@ -3,45 +3,74 @@
 import random
 import ../rules/grid { Plot, plot_width }
 import ./land
+import ./weather { Weather }
 
-pub const count = 24
+const scattered_count = 24
+
+// A cloudy sky is made of stretches that each have a bank of clouds, with one gap in it. A bank's
+// shadows overlap a little, so no sun gets between them.
+const banks = 8
+const clouds_per_bank = 8
+const spacing_in_bank = 13.0
 
 // A cloud's shadow reaches this far to each side.
 pub const reach = 7.0
 
 const drift_speed = 0.25
 
-pub type CloudId = Int where 0 <= it < count
+// A cloud's position in `shadows`.
+pub type CloudId = Size
 
 // `shadows` has the middle of each cloud's shadow on the ground.
 pub type Clouds { pub readonly shadows: List<F64>, pub readonly held: Set<CloudId> = Set() }
-  where shadows.size == count
+  where shadows.size > 0
+  claim every method { @shadows.size == old @shadows.size }
 
-// The first cloud keeps clear of the first dark plot.
-pub fn Clouds.new(seed: Int) -> Clouds {
-  var dice = random.new(seed)
-  spacing = land.length / F64(count)
+pub fn Clouds.new(seed: Int, weather: Weather = :fair) -> Clouds {
   Clouds {
-    shadows: List.filled_by(
-      count,
-      k => (F64(k) + 0.1 + dice.float() * (if k == 0 { 0.2 } else { 0.6 })) * spacing,
-    ),
+    shadows: if weather == :cloudy { banked_shadows(seed) } else { scattered_shadows(seed) },
   }
 }
 
+// The first cloud keeps clear of the first dark plot.
+fn scattered_shadows(seed: Int) -> List<F64> {
+  var dice = random.new(seed)
+  spacing = land.length / F64(scattered_count)
+  List.filled_by(
+    scattered_count,
+    k => (F64(k) + 0.1 + dice.float() * (if k == 0 { 0.2 } else { 0.6 })) * spacing,
+  )
+}
+
+// The first bank's gap is over the first dark plot.
+fn banked_shadows(seed: Int) -> List<F64> {
+  var dice = random.new(seed), shadows = List<F64>()
+  stretch = land.length / F64(banks)
+  gap = stretch - F64(clouds_per_bank) * spacing_in_bank
+  for bank in 0..banks {
+    before_gap = if bank == 0 { land.first_dark_plot } else { 1 + dice.below(clouds_per_bank - 1) }
+    for k in 0..clouds_per_bank {
+      place = F64(bank) * stretch + F64(k) * spacing_in_bank + dice.float()
+      shadows.push(if k < before_gap { place } else { place + gap })
+    }
+  }
+
+  shadows
+}
+
 pub fn Clouds.drift(edit self, seconds: F64) {
-  for id in 0..count {
+  for id in 0..@shadows.size {
     if not @held.has(id) { @shadows[id] += drift_speed * seconds }
   }
 }
 
 pub fn Clouds.nearest(self, x: F64) -> CloudId {
-  claim not any id in 0..count {
+  claim not any id in 0..@shadows.size {
     land.gap(x, @shadows[id]).abs() < land.gap(x, @shadows[result]).abs()
   }
 
   var found: CloudId = 0
-  for id in 1..count {
+  for id in 1..@shadows.size {
     if land.gap(x, @shadows[id]).abs() < land.gap(x, @shadows[found]).abs() { found = id }
   }
 
@@ -54,9 +83,9 @@ pub fn Clouds.pull(edit self, id: CloudId, x: F64, seconds: F64) {
   require x.is_finite()
 
   // This one is now held too, and no other has moved.
-  claim every other: CloudId {
-    @held.has(other) == (other == id or (old @held).has(other))
-      and (other == id or identical(@shadows[other], (old @shadows)[other]))
+  claim every other: CloudId { @held.has(other) == (other == id or (old @held).has(other)) }
+  claim every other in 0..@shadows.size {
+    other == id or identical(@shadows[other], (old @shadows)[other])
   }
 
   @held.add(id)

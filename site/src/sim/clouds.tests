@@ -1,6 +1,6 @@
 // Shadows at these places, with all the others far away.
 pub fn shadows_at(places: [F64]) -> Clouds {
-  Clouds { shadows: List.filled_by(count, id => places.get(id) else 500.0) }
+  Clouds { shadows: List.filled_by(scattered_count, id => places.get(id) else 500.0) }
 }
 
 test "a shadow shades the part of a plot that it lies on" {
@@ -41,7 +41,7 @@ fn apart(a: F64, b: F64) -> F64 {
 // Shadows anywhere in three laps of the country.
 fn scattered(seed: Int) -> Clouds {
   var dice = random.new(seed)
-  Clouds { shadows: List.filled_by(count, _ => (dice.float() * 3.0 - 1.0) * land.length) }
+  Clouds { shadows: List.filled_by(scattered_count, _ => (dice.float() * 3.0 - 1.0) * land.length) }
 }
 
 test "the nearest cloud is found, and a pull brings it nearer, on any lap" (seed: u16, at: u8) {
@@ -60,4 +60,14 @@ test "a plot's shade is the share of its ground that some shadow covers" (seed: 
   spots = List.filled_by(120, k => F64(plot * plot_width) + (F64(k) + 0.5) / 10.0)
   shaded = spots.count(spot => clouds.shadows.any(shadow => apart(shadow, spot) < reach))
   expect (clouds.shade_on(plot) - F64(shaded) / 120.0).abs() < 0.01
+}
+
+test "in any country, cloudy skies shade most of the ground but leave a gap for the first plume" (
+  seed: u32,
+) {
+  var clouds = Clouds(seed, weather: :cloudy)
+  clouds.drift(10.0)
+  shades = List.filled_by(grid.plot_count, plot => clouds.shade_on(plot))
+  expect 2.0 / 3.0 < shades.sum() / F64(grid.plot_count) < 0.9
+  expect shades[land.first_dark_plot] < 0.05
 }

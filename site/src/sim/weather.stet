@@ -1,8 +1,10 @@
 // The kinds of day that a country can have. A world keeps its weather for its whole life.
 import ../rules/grid { Lid, meters_per_cell, rows }
 
-// `lid` is the level that the moving air reaches up to.
-pub table Weather | lid: Lid {
-  fair            | rows
-  hazy            | 120 / meters_per_cell
+// `sun` is how many times as strong as a fair day's the sun is, and `lid` is the level that the
+// moving air reaches up to.
+pub table Weather | sun: F64 | lid: Lid {
+  fair            | 1.0      | rows
+  cloudy          | 2.5      | rows
+  hazy            | 1.0      | 120 / meters_per_cell
 }

@@ -55,7 +55,7 @@ pub fn World.new(seed: Int, weather: Weather = :fair) -> World {
     ticks: -day.dawn_ticks,
     air: Air.still(lid: weather.lid),
     ground: Ground.of(land.lay_out(seed)),
-    clouds: Clouds(seed),
+    clouds: Clouds(seed, weather: weather),
     flight: Flight(0, 0),
   }
 
@@ -108,11 +108,13 @@ spec fn World.shows_only(self, touches: [Touch], before: World) -> Bool {
     if is_touched { now.is_nudged(was) } else { identical(now, was) }
   }
 
-  has_nudged_its_fields and every id: CloudId {
-    is_named = touches.any(touch => touch is :shade(cloud, _) and cloud == id)
-    @clouds.held.has(id) == is_named
-      and (is_named or identical(@clouds.shadows[id], before.clouds.shadows[id]))
-  }
+  has_nudged_its_fields
+    and @clouds.shadows.size == before.clouds.shadows.size
+    and every id in 0..@clouds.shadows.size {
+      is_named = touches.any(touch => touch is :shade(cloud, _) and cloud == id)
+      @clouds.held.has(id) == is_named
+        and (is_named or identical(@clouds.shadows[id], before.clouds.shadows[id]))
+    }
 }
 
 pub fn World.step(edit self) {
@@ -179,5 +181,6 @@ fn World.step_weather(edit self) {
 // The ground keeps up with the clock through the night, so that the dawn has time to warm it.
 fn World.step_ground(edit self, seconds: F64) {
   hurried = seconds * day.pace(@ticks)
-  @ground.step(edit @heat, @clouds, day.sunshine(@hour()), @focus - air_behind, hurried)
+  sunshine = day.sunshine(@hour()) * @weather.sun
+  @ground.step(edit @heat, @clouds, sunshine, @focus - air_behind, hurried)
 }

@@ -1,3 +1,5 @@
+import ./clouds { shadows_at }
+
 pub fn run_for(edit world: World, seconds: Int, touches: [Touch] = []) {
   for _ in 0..seconds * ticks_per_second {
     world.touch(touches)
@@ -192,4 +194,51 @@ test "the lid lasts through the night, however many pools are sent up at it" {
   }
 
   expect world.flight.thrown_at == day.ticks_per_day and strongest_low_rise(world) > glider.sink
+}
+
+test "at noon on a cloudy day, at least two thirds of the country is shaded" {
+  set_time_limit(2m)
+  var world = World(101, weather: :cloudy)
+  while world.hour() < 12.0 { world.step() }
+  expect world.ground.fields.sum(field => field.shade) * 3.0 >= F64(grid.plot_count) * 2.0
+}
+
+// A plowed field far ahead of the glider.
+const far_plot = 35
+
+// Country 101 at noon, with no heat anywhere yet, and one cloud that's far from that field.
+fn at_cold_noon(weather: Weather) -> World {
+  covers = land.lay_out(101)
+  expect covers[far_plot] == :plowed
+  World {
+    weather,
+    ticks: 4 * day.ticks_per_hour,
+    air: Air.still(),
+    ground: Ground.of(covers),
+    clouds: shadows_at([]),
+    flight: Flight(0, 0),
+  }
+}
+
+fn seconds_to_fill(weather: Weather) -> Int {
+  var world = at_cold_noon(weather), seconds = 0
+  while world.ground.fields[far_plot].release is none {
+    run_for(edit world, 1)
+    seconds += 1
+  }
+
+  seconds
+}
+
+test "a plowed field in the open fills in less than half the time on a cloudy day" {
+  set_time_limit(2m)
+  expect seconds_to_fill(:cloudy) * 2 < seconds_to_fill(:fair)
+}
+
+test "however fierce the sun is, a plowed field in full shade gains nothing" {
+  var world = at_cold_noon(:cloudy)
+  world.clouds.pull(0, land.middle_of(far_plot), 1.0)
+  run_for(edit world, 5, touches: [:shade(0, land.middle_of(far_plot))])
+  expect world.heat.held(heat.soil(far_plot)) + world.heat.held(heat.pool(far_plot)) == 0
+  expect world.ground.fields[far_plot + 2].ripeness > 0.0
 }
