@@ -30,13 +30,24 @@ fn choose(world: World) -> Touch? {
   if pool_to_nudge(world) is some(x) { return :nudge(x) }
   for prospect in prospects(world) {
     if prospect.should_be_held() { return shade_at(world, prospect.x) }
-    if prospect.should_be_uncovered() { return shade_at(world, place_beside(world, prospect.x)) }
+    if prospect.should_be_uncovered() { return uncover(world, prospect.x) }
   }
 
   none
 }
 
 fn shade_at(world: World, x: F64) -> Touch { :shade(world.clouds.nearest(x), x) }
+
+// Under a few clouds, a tap beside a field is enough to draw its shade off. In a bank of them that
+// would only fetch the cloud that's already there, so the helper drags the field's own.
+fn uncover(world: World, x: F64) -> Touch {
+  beside = place_beside(world, x)
+  if world.weather == :cloudy {
+    :shade(world.clouds.nearest(x), beside)
+  } else {
+    shade_at(world, beside)
+  }
+}
 
 // A field ahead. The glider would reach it after `seconds`, and at `height`, if the air were still.
 data Prospect { field: Field, x: F64, seconds: F64, height: F64 }
@@ -98,5 +109,8 @@ pub fn pool_to_nudge(world: World) -> F64? {
   if is_on_its_way or world.flight.glider.lift > 2 * glider.sink { return none }
   best =
     try ahead.filter(prospect => prospect.is_worth_nudging()).max_by(prospect => prospect.promise())
-  if best.seconds < best.head_start() and best.height < 32.0 { best.x } else { none }
+
+  // A plume has spent itself, or turned aside, before it gets to the lid.
+  ceiling = F64(world.weather.lid) * 2.0 / 3.0
+  if best.seconds < best.head_start() and best.height < ceiling { best.x } else { none }
 }

@@ -1,4 +1,5 @@
 import ./day
+import ./weather { Weather }
 
 pub fn touches_of(touch: Touch?) -> List<Touch> {
   if touch is some(one) { [one] } else { [] }
@@ -29,7 +30,7 @@ test "with no play, it never lasts the day" {
 
 test "the helper nudges and shades, and only in sight ahead of the glider" {
   set_time_limit(2m)
-  var world = World(1), helper = Helper(), nudges = 0, shadings = 0
+  var world = World(1, weather: each(Weather.all)), helper = Helper(), nudges = 0, shadings = 0
   for _ in 0..60 * 60 {
     touch = helper.next_touch(world)
     if touch is some(:nudge(_)) { nudges += 1 }
@@ -40,4 +41,26 @@ test "the helper nudges and shades, and only in sight ahead of the glider" {
   }
 
   expect nudges > 0 and shadings > 0
+}
+
+test "in every weather the helper begins a touch at most every 0.8 s, on a cloud that's in sight" {
+  set_time_limit(2m)
+  var world = World(101, weather: each(Weather.all)), helper = Helper()
+  var last: Touch? = none, begun_at = world.ticks - 48
+  for _ in 0..60 * 60 {
+    touch = helper.next_touch(world)
+    if touch is not none and touch != last {
+      expect world.ticks - begun_at >= 48
+      begun_at = world.ticks
+
+      // A wide window shows from 46 cells behind the glider to 132 ahead.
+      if touch is some(:shade(cloud, _)) {
+        expect -46.0 < land.gap(world.flight.x(), world.clouds.shadows[cloud]) < 132.0
+      }
+    }
+
+    last = touch
+    world.touch(touches_of(touch))
+    world.step()
+  }
 }
