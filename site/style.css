@@ -13,6 +13,19 @@ canvas { display: block; width: 100%; height: 100%; cursor: pointer; touch-actio
 
 .notice { position: absolute; inset: 40% 1rem auto; text-align: center; }
 
+.day {
+  position: absolute;
+  inset: 0.5rem auto auto 0.75rem;
+  margin: 0;
+  padding: 0.15rem 0.75rem;
+  border-radius: 1rem;
+  font: 0.95rem / 1.4 var(--font-heading);
+  color: #fdf6e0;
+  background: #0a1a2ca6;
+  pointer-events: none;
+  user-select: none;
+}
+
 .panel {
   position: absolute;
   inset: auto 0 0;

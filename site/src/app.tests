@@ -1,4 +1,4 @@
-import test_tabs { BrowserTab, TestColor, becomes_true, css, open_blank_tab, wait }
+import test_tabs { BrowserTab, TestColor, becomes_true, css, open_blank_tab, open_tab, wait }
 import ./draw/birds { Flock }
 import ./draw/fields
 import ./draw/fireflies
@@ -18,11 +18,15 @@ data Visit { tab: BrowserTab, twin: World, flock: Flock }
 
 // The window is 100 cells wide, at ten pixels to a cell.
 fn open_country(country: Int, frames_a_second: Int = 10) -> BrowserTab {
+  open_at("/?country={country}", frames_a_second: frames_a_second)
+}
+
+fn open_at(address: Str, frames_a_second: Int = 10) -> BrowserTab {
   tab = open_blank_tab()
   tab.add_gpu()
   tab.resize(1000, 740)
   tab.set_frame_rate(frames_a_second)
-  tab.visit("/?country={country}")
+  tab.visit(address)
   tab
 }
 
@@ -438,14 +442,14 @@ test "a tap that was made while paused doesn't land in the next morning's countr
   expect visit.tab.has_text(css(".advice"), "Tap a golden pool")
 }
 
-test "a landing is announced, with a way to start again, and the best flight is kept" {
+test "a landing is announced, with a way to try again, and the best flight is kept" {
   set_time_limit(10m)
   visit = Visit()
   visit.tab.set_gpu_drawing(false)
   expect becomes_true(2m, () => visit.tab.is_visible("Landed"))
   expect visit.tab.has_text(css(".toast"), "Down in ") and visit.figures()[1] == "0 m"
   flown = visit.figures()[2]
-  visit.tab.click("Start again")
+  visit.tab.click(css(".toast button", text: "Try again"))
   expect visit.figures() == ["7:50", "160 m", "0 m"]
   visit.tab.reload()
   expect becomes_true(1s, () => visit.tab.is_visible("Flown (best {flown})"))
@@ -857,4 +861,50 @@ test "a key that's held through a pause taps again after it, but not where it ai
   visit.tab.key_repeat("down")
   wait(1s)
   expect not visit.reads_as_untouched()
+}
+
+fn day_of(tab: BrowserTab) -> (List<Text>, Text) { (tab.texts(css(".day")), tab.address()) }
+
+test "the page and its address name the day, and a missing or unknown weather is fair" {
+  (query, label, name) = each(
+    ("", "Fair", "fair"),
+    ("&weather=snow", "Fair", "fair"),
+    ("&weather=cloudy", "Cloudy", "cloudy"),
+    ("&weather=hazy", "Hazy", "hazy"),
+  )
+
+  // This browser has no GPU.
+  tab = open_tab("/?country=11{query}")
+  expect day_of(tab) == (["Country 11 · {label}"], "/?country=11&weather={name}")
+}
+
+test "a country that's drawn by chance is named in the address too" {
+  tab = open_tab("/?weather=hazy")
+  [_, country, ..] = tab.texts(css(".day"))[0].words().list() else panic("there's no number")
+  expect country.to_int() is not none
+  expect day_of(tab) == (["Country {country} · Hazy"], "/?country={country}&weather=hazy")
+}
+
+// The panel's figures a moment after the throw, which differ for each country and weather.
+fn early_figures(tab: BrowserTab) -> List<Text> {
+  wait(1500ms)
+  tab.texts(css(".panel dd"))
+}
+
+test "a new morning keeps the weather, and a reload or another try opens that same day" {
+  set_time_limit(10m)
+  tab = open_at("/?country=11&weather=hazy")
+  tab.set_gpu_drawing(false)
+  first_day = early_figures(tab)
+  tab.click("New morning")
+  named = (["Country {first_drawn} · Hazy"], "/?country={first_drawn}&weather=hazy")
+  second_day = early_figures(tab)
+  expect day_of(tab) == named and second_day != first_day
+
+  tab.click("Pause")
+  tab.click("Try again")
+  expect early_figures(tab) == second_day and day_of(tab) == named
+  tab.reload()
+  tab.set_gpu_drawing(false)
+  expect early_figures(tab) == second_day and day_of(tab) == named
 }

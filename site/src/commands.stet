@@ -3,7 +3,16 @@ import widgets/dialog
 import widgets/shortcuts { Command }
 import ./game
 
-pub type Action = aim_left | aim_right | nudge | shade | helper | pause | new_morning | help
+pub type Action =
+  | aim_left
+  | aim_right
+  | nudge
+  | shade
+  | helper
+  | pause
+  | try_again
+  | new_morning
+  | help
 
 pub const all: List<Command<Action>> = [
   Command { id: :aim_left, label: "Aim farther back", keys: "left" },
@@ -12,6 +21,7 @@ pub const all: List<Command<Action>> = [
   Command { id: :shade, label: "Bring the nearest cloud", keys: "up" },
   Command { id: :helper, label: "Let the helper play", keys: "h" },
   Command { id: :pause, label: "Pause", keys: "p" },
+  Command { id: :try_again, label: "Try again", keys: "r" },
   Command { id: :new_morning, label: "New morning", keys: "n" },
   Command { id: :help, label: "How to play", keys: "?" },
 ]
@@ -26,6 +36,7 @@ pub fn run(id: Action, is_repeat: Bool) {
     :shade => game.tap_at_aim(:sky, is_repeat)
     :helper => game.toggle_helper()
     :pause => game.toggle_pause()
+    :try_again => game.try_again()
     :new_morning => game.start_new_morning()
     :help => game.show_help(true)
   }

@@ -14,6 +14,7 @@ import ./hand { Hand, Reach }
 import ./players { Players }
 import ./report { News, Report }
 import ./sim/helper
+import ./sim/weather { Weather }
 import ./sim/world { World, tick_seconds }
 
 // The figures are brought up to date this often, which is as fast as anyone can read them.
@@ -33,8 +34,16 @@ var new_mornings = 0
 
 pub live is_watching = @players.is_watching()
 
-// The seed that the land is laid out from. An address such as /?country=11 chooses the first one.
-var country = router.query("country")?.to_int() else Random.below(1_000_000)
+// `country` is the seed that the land is laid out from. An address such as
+// /?country=11&weather=hazy chooses the first day, and from then on the address follows the day.
+pub var country = router.query("country")?.to_int() else Random.below(1_000_000)
+pub var weather = Weather.from_name(router.query("weather") else "") else :fair
+
+task keep_address {
+  restart on @country, @weather
+
+  router.replace("/?country={@country}&weather={@weather.name}")
+}
 
 pub fn draw_on(canvas: HTMLCanvasElement) { @screen = canvas }
 
@@ -80,6 +89,11 @@ pub fn toggle_pause() { @is_paused = not @is_paused }
 
 pub fn start_new_morning() {
   @country = Random.below(1_000_000)
+  try_again()
+}
+
+// Every morning but the page's first begins here.
+pub fn try_again() {
   @new_mornings += 1
   @is_paused = false
   announce.stop()
@@ -104,7 +118,7 @@ task play {
   run while @screen is some(canvas)
   restart on @new_mornings
 
-  var world = World(@country)
+  var world = World(@country, weather: @weather)
   @players.begin_morning()
   show_figures(world)
   loop {
@@ -184,6 +198,6 @@ action announce(news: News) {
 
   match news {
     :dusk(text) => _ = await toasts.show_with_button(text, "", kind: :success, duration: 12s)
-    :landing(text) => if await toasts.show_with_button(text, "Start again") { start_new_morning() }
+    :landing(text) => if await toasts.show_with_button(text, "Try again") { try_again() }
   }
 }

@@ -29,6 +29,14 @@ pub view Panel(latest: Report) {
       </button>
       <button
         class="ghost icon"
+        aria-label="Try again"
+        data-tip="Try again"
+        on.click={game.try_again()}
+      >
+        <Icon name={icons.rotate_ccw}/>
+      </button>
+      <button
+        class="ghost icon"
         aria-label="New morning"
         data-tip="New morning"
         on.click={game.start_new_morning()}

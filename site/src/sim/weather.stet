@@ -3,8 +3,8 @@ import ../rules/grid { Lid, meters_per_cell, rows }
 
 // `sun` is how many times as strong as a fair day's the sun is, and `lid` is the level that the
 // moving air reaches up to.
-pub table Weather | sun: F64 | lid: Lid {
-  fair            | 1.0      | rows
-  cloudy          | 2.5      | rows
-  hazy            | 1.0      | 120 / meters_per_cell
+pub table Weather | label: Str | sun: F64 | lid: Lid {
+  fair            | "Fair"     | 1.0      | rows
+  cloudy          | "Cloudy"   | 2.5      | rows
+  hazy            | "Hazy"     | 1.0      | 120 / meters_per_cell
 }
