@@ -908,3 +908,20 @@ test "a new morning keeps the weather, and a reload or another try opens that sa
   tab.set_gpu_drawing(false)
   expect early_figures(tab) == second_day and day_of(tab) == named
 }
+
+test "the same presses give the same day, wherever the keys aimed on the last try" {
+  set_time_limit(10m)
+  tab = open_country(11)
+  tab.set_gpu_drawing(false)
+  var tries = List<List<Text>>()
+  for _ in 0..2 {
+    wait(500ms)
+    for _ in 0..3 { tab.press("left") }
+    tab.press("down")
+    tries.push(early_figures(tab))
+    tab.press("r")
+  }
+
+  wait(500ms)
+  expect tries[0] == tries[1] and tries[0] != early_figures(tab)
+}

@@ -96,8 +96,8 @@ fn Hand.let_go(edit self, holder: Holder) {
   }
 }
 
-// Ends every press at once, without letting it finish.
-pub fn Hand.withdraw(edit self) { @presses.clear() }
+// Ends every press at once, without letting it finish, and forgets the aim.
+pub fn Hand.withdraw(edit self) { self = Hand() }
 
 pub spec fn Hand.is_empty(self) -> Bool { @presses.is_empty() }
 
