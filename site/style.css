@@ -82,5 +82,32 @@ canvas { display: block; width: 100%; height: 100%; cursor: pointer; touch-actio
 .help h2 { font: italic 1.8rem var(--font-heading); outline: none; }
 .help li + li { margin-top: 0.4rem; }
 
+.choice { width: min(27rem, 94vw); max-width: none; padding: 0.6rem 0.75rem 0.75rem; }
+.choice header { margin: 0 0 0 0.4rem; }
+.choice h2 { margin: 0; font: italic 1.4rem var(--font-heading); }
+
+.weather {
+  display: grid;
+  grid-template-columns: 2.75rem 1fr;
+  gap: 0 0.75rem;
+  width: 100%;
+  margin: 0.4rem 0 0;
+  padding: 0.5rem 0.6rem;
+  border: 1px solid #ffffff20;
+  border-radius: var(--radius);
+  line-height: 1.3;
+  text-align: left;
+  white-space: normal;
+}
+
+.weather:hover { background: #ffffff12; }
+.weather[aria-current] { border-color: #f2b84b; }
+.weather strong { font: 1.1rem / 1.3 var(--font-heading); }
+.weather .about { display: grid; }
+.weather .swatch { display: grid; grid-row: span 2; place-items: center; align-self: stretch; border-radius: 8px; font-size: 1.4rem; color: #fff; }
+.weather-fair .swatch { background: linear-gradient(#2470c4, #a6dbf0); }
+.weather-cloudy .swatch { background: linear-gradient(#35507a, #8fa6b8); }
+.weather-hazy .swatch { background: linear-gradient(#2a62b0 28%, #e9d3dc 30%, #a08cb4 45%, #c9a9b4); }
+
 /* An upright window has room for the advice above the clouds. */
 @media (max-aspect-ratio: 3 / 4) { .advice { inset: 6vh 5vw auto; width: auto; text-align: center; } }

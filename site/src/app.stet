@@ -4,6 +4,7 @@ import shading { Vec2, vec2 }
 import widgets/shortcuts
 import widgets/toasts
 import widgets/tooltips
+import ./choice { Choice }
 import ./commands { Help }
 import ./game
 import ./hand { Hand }
@@ -52,6 +53,7 @@ view Page() {
       <Panel latest={latest}/>
     }
     if game.shows_help { <Help/> }
+    if game.shows_choice { <Choice/> }
     <toasts.ToastList/>
     <tooltips.Tooltips/>
   </main>

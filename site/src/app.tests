@@ -371,12 +371,13 @@ test "a tap and a key that are pressed while paused do nothing when the flight g
   for shadow in visit.twin.clouds.shadows[..2] { expect is_white(visit.color(shadow - 8.5, 51.0)) }
 }
 
-type Stillness = paused | reading_help | without_gpu
+type Stillness = paused | reading_help | choosing_weather | without_gpu
 
 fn Visit.hold_still(self, stillness: Stillness) {
   match stillness {
     :paused => @tab.press("p")
     :reading_help => @tab.press("?")
+    :choosing_weather => @tab.press("w")
     :without_gpu => @tab.lose_gpu(missing_for: 3s)
   }
 
@@ -386,7 +387,7 @@ fn Visit.hold_still(self, stillness: Stillness) {
 fn Visit.go_on(self, stillness: Stillness) {
   match stillness {
     :paused => @tab.press("p")
-    :reading_help => @tab.press("escape")
+    :reading_help | :choosing_weather => @tab.press("escape")
     :without_gpu => wait(4s)
   }
 }
@@ -402,8 +403,8 @@ test "whatever holds the flight still, no press that begins then ever changes th
       visit.tab.key_down(key)
     }
 
-    // The help covers the canvas. Fingers 1 and 2 tap, and the others stay down.
-    fingers = if stillness == :reading_help { 0 } else { 4 }
+    // A dialog covers the canvas. Fingers 1 and 2 tap, and the others stay down.
+    fingers = if stillness is :reading_help | :choosing_weather { 0 } else { 4 }
     for finger in 1..=fingers {
       visit.tab.finger_down(
         css("canvas"),
@@ -639,6 +640,9 @@ test "no key changes what the page says by being held down, and a held arrow goe
     visit.tab.key_repeat(command.keys)
     visit.tab.key_up(command.keys)
     expect visit.tab.screen() == after_one
+
+    // A dialog would keep the next key to itself.
+    visit.tab.press("escape")
   }
 }
 
@@ -924,4 +928,98 @@ test "the same presses give the same day, wherever the keys aimed on the last tr
 
   wait(500ms)
   expect tries[0] == tries[1] and tries[0] != early_figures(tab)
+}
+
+test "the choice holds the flight still, closing it changes nothing, and choosing begins a morning" {
+  set_time_limit(10m)
+  visit = Visit()
+  tab = visit.tab
+  tab.set_gpu_drawing(false)
+  tab.click("Weather")
+  expect tab.texts(css(".weather strong")) == ["Fair", "Cloudy", "Hazy"]
+  expect tab.has_text(css(".weather-hazy"), "fly low") and tab.is_focused("Fair")
+  before = visit.figures()
+  wait(20s)
+  tab.press("down")
+  tab.click("Close")
+  expect visit.figures() == before and tab.count(css("dialog")) == 0
+  wait(3s)
+  expect visit.figures() == ["8:00", "145 m", "50 m"] and visit.reads_as_untouched()
+
+  tab.press("p")
+  tab.press("w")
+  tab.click("Hazy")
+  expect day_of(tab) == (["Country 11 · Hazy"], "/?country=11&weather=hazy")
+  expect visit.figures() == ["7:50", "160 m", "0 m"] and tab.count(css("dialog")) == 0
+
+  // The air is still above the lid, so 3 s of flight lose 15 m.
+  wait(4100ms)
+  expect visit.figures() == ["8:00", "145 m", "51 m"]
+
+  tab.press("w")
+  tab.click("Hazy")
+  expect visit.figures() == ["7:50", "160 m", "0 m"]
+}
+
+test "no change of day adds to the browser's history" {
+  set_time_limit(10m)
+  tab = open_at("/?country=5&weather=cloudy")
+  tab.set_gpu_drawing(false)
+  tab.visit("/?country=11")
+  tab.set_gpu_drawing(false)
+  tab.press("w")
+  tab.click("Hazy")
+  tab.press("n")
+  tab.press("r")
+  tab.back()
+  expect day_of(tab) == (["Country 5 · Cloudy"], "/?country=5&weather=cloudy")
+}
+
+const landing_in_11 = "Down in the wheat at 10:40, after 709 m."
+
+fn lands_with(tab: BrowserTab, words: Str) -> Bool {
+  becomes_true(2m, () => tab.is_visible("Landed")) and tab.is_visible(words)
+}
+
+test "a glider that's left alone lands with the same words, whatever was played before it" {
+  set_time_limit(15m)
+  tab = open_at("/?country=11&weather=snow")
+  tab.set_gpu_drawing(false)
+  expect lands_with(tab, landing_in_11)
+  tab.click(css(".toast button", text: "Try again"))
+  expect tab.count(css(".toast")) == 0 and lands_with(tab, landing_in_11)
+
+  tab.click("Weather")
+  tab.click("Hazy")
+  expect tab.count(css(".toast")) == 0
+  for second in 0..10 {
+    tab.finger_down(css("canvas"), 100.0 + F64(second) * 80.0, 620.0)
+    tab.finger_up()
+    tab.finger_down(css("canvas"), 700.0, 60.0)
+    wait(500ms)
+    tab.finger_move(css("canvas"), 400.0, 60.0)
+    wait(500ms)
+    if second < 9 { tab.finger_up() }
+  }
+
+  tab.press("w")
+  tab.click("Fair")
+  tab.finger_move(css("canvas"), 560.0, 60.0)
+  expect lands_with(tab, landing_in_11)
+}
+
+test "a finger on a cloud that only a cloudy day has does nothing in the next weather" {
+  set_time_limit(10m)
+  visit = Visit()
+  visit.tab.set_gpu_drawing(false)
+  visit.tab.press("w")
+  visit.tab.click("Cloudy")
+
+  // The window's left edge shows the last clouds of the ring.
+  visit.tab.finger_down(css("canvas"), 20.0, 100.0)
+  wait(500ms)
+  visit.tab.press("w")
+  visit.tab.click("Fair")
+  wait(2s)
+  expect visit.figures()[2] != "0 m" and visit.reads_as_untouched()
 }

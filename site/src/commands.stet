@@ -12,6 +12,7 @@ pub type Action =
   | pause
   | try_again
   | new_morning
+  | weather
   | help
 
 pub const all: List<Command<Action>> = [
@@ -23,6 +24,7 @@ pub const all: List<Command<Action>> = [
   Command { id: :pause, label: "Pause", keys: "p" },
   Command { id: :try_again, label: "Try again", keys: "r" },
   Command { id: :new_morning, label: "New morning", keys: "n" },
+  Command { id: :weather, label: "Choose the weather", keys: "w" },
   Command { id: :help, label: "How to play", keys: "?" },
 ]
 
@@ -38,6 +40,7 @@ pub fn run(id: Action, is_repeat: Bool) {
     :pause => game.toggle_pause()
     :try_again => game.try_again()
     :new_morning => game.start_new_morning()
+    :weather => game.show_choice(true)
     :help => game.show_help(true)
   }
 }

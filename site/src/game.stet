@@ -24,6 +24,7 @@ pub var has_gpu: Bool? = none
 pub var latest: Report? = none
 pub var is_paused = false
 pub var shows_help = false
+pub var shows_choice = false
 pub var lesson = Lesson.nudging
 
 var screen: HTMLCanvasElement? = none
@@ -48,7 +49,9 @@ task keep_address {
 pub fn draw_on(canvas: HTMLCanvasElement) { @screen = canvas }
 
 // Whether the world is taking its ticks.
-fn is_flight_going() -> Bool { not @is_paused and not @shows_help and @has_gpu == true }
+fn is_flight_going() -> Bool {
+  not @is_paused and not @shows_help and not @shows_choice and @has_gpu == true
+}
 
 pub fn press(pointer: Int, at: Vec2) {
   // Nothing that's pressed while the flight is held still ever reaches the hand.
@@ -85,10 +88,18 @@ pub fn toggle_helper() { @players.toggle_helper() }
 
 pub fn show_help(is_shown: Bool) { @shows_help = is_shown }
 
+pub fn show_choice(is_shown: Bool) { @shows_choice = is_shown }
+
 pub fn toggle_pause() { @is_paused = not @is_paused }
 
 pub fn start_new_morning() {
   @country = Random.below(1_000_000)
+  try_again()
+}
+
+pub fn choose_weather(chosen: Weather) {
+  @weather = chosen
+  @shows_choice = false
   try_again()
 }
 

@@ -45,6 +45,14 @@ pub view Panel(latest: Report) {
       </button>
       <button
         class="ghost icon"
+        aria-label="Weather"
+        data-tip="Weather"
+        on.click={game.show_choice(true)}
+      >
+        <Icon name={icons.cloud_sun}/>
+      </button>
+      <button
+        class="ghost icon"
         aria-label="How to play"
         data-tip="How to play"
         on.click={game.show_help(true)}
