@@ -133,13 +133,14 @@ fn safe_slope(before: F64, after: F64) -> F64 {
   if before * after > 0.0 { 2.0 * before * after / (before + after) } else { 0.0 }
 }
 
-// Air loses its heat to the sky slowly near the ground, and quickly near the lid.
+// Air loses its heat to the sky slowly near the ground, and quickly near the top. A lid holds
+// it down where that's slow, so a plume has time to spread there.
 fn Air.cool(self, edit account: Heat, seconds: F64) {
   claim account.follows(old account) and account.has_same_ground(old account)
   claim account.to_sky > old account.to_sky or account.is_air_cold()
 
   for row in 0..rows {
-    share = (0.045 + 0.6 * (F64(row) / F64(@wind.lid)).powi(5)) * seconds
+    share = (0.045 + 0.6 * (F64(row) / F64(rows)).powi(5)) * seconds
     for column in 0..columns {
       // The one extra unit lets a cell cool all the way, where its share rounds to nothing.
       lost = heat.of_degrees(@warmth[cell(column, row)] * share) + 1

@@ -79,7 +79,7 @@ test "a plume spreads beneath a lid, where in an open sky it would have gone on 
 test "under a lid too, a plume's heat ends in the sky" {
   set_time_limit(120s)
   var account = with_bubble(50)
-  _ = after(50, edit account, lid: 24)
+  _ = after(60, edit account, lid: 24)
   expect account.to_sky > account.from_sun * 97 / 100
 }
 

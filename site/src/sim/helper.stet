@@ -4,6 +4,7 @@ import ../rules/glider
 import ../rules/wind
 import ./ground { Field }
 import ./land
+import ./weather { Weather }
 import ./world { Touch, World }
 
 const glide_speed = F64(glider.airspeed) / F64(wind.per_cell)
@@ -73,8 +74,12 @@ fn Prospect.is_worth_nudging(self) -> Bool {
   @field.can_be_nudged() and @height > 1.0 and @seconds > @head_start() * 0.55
 }
 
-// A nearer pool is better than a riper one that's much farther off.
-fn Prospect.promise(self) -> F64 { @field.ripeness.powi(2) / (1.0 + @seconds / 20.0) }
+// A nearer pool is better than a riper one that's much farther off, and more so under a lid, where
+// the glider has little height to spend on the way.
+fn Prospect.promise(self, weather: Weather) -> F64 {
+  patience = if weather == :hazy { 8.0 } else { 20.0 }
+  @field.ripeness.powi(2) / (1.0 + @seconds / patience)
+}
 
 fn Prospect.should_be_held(self) -> Bool {
   @field.release is none
@@ -107,8 +112,9 @@ pub fn pool_to_nudge(world: World) -> F64? {
       and prospect.seconds < prospect.head_start()
   )
   if is_on_its_way or world.flight.glider.lift > 2 * glider.sink { return none }
-  best =
-    try ahead.filter(prospect => prospect.is_worth_nudging()).max_by(prospect => prospect.promise())
+  best = try ahead
+    .filter(prospect => prospect.is_worth_nudging())
+    .max_by(prospect => prospect.promise(world.weather))
 
   // A plume has spent itself, or turned aside, before it gets to the lid.
   ceiling = F64(world.weather.lid) * 2.0 / 3.0
