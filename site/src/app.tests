@@ -9,6 +9,7 @@ import ./rules/grid
 import ./rules/heat
 import ./sim/helper { Helper, touches_of }
 import ./sim/land { Cover }
+import ./sim/weather { Weather }
 import ./sim/world { World, run_for }
 
 with test_tabs
@@ -1022,4 +1023,51 @@ test "a finger on a cloud that only a cloudy day has does nothing in the next we
   visit.tab.click("Fair")
   wait(2s)
   expect visit.figures()[2] != "0 m" and visit.reads_as_untouched()
+}
+
+// The helper plays on the page and in its twin, from half a second after they open.
+fn Visit.watched(country: Int, weather: Weather) -> Visit {
+  twin = World(country, weather: weather)
+  tab = open_at("/?country={country}&weather={weather.name}")
+  var visit = Visit { tab, twin, flock: Flock(twin) }
+  tab.set_gpu_drawing(false)
+  wait(500ms)
+  for _ in 0..30 { visit.twin.step() }
+  tab.click("Watch")
+  visit
+}
+
+// How many cells of the window are warm in color at this height.
+fn Visit.warm_width(self, y: F64) -> Int {
+  List
+    .filled_by(60, k => @color(@twin.focus - 24.0 + F64(k), y))
+    .count(color => color.r > 170 and color.g > color.b + 12)
+}
+
+// The lid is at 24 cells. These places are clear of the setting sun.
+fn Visit.shows_lid(self) -> Bool {
+  [36.0, 43.0, 50.0].all(ahead => {
+    x = @twin.focus + ahead
+    (above, lid, below) = (@color(x, 26.5), @color(x, 23.8), @color(x, 20.5))
+    lid.r > above.r + 40 and lid.r > below.r + 15 and below.r - below.b > above.r - above.b + 15
+  })
+}
+
+test "on a hazy day the lid shows until dusk, plumes flatten under it, and none is drawn above it" {
+  set_time_limit(20m)
+  var visit = Visit.watched(103, :hazy), helper = Helper()
+  visit.watch(edit helper, 110)
+  expect visit.shows_lid()
+  expect visit.warm_width(22.5) > 14 and visit.warm_width(22.5) > 2 * visit.warm_width(9.0)
+  expect visit.warm_width(24.6) == 0 and visit.warm_width(26.0) == 0
+
+  for _ in 0..3 {
+    visit.watch(edit helper, 760)
+    expect visit.shows_lid()
+    (x, y) = visit.warmest_cell()
+    expect y < 24.0 and visit.color(x, y).r > visit.color(x, y).b
+    expect [-4.0, 0.0, 4.0].all(across => not is_golden(visit.color(x + across, 24.6)))
+  }
+
+  expect visit.figures()[0] == "19:50"
 }

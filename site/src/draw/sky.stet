@@ -3,6 +3,7 @@ import math { pi }
 import shading {
   Rgb, Vec2, exp, floor, fract, noise, random, rgb, sin, smoothstep, sqrt, srgb, vec2,
 }
+import ./haze
 import ./shapes { circle }
 import ./view { View }
 
@@ -31,7 +32,14 @@ fn open_sky(view: View, at: Vec2) -> Rgb {
     vec2(far.x * 0.025 + view.time * 0.01, (far.y - far.x * 0.08) * 0.25 + noise(far * 0.05) * 2)
   streaks = noise(drawn_out) * 0.65 + noise(drawn_out * vec2(2.7, 4.3)) * 0.35
   cirrus = smoothstep(0.5, 1, streaks).powi(2) * 0.3
-  sky = gradient(view, at.y).mix(view.light.low_sky, cirrus) + stars(view, far)
+  air = if view.lid() is some(lid) {
+    haze.clear_sky(view, at.y - lid)
+  } else {
+    gradient(view, at.y)
+  }
+
+  var sky = air.mix(view.light.low_sky, cirrus) + stars(view, far)
+  if view.lid() is some(lid) { sky = haze.over_sky(view, at, lid, sky) }
   with_moon(view, at, with_sun(view, at, sky))
 }
 
@@ -75,9 +83,10 @@ fn over_hills(view: View, at: Vec2, range: F32, behind: Rgb) -> Rgb {
 
   land =
     patchwork(x, ridge - at.y, range).mix(hill_trees, view.cover(ridge - at.y) * min(copses * 9, 1))
-  mist = smoothstep(0, 9, ridge - at.y) * 0.14
-  haze = view.light.low_sky.mix(view.light.high_sky, 0.4)
-  behind.mix(view.lit(land).mix(haze, 0.74 - range * 0.27 + mist), view.cover(at.y - treetops))
+  is_hazy = view.weather == :hazy
+  mist = smoothstep(0, 9, ridge - at.y) * 0.14 + (if is_hazy { 0.08 + range * 0.06 } else { 0 })
+  far_air = view.light.low_sky.mix(view.light.high_sky, if is_hazy { 0.5 } else { 0.4 })
+  behind.mix(view.lit(land).mix(far_air, 0.74 - range * 0.27 + mist), view.cover(at.y - treetops))
 }
 
 // Distant fields, which follow the curve of their hill.

@@ -77,6 +77,7 @@ fn Speck.ribbon_corner(self, view: View, air: AirMap, corner: Size) -> (Vec2, In
     + 0.55 * smoothstep(0.6, 3, wind.y)
     + 0.2 * smoothstep(-0.5, -2, wind.y)
   alpha = strength * sin(@age * pi) * (1 - along) * smoothstep(air_map.top, air_map.top - 4, at.y)
+    * view.under_lid(at.y + width)
   (
     at + wind.normalize_or_zero().perpendicular() * side * width,
     Ink { color: color.with_alpha(alpha), side },

@@ -2,6 +2,7 @@
 import shading { Camera2d, Rgb, Vec2, direction, smoothstep, vec2 }
 import ../rules/grid
 import ../sim/day
+import ../sim/weather { Weather }
 import ../sim/world { World }
 import ./light { Light }
 
@@ -13,8 +14,18 @@ const least_height: F32 = 74
 pub const field_depth: F32 = 10.5
 const widening: F32 = 0.022
 
+const hazy_lid = F32(Weather.hazy.lid)
+
 // `corner` is the window's bottom left, `pixel` is the size of one pixel, and `time` is in seconds.
-pub data View { corner: Vec2, size: Vec2, pixel: F32, time: F32, sun_angle: F32, light: Light }
+pub data View {
+  corner: Vec2,
+  size: Vec2,
+  pixel: F32,
+  time: F32,
+  sun_angle: F32,
+  light: Light,
+  weather: Weather = :fair,
+}
 
 // The width and height are in pixels.
 pub fn View.of(world: World, width: F32, height: F32) -> View {
@@ -26,7 +37,8 @@ pub fn View.of(world: World, width: F32, height: F32) -> View {
     pixel,
     time: F32(world.ticks) / F32(grid.ticks_per_second),
     sun_angle: F32(day.sun_angle(world.hour())),
-    light: Light.at(world.hour()),
+    light: Light.at(world.hour(), weather: world.weather),
+    weather: world.weather,
   }
 }
 
@@ -69,5 +81,15 @@ pub fn View.on_ground(self, x: F32, depth: F32) -> Vec2 {
 
 // How much of a pixel a shape covers, given the distance to its outline, which is negative inside.
 pub fn View.cover(self, distance: F32) -> F32 { smoothstep(@pixel * 0.7, @pixel * -0.7, distance) }
+
+// The height of the lid, if there's one in the picture.
+pub fn View.lid(self) -> F32? {
+  if @weather == :hazy { hazy_lid } else { none }
+}
+
+// How much of a pixel at this height is in air that can move.
+pub fn View.under_lid(self, height: F32) -> F32 {
+  if @lid() is some(lid) { @cover(height - lid + @pixel) } else { 1 }
+}
 
 pub fn View.lit(self, color: Rgb) -> Rgb { color * @light.sun }

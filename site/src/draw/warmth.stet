@@ -54,7 +54,9 @@ pub fn plumes_at(view: View, air: AirMap, lag: F32, pixel: g.Fragment) -> Rgba {
   warm = tissue(view, layers, pixel.derivative(_ => layers).length() + 0.001)
   cool = smoothstep(-0.25, -2.4, wind.y) * 0.26 * (1 - warm.a)
   alpha = warm.a + cool
-  warm.rgb().mix(view.lit(sinking_blue), cool / max(alpha, 0.001)).with_alpha(alpha)
+  warm.rgb()
+    .mix(view.lit(sinking_blue), cool / max(alpha, 0.001))
+    .with_alpha(alpha * view.under_lid(at.y))
 }
 
 // Lumps that ride on the wind. They'd be stretched without end, so two sets take turns, and each
