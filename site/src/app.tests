@@ -1071,3 +1071,24 @@ test "on a hazy day the lid shows until dusk, plumes flatten under it, and none 
 
   expect visit.figures()[0] == "19:50"
 }
+
+test "a cloudy day has a bank of clouds, and a sunbeam comes down through a gap that's opened" {
+  set_time_limit(10m)
+  twin = World(101, weather: :cloudy)
+  var visit = Visit { tab: open_at("/?country=101&weather=cloudy"), twin, flock: Flock(twin) }
+  wait(100ms)
+  visit.pass(1)
+  for shadow in visit.twin.clouds.shadows[..5] { expect is_white(visit.color(shadow - 8.5, 51.5)) }
+
+  // This cloud is in the middle of a bank. The morning's sunbeams lean to the left.
+  x = visit.twin.clouds.shadows[3]
+  (ground, air) = (visit.color(x, -3.0), visit.color(x - 7.0, 40.0))
+  visit.point_at(x - 8.5, 52.0)
+  visit.tab.pointer_down()
+  wait(100ms)
+  visit.point_at(x + 10.0, 52.0)
+  visit.tab.pointer_up()
+  visit.pass(1)
+  expect brightness(visit.color(x, -3.0)) > brightness(ground) * 5 / 4
+  expect visit.color(x - 7.0, 40.0).r > air.r + 25
+}

@@ -27,6 +27,21 @@ const fair_hours: List<(F64, Light)> = [
   (24.0, midnight),
 ]
 
+// A slate sky with a silver foot, against which the sunbeams show.
+const cloudy_hours: List<(F64, Light)> = [
+  (0.0, midnight),
+  (4.4, midnight),
+  (5.9, colors(0x36446c, 0xe0a898, 0xc8a8b4, 0.3)),
+  (8.0, colors(0x34608c, 0xd8e0d8, 0xfff4e2, 0)),
+  (13.0, colors(0x306094, 0xd0e2e8, 0xffffff, 0)),
+  (16.8, colors(0x365c88, 0xe0dcc8, 0xfff0d4, 0)),
+  (18.7, colors(0x3e4c74, 0xf4c08c, 0xffd4a6, 0)),
+  (20.0, colors(0x30305c, 0xf88658, 0xc88e92, 0.3)),
+  (20.8, colors(0x181c44, 0x7a4c78, 0x686096, 0.8)),
+  (21.8, midnight),
+  (24.0, midnight),
+]
+
 // The low sky is the haze's own color, which is never so pale or so warm as a plume.
 const hazy_hours: List<(F64, Light)> = [
   (0.0, hazy_midnight),
@@ -43,7 +58,12 @@ const hazy_hours: List<(F64, Light)> = [
 ]
 
 pub fn Light.at(hour: F64, weather: Weather = :fair) -> Light {
-  by_hour = if weather == :hazy { hazy_hours } else { fair_hours }
+  by_hour = match weather {
+    :fair => fair_hours[..]
+    :cloudy => cloudy_hours[..]
+    :hazy => hazy_hours[..]
+  }
+
   next = by_hour.find_where(entry => entry.0 > hour) else panic("the hour is past midnight")
   (start, before) = by_hour[next - 1]
   (end, after) = by_hour[next]

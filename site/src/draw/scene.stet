@@ -13,6 +13,7 @@ import ./dart { Pose }
 import ./fields
 import ./fireflies
 import ./marks { Mark, Trace }
+import ./overcast
 import ./props
 import ./shade { Cloud }
 import ./sky
@@ -69,7 +70,12 @@ pub fn Scene.draw(self, world: World, view: View, hints: [Mark], canvas: HTMLCan
     pass.camera = view.camera()
     pass.fill(pixel => sky.backdrop(view, pixel.position_2d()))
     draw_country(edit pass, view, world)
-    draw_shade(edit pass, view, clouds)
+    if view.weather == :cloudy {
+      draw_sunbeams(edit pass, view, clouds)
+    } else {
+      draw_shade(edit pass, view, clouds)
+    }
+
     draw_foreground(edit pass, view)
     @draw_air(edit pass, view, F32(world.air_lag()))
     draw_clouds(edit pass, view, clouds)
@@ -120,6 +126,23 @@ fn draw_shade(edit pass: g.RenderPass, view: View, clouds: gpu.Buffer<Cloud>) {
     :multiply,
     cloud => cloud.shadow_quad(view),
     (pixel, cloud) => cloud.tint_at(view, pixel.position_2d()).opaque(),
+  )
+}
+
+// With most of the country in shade, it's the gaps that have to stand out.
+fn draw_sunbeams(edit pass: g.RenderPass, view: View, clouds: gpu.Buffer<Cloud>) {
+  whole = gpu.Buffer.of([overcast.quad(view)])
+  pass.draw_quads(
+    whole,
+    :multiply,
+    quad => quad,
+    (pixel, _) => overcast.tint_at(view, pixel.position_2d(), clouds.items()).opaque(),
+  )
+  pass.draw_quads(
+    whole,
+    :add,
+    quad => quad,
+    (pixel, _) => overcast.beam_at(view, pixel.position_2d(), clouds.items()).opaque(),
   )
 }
 

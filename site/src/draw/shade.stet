@@ -6,7 +6,7 @@ import ./shapes
 import ./view { View, field_depth }
 
 const reach = F32(clouds.reach)
-const base: F32 = 49
+pub const base: F32 = 49
 const puffs = 6
 
 const cloud_top = srgb(0xffffff)

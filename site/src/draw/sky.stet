@@ -4,6 +4,7 @@ import shading {
   Rgb, Vec2, exp, floor, fract, noise, random, rgb, sin, smoothstep, sqrt, srgb, vec2,
 }
 import ./haze
+import ./overcast
 import ./shapes { circle }
 import ./view { View }
 
@@ -40,6 +41,7 @@ fn open_sky(view: View, at: Vec2) -> Rgb {
 
   var sky = air.mix(view.light.low_sky, cirrus) + stars(view, far)
   if view.lid() is some(lid) { sky = haze.over_sky(view, at, lid, sky) }
+  if view.weather == :cloudy { sky = overcast.over_sky(view, at, sky) }
   with_moon(view, at, with_sun(view, at, sky))
 }
 
@@ -47,7 +49,8 @@ fn with_sun(view: View, at: Vec2, sky: Rgb) -> Rgb {
   sun = view.orbit(view.sun_angle)
   outside = circle(at, sun, 3.4)
   color = rgb(1, 0.6, 0.25).mix(rgb(1, 0.96, 0.76), smoothstep(10, 30, sun.y))
-  halo = exp(-max(outside, 0) / 5) * 0.5 * smoothstep(-8, 8, sun.y)
+  glare: F32 = if view.weather == :cloudy { 1.4 } else { 1 }
+  halo = exp(-max(outside, 0) / (5 * glare)) * 0.5 * glare * smoothstep(-8, 8, sun.y)
   sky.mix(color, max(halo, view.cover(outside)))
 }
 
