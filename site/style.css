@@ -87,6 +87,7 @@ canvas { display: block; width: 100%; height: 100%; cursor: pointer; touch-actio
 .choice h2 { margin: 0; font: italic 1.4rem var(--font-heading); }
 
 .weather {
+  position: relative;
   display: grid;
   grid-template-columns: 2.75rem 1fr;
   gap: 0 0.75rem;
@@ -103,7 +104,9 @@ canvas { display: block; width: 100%; height: 100%; cursor: pointer; touch-actio
 .weather:hover { background: #ffffff12; }
 .weather[aria-current] { border-color: #f2b84b; }
 .weather strong { font: 1.1rem / 1.3 var(--font-heading); }
-.weather .about { display: grid; }
+.weather .about { display: grid; gap: 0.15rem; }
+.weather .record { color: #ffd873; font-variant-numeric: tabular-nums; }
+.weather .star { position: absolute; inset: 0.35rem 0.7rem auto auto; font-size: 1.25rem; color: #ffd873; }
 .weather .swatch { display: grid; grid-row: span 2; place-items: center; align-self: stretch; border-radius: 8px; font-size: 1.4rem; color: #fff; }
 .weather-fair .swatch { background: linear-gradient(#2470c4, #a6dbf0); }
 .weather-cloudy .swatch { background: linear-gradient(#35507a, #8fa6b8); }

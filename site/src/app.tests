@@ -1,9 +1,11 @@
+import json
 import test_tabs { BrowserTab, TestColor, becomes_true, css, open_blank_tab, open_tab, wait }
 import ./draw/birds { Flock }
 import ./draw/fields
 import ./draw/fireflies
 import ./draw/sky
 import ./draw/view { View }
+import ./records { Records }
 import ./report { Report }
 import ./rules/grid
 import ./rules/heat
@@ -519,7 +521,10 @@ fn meters_in(figure: Str) -> Int {
   figure.strip_suffix(" m")?.to_int() else panic("that isn't in meters")
 }
 
-fn Visit.saved_meters(self) -> Int { @tab.stored(:local, "best_meters")?.to_int() else 0 }
+fn Visit.saved_meters(self) -> Int {
+  text = @tab.stored(:local, "records") else return 0
+  (json.try_decode<Records>(text) else panic("the records can't be read")).fair.meters
+}
 
 // A page can be closed at any moment, without being told. This flight makes circles, in which the
 // distance falls back.
@@ -1091,4 +1096,88 @@ test "a cloudy day has a bank of clouds, and a sunbeam comes down through a gap 
   visit.pass(1)
   expect brightness(visit.color(x, -3.0)) > brightness(ground) * 5 / 4
   expect visit.color(x - 7.0, 40.0).r > air.r + 25
+}
+
+// What the choice says of fair, cloudy and hazy days, with a star after any that has one.
+fn records_in(tab: BrowserTab) -> List<Text> {
+  tab.click("Weather")
+  shown = Weather.all.map(
+    weather => tab.texts(css(".weather-{weather.name} :is(.record, .star)")).join(" ")
+  )
+  tab.click("Close")
+  shown
+}
+
+const not_flown = "Not flown yet"
+
+test "a flight's time and distance are shown for its own weather, and for no other" {
+  set_time_limit(10m)
+  tab = open_country(11)
+  tab.set_gpu_drawing(false)
+  expect lands_with(tab, landing_in_11)
+  fair = "Longest 55 s · Farthest 709 m"
+  expect records_in(tab) == [fair, not_flown, not_flown]
+
+  tab.press("w")
+  tab.click("Hazy")
+  expect tab.texts(css(".flown dt")) == ["Flown"]
+  wait(4100ms)
+  expect tab.texts(css(".flown dt")) == ["Flown (best 51 m)"]
+  expect records_in(tab) == [fair, not_flown, "Longest 3 s · Farthest 51 m"]
+}
+
+test "an unaided win earns a star, which outlasts a reload and a shorter flight" {
+  set_time_limit(20m)
+  tab = open_country(69)
+  tab.set_gpu_drawing(false)
+  wait(243s)
+  expect tab.has_text(css("body"), "Dusk, and still aloft!") and tab.is_visible("Landed")
+  won: List<Text> = ["Longest 4 min 0 s · Farthest 2.80 km ★", not_flown, not_flown]
+  expect records_in(tab) == won
+
+  tab.reload()
+  tab.set_gpu_drawing(false)
+  wait(5s)
+  tab.press("r")
+  expect records_in(tab) == won
+}
+
+test "the helper's win earns nothing, and the next try counts once Watch is off" {
+  set_time_limit(20m)
+  tab = Visit.watched(102, :fair).tab
+  wait(242s)
+  expect tab.has_text(css("body"), "Dusk, and still aloft!")
+  expect records_in(tab) == [not_flown, not_flown, not_flown]
+
+  tab.click("Watch")
+  wait(500ms)
+  tab.press("r")
+  expect becomes_true(2m, () => tab.is_visible("Landed"))
+  expect records_in(tab) == ["Longest 48 s · Farthest 646 m", not_flown, not_flown]
+}
+
+test "a distance from before there were weathers is fair's alone" {
+  set_time_limit(10m)
+  tab = open_at("/?country=11&weather=hazy")
+  tab.store(:local, "best_meters", "900")
+  tab.reload()
+  tab.set_gpu_drawing(false)
+  wait(500ms)
+  expect tab.texts(css(".flown dt")) == ["Flown"]
+  expect records_in(tab) == ["Farthest 900 m", not_flown, not_flown]
+
+  tab.press("w")
+  tab.click("Fair")
+  wait(3100ms)
+  expect tab.texts(css(".flown dt")) == ["Flown (best 900 m)"]
+  expect records_in(tab)[0] == "Longest 2 s · Farthest 900 m"
+}
+
+test "two tabs that fly at once each keep their own weather's records" {
+  set_time_limit(10m)
+  (fair, hazy) = (open_country(11), open_at("/?country=11&weather=hazy"))
+  for tab in [fair, hazy] { tab.set_gpu_drawing(false) }
+  wait(4100ms)
+  expect records_in(fair)
+    == ["Longest 3 s · Farthest 50 m", not_flown, "Longest 3 s · Farthest 51 m"]
 }

@@ -1,6 +1,7 @@
 // The choice of weather.
 import icons { Icon }
 import widgets/dialog
+import ./best
 import ./game
 import ./sim/weather { Weather }
 
@@ -19,6 +20,7 @@ pub view Choice() {
       </button>
     </header>
     for weather in Weather.all {
+      record = best.of(weather)
       <button
         class="plain weather weather-{weather.name}"
         aria-labelledby="name-{weather.name}"
@@ -39,6 +41,10 @@ pub view Choice() {
         <strong id="name-{weather.name}">{weather.label}</strong>
         <span class="about" id="about-{weather.name}">
           <small>{how_to_fly(weather)}</small>
+          <small class="record">{record.words()}</small>
+          if record.has_star {
+            <span class="star" role="img" aria-label="Star: won at dusk">"★"</span>
+          }
         </span>
       </button>
     }

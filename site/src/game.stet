@@ -195,11 +195,10 @@ fn tick(edit world: World, edit scene: Scene, view: View) {
   if news is some(item) { announce(item) }
 }
 
-// A flight can be left at any moment, so its distance is kept as soon as it's shown.
+// A flight can be left at any moment, so its records are kept as soon as its figures are shown.
 fn show_figures(world: World) {
-  figures = Report.of(world)
-  if @players.is_unaided(world.flight) { best.note_distance(figures.meters_flown) }
-  @latest = figures
+  best.note(world, @players)
+  @latest = Report.of(world)
 }
 
 // A message goes when this is stopped. That needs a button, so dusk's has a blank one that's

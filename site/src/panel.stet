@@ -64,6 +64,8 @@ pub view Panel(latest: Report) {
 }
 
 view Figures(latest: Report) {
+  live farthest = best.of(game.weather).meters
+
   <dl class="figures">
     <div class="time">
       <dt>
@@ -77,7 +79,7 @@ view Figures(latest: Report) {
     </div>
     <div class="flown">
       <dt>
-        if best.meters > 0 { "Flown (best {report.distance(best.meters)})" } else { "Flown" }
+        if @farthest > 0 { "Flown (best {report.distance(@farthest)})" } else { "Flown" }
       </dt>
       <dd>{report.distance(latest.meters_flown)}</dd>
     </div>

@@ -95,6 +95,15 @@ pub fn Flight.meters_flown(self) -> Int {
   max(@glider.x - @balloon_x * glider.per_cell, 0) * grid.meters_per_cell / glider.per_cell
 }
 
+// The whole seconds that it has flown for, before the tick `now`. The tick that it lands in counts.
+pub fn Flight.seconds_aloft(self, now: Int) -> Int {
+  spec flown = max((if @landed_at is some(last) { last + 1 } else { now }) - @thrown_at, 0)
+  claim 0 <= flown - result * ticks_per_second < ticks_per_second
+
+  end = @landed_at.map(last => last + 1) else now
+  max(end - @thrown_at, 0) / ticks_per_second
+}
+
 // Whether this one glider was thrown in the morning, and was still aloft at dusk. The throw can be
 // a little late, since the last day's glider may have stayed up until dawn.
 pub fn Flight.has_lasted_the_day(self, now: Int) -> Bool {

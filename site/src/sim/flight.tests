@@ -46,3 +46,8 @@ test "no glider is thrown after 19:00 by the clock, or before 8:00" {
     expect (flight.next(thrown_at - ready_ticks) is not none) == is_allowed
   }
 }
+
+test "time aloft is in whole seconds from the throw, and stops at the landing" {
+  expect [0, 600, 659, 660, 2519].map(now => glide(600, now).seconds_aloft(now)) == [0, 0, 0, 1, 31]
+  expect [2520, 3000].map(now => glide(600, now).seconds_aloft(now)) == [32, 32]
+}
