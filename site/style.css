@@ -51,17 +51,17 @@ canvas { display: block; width: 100%; height: 100%; cursor: pointer; touch-actio
 .trend-climbing :is(dt, dd) { color: #ffd873; }
 .trend-sinking :is(dt, dd) { color: #9cc4ff; }
 
-.heat > div { position: relative; min-width: 3.2rem; margin-left: 1.5rem; font-size: 0.9rem; }
-.heat > div + div::before { content: "+"; position: absolute; bottom: 0; left: -1.15rem; color: #b5cdb4; }
+.heat > div { position: relative; min-width: 2.6rem; margin-left: 1.3rem; font-size: 0.9rem; }
+.heat > div + div::before { content: "+"; position: absolute; bottom: 0; left: -0.95rem; color: #b5cdb4; }
 .heat > div:nth-child(2)::before { content: "="; }
 
-.controls { --gap: 0.25rem; pointer-events: auto; }
+.controls { --gap: 0.125rem; pointer-events: auto; }
 .controls button { color: inherit; }
 
 .toasts { --toasts-inset: 14vh auto auto 1rem; }
 .toast button:empty { display: none; }
 
-@media (max-width: 980px) { .panel .heat { display: none; } }
+@media (max-width: 990px) { .panel .heat { display: none; } }
 @media (max-width: 560px) { .panel { justify-content: center; padding-bottom: 1.5rem; } }
 
 .advice {
@@ -83,7 +83,7 @@ canvas { display: block; width: 100%; height: 100%; cursor: pointer; touch-actio
 .help li + li { margin-top: 0.4rem; }
 
 .choice { width: min(27rem, 94vw); max-width: none; padding: 0.6rem 0.75rem 0.75rem; }
-.choice header { margin: 0 0 0 0.4rem; }
+.choice header { margin: 0.5rem 0.25rem 0.6rem 0.4rem; }
 .choice h2 { margin: 0; font: italic 1.4rem var(--font-heading); }
 
 .weather {
@@ -112,5 +112,14 @@ canvas { display: block; width: 100%; height: 100%; cursor: pointer; touch-actio
 .weather-cloudy .swatch { background: linear-gradient(#35507a, #8fa6b8); }
 .weather-hazy .swatch { background: linear-gradient(#2a62b0 28%, #e9d3dc 30%, #a08cb4 45%, #c9a9b4); }
 
-/* An upright window has room for the advice above the clouds. */
-@media (max-aspect-ratio: 3 / 4) { .advice { inset: 6vh 5vw auto; width: auto; text-align: center; } }
+/* There's only room for the latest message beside the choice. */
+main:has(.choice) .toast:has(~ .toast) { display: none; }
+
+/* An upright window has room for the advice above the clouds. A message goes under the advice, and
+   the choice between that and the panel. */
+@media (max-aspect-ratio: 3 / 4) {
+  .advice { inset: 2.5rem 5vw auto; width: auto; text-align: center; }
+  .advice h1 { font-size: clamp(1.5rem, 9vw, 2.7rem); }
+  .toasts { --toasts-inset: 9.25rem auto auto max(1rem, 50vw - 10.5rem); }
+  .choice { inset: 0; margin: auto auto min(7.25rem, max(0.5rem, 100vh - 39rem)); }
+}

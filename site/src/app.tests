@@ -1,5 +1,7 @@
 import json
-import test_tabs { BrowserTab, TestColor, becomes_true, css, open_blank_tab, open_tab, wait }
+import test_tabs {
+  BoundingBox, BrowserTab, TestColor, becomes_true, css, open_blank_tab, open_tab, wait,
+}
 import ./draw/birds { Flock }
 import ./draw/fields
 import ./draw/fireflies
@@ -1180,4 +1182,53 @@ test "two tabs that fly at once each keep their own weather's records" {
   wait(4100ms)
   expect records_in(fair)
     == ["Longest 3 s · Farthest 50 m", not_flown, "Longest 3 s · Farthest 51 m"]
+}
+
+fn is_within(inner: BoundingBox, outer: BoundingBox) -> Bool {
+  inner.width > 0.0
+    and inner.x >= outer.x
+    and inner.y >= outer.y
+    and inner.x + inner.width <= outer.x + outer.width
+    and inner.y + inner.height <= outer.y + outer.height
+}
+
+// Each of these is wholly in the window, and none covers another.
+fn expect_all_seen(tab: BrowserTab, selectors: Str) {
+  boxes = tab.bounding_boxes(css(selectors))
+  for k, box in boxes {
+    expect is_within(box, tab.bounding_box(css("canvas")))
+    expect boxes[..k].all(other => not other.overlaps(box))
+  }
+}
+
+test "on a phone, the day's name, the advice, a message, the buttons and the choice all fit" {
+  set_time_limit(10m)
+  tab = open_blank_tab()
+  tab.add_gpu()
+  tab.resize(390, 740)
+  tab.set_frame_rate(10)
+  tab.visit("/?country=11")
+  tab.store(:local, "best_meters", "900")
+  tab.set_gpu_drawing(false)
+  expect lands_with(tab, landing_in_11) and tab.is_visible("Flown (best 900 m)")
+  wait(500ms)
+  parts = ".day, .advice, .toast, .figures, .controls button, .choice"
+  expect tab.count(css(parts)) == 10
+  expect_all_seen(tab, parts)
+
+  tab.click("Weather")
+  wait(500ms)
+  expect tab.count(css(parts)) == 11
+  expect_all_seen(tab, parts)
+  for box in tab.bounding_boxes(css(".choice header button, .weather, .weather small")) {
+    expect is_within(box, tab.bounding_box(css(".choice")))
+  }
+}
+
+test "the help tells of the weathers, trying again and the records" {
+  tab = open_tab("/")
+  tab.press("?")
+  for words in ["Cloudy", "lid at 120 m", "Try again", "longest flight", "Choose the weather"] {
+    expect tab.has_text(css("dialog"), words)
+  }
 }

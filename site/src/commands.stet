@@ -69,6 +69,18 @@ pub view Help() {
         <strong>"Drag the clouds. "</strong>
         "A full pool trembles and breaks loose by itself, unless it's in shade. Uncover the dark fields ahead, and shade those that would go too soon."
       </li>
+      <li>
+        <strong>"Choose the weather. "</strong>
+        "Fair has an open sky. Cloudy shades most of the ground, so open gaps over dark fields, which its fierce sun fills fast. Hazy has a lid at 120 m that no air crosses, so fly low, from pool to pool."
+      </li>
+      <li>
+        <strong>"Try again. "</strong>
+        "That begins the same morning once more, and New morning draws another country in the same weather. The page's address names the day, so a link opens it too."
+      </li>
+      <li>
+        <strong>"Earn the stars. "</strong>
+        "Each weather keeps your longest flight and your farthest, and gets a star when you reach dusk. They're shown under Weather. Nothing counts that's flown with the helper."
+      </li>
     </ul>
     <shortcuts.Sheet commands={all}/>
     <footer>
