@@ -53,6 +53,14 @@ pub fn Glider.fly(edit self, wind: Wind) {
     @height < old @height or @height == 0
   }
 
+  // Above a lid it only sinks. To get back up through one, it would need air beside it that rose by
+  // more than a whole cell in a tick, which is 300 m a second.
+  claim if old @height >= wind.lid * per_cell { @height == old @height - sink }
+  claim if old @height < wind.lid * per_cell
+      and strongest_rise_near(wind, old @x, old @height) <= per_cell {
+    @height < wind.lid * per_cell
+  }
+
   if @has_landed() { return }
   lift = rise_at(wind, @x, @height)
   forward = (@heading().cos() * F64(airspeed)).to_int_clamped(-airspeed, airspeed)

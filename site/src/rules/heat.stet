@@ -81,6 +81,11 @@ pub spec fn Heat.is_air_cold(self) -> Bool {
   every cell: Cell { @held(air(cell)) == 0 }
 }
 
+// Whether every cell of air from this row up has no heat.
+pub spec fn Heat.is_cold_from(self, row: Int) -> Bool {
+  every cell: Cell { cell < row * grid.columns or @held(air(cell)) == 0 }
+}
+
 pub spec fn Heat.has_same_air(self, before: Heat) -> Bool {
   every cell: Cell { @held(air(cell)) == before.held(air(cell)) }
 }

@@ -25,6 +25,10 @@ pub fn Air.step(edit self, edit account: Heat, start: Int, seconds: F64) {
   // Nor can a wind outlast its cause by being left as it was.
   claim Swirl.step.calls.size == 1 and Swirl.blow.calls.size == 1
 
+  // The lid stays where it is, and no heat gets past it.
+  claim @wind.lid == old @wind.lid
+  claim if (old account).is_cold_from(@wind.lid) { account.is_cold_from(@wind.lid) }
+
   // The warmth that drives the wind is the heat that's in the account.
   claim every k: Cell {
     @warmth[k] == F64((old account).held(heat.air(k))) / F64(heat.per_degree)
@@ -52,6 +56,7 @@ fn empty_gap(edit account: Heat, start: Int) {
   claim account.follows(old account) and account.has_same_ground(old account)
   claim is_gap_cold(account, start)
   claim not (old account).is_air_cold() or account.is_air_cold()
+  claim every k: Cell { account.held(heat.air(k)) <= (old account).held(heat.air(k)) }
 
   for k in 0..cell_count {
     if grid.is_in_gap(k % columns, start) {
@@ -62,6 +67,7 @@ fn empty_gap(edit account: Heat, start: Int) {
 
 fn Air.carry_everywhere(self, edit account: Heat, seconds: F64) {
   claim account.follows(old account) and account.has_same_ground(old account)
+  claim if (old account).is_cold_from(@wind.lid) { account.is_cold_from(@wind.lid) }
 
   for row in 0..@wind.lid {
     for column in 0..columns {
@@ -138,6 +144,7 @@ fn safe_slope(before: F64, after: F64) -> F64 {
 fn Air.cool(self, edit account: Heat, seconds: F64) {
   claim account.follows(old account) and account.has_same_ground(old account)
   claim account.to_sky > old account.to_sky or account.is_air_cold()
+  claim every k: Cell { account.held(heat.air(k)) <= (old account).held(heat.air(k)) }
 
   for row in 0..rows {
     share = (0.045 + 0.6 * (F64(row) / F64(rows)).powi(5)) * seconds

@@ -8,3 +8,12 @@ pub table Weather | label: Str | sun: F64 | lid: Lid {
   cloudy          | "Cloudy"   | 2.5      | rows
   hazy            | "Hazy"     | 1.0      | 120 / meters_per_cell
 }
+
+claim Weather.hazy.lid * meters_per_cell == 120
+
+// The strength of this weather's sun on open ground, when a fair day's is `sunshine`.
+pub fn Weather.brighten(self, sunshine: F64) -> F64 {
+  claim if sunshine == 0.0 { result == 0.0 }
+
+  sunshine * @sun
+}

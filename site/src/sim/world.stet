@@ -45,11 +45,17 @@ pub type World {
   // Its air is never swapped for other air, either.
   claim every method { Air.still never called }
 
+  // The weather lasts, through every night. Its lid is the wind's, and the air above never warms.
+  claim every method { @weather == old @weather }
+  claim @air.wind.lid == @weather.lid and @heat.is_cold_from(@weather.lid)
+
   // Nothing turns a field into another kind.
   claim every method { @ground.has_same_covers(old @ground) }
 
 // The world a moment before the first glider is thrown.
 pub fn World.new(seed: Int, weather: Weather = :fair) -> World {
+  claim result.weather == weather
+
   var world = World {
     weather,
     ticks: -day.dawn_ticks,
@@ -181,6 +187,6 @@ fn World.step_weather(edit self) {
 // The ground keeps up with the clock through the night, so that the dawn has time to warm it.
 fn World.step_ground(edit self, seconds: F64) {
   hurried = seconds * day.pace(@ticks)
-  sunshine = day.sunshine(@hour()) * @weather.sun
+  sunshine = @weather.brighten(day.sunshine(@hour()))
   @ground.step(edit @heat, @clouds, sunshine, @focus - air_behind, hurried)
 }
