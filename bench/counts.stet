@@ -30,7 +30,7 @@ fn play(country: Int, weather: Weather, player: Player) -> Outcome {
   Outcome { has_won: world.flight.has_lasted_the_day(world.ticks), has_crossed_lid }
 }
 
-// Fair plays exactly as it did before there were other weathers, so its counts are exact.
+// Fair's counts are exact, so that a change to how it plays is noticed.
 table is_allowed(weather: Weather, player: Player, wins: Int) -> Bool {
   :fair            | :helper or :nudges_alone | 17      => true
   :fair            | :nobody                  | 0       => true

@@ -17,6 +17,7 @@ const timetable: [(F64, F64); _] = [
 
 pub const dawn_ticks = 14 * ticks_per_second
 pub const ticks_per_hour = 20 * ticks_per_second
+pub const ticks_to_evening = 180 * ticks_per_second
 pub const ticks_to_dusk = 240 * ticks_per_second
 pub const ticks_per_day = 290 * ticks_per_second
 
@@ -37,6 +38,13 @@ pub fn pace(ticks: Int) -> F64 {
 }
 
 pub fn is_past_dusk(ticks: Int) -> Bool { ticks.floor_mod(ticks_per_day) >= ticks_to_dusk }
+
+// From 17:00 until dusk, on any day.
+pub fn is_evening(ticks: Int) -> Bool {
+  claim result == (17 <= 8 + ticks.floor_mod(ticks_per_day) / ticks_per_hour < 20)
+
+  ticks.floor_mod(ticks_per_day) >= ticks_to_evening and not is_past_dusk(ticks)
+}
 
 // How far the sun has gone round. It rises at 0, sets at pi, and is under the ground after that.
 pub fn sun_angle(hour: F64) -> F64 {

@@ -22,3 +22,12 @@ test "the night hurries by, even across midnight" {
 }
 
 test "every tick has an hour" (ticks: Int) { expect 0.0 <= hour_at(ticks) < 24.0 }
+
+test "the evening runs from 17:00 until dusk, on every day" (ticks: i32) {
+  expect is_evening(ticks) == (17.0 <= hour_at(ticks) < 20.0)
+  for edge in [ticks_to_evening, ticks_to_evening + ticks_per_day] {
+    expect hour_at(edge) == 17.0 and is_evening(edge) and not is_evening(edge - 1)
+  }
+
+  expect is_evening(ticks_to_dusk - 1) and not is_evening(ticks_to_dusk)
+}

@@ -21,8 +21,15 @@ const shade_to_hold = 0.5
 const release_seconds = 11.0
 
 // A pool that's breaking loose. `offset` is where, in cells from the middle of its plot, `heat` is
-// all that it will give, and `progress` runs from 0.0 to 1.0.
-pub data Release { offset: F64, heat: F64, progress: F64 = 0.0 }
+// all that it will give, and `progress` runs from 0.0 to 1.0. One that `draws_on_soil` goes on
+// when its pool is dry. If the soil runs dry too, what's `owed` is made up as the sun gives more.
+pub data Release {
+  offset: F64,
+  heat: F64,
+  progress: F64 = 0.0,
+  draws_on_soil: Bool = false,
+  owed: F64 = 0.0,
+}
 
 // `ripeness` is how full the pool is, and reaches 1.0 when it's ready to break loose by itself.
 pub data Field { cover: Cover, shade: F64 = 0.0, ripeness: F64 = 0.0, release: Release? = none }
@@ -43,25 +50,41 @@ pub fn Field.is_held(self) -> Bool { @shade >= shade_to_hold }
 pub fn Field.can_be_nudged(self) -> Bool { @release is none and @ripeness >= least_ripeness }
 
 // Whether this is the field `before`, after a nudge. Its pool has begun to break loose, if there's
-// enough of it and it hadn't already. Nothing else has changed.
-pub spec fn Field.is_nudged(self, before: Field) -> Bool {
-  if before.release is none and before.ripeness >= least_ripeness {
+// enough of it and it hadn't already. In the evening any pool of a wood's or a pond's is enough,
+// and only then is the soil called on, for a full plume. Nothing else has changed.
+pub spec fn Field.is_nudged(self, before: Field, is_evening: Bool) -> Bool {
+  is_full = is_evening and (before.cover == :wood or before.cover == :pond)
+  if before.release is none and (is_full or before.ripeness >= least_ripeness) {
     @release is some(release)
       and release.progress == 0.0
+      and release.draws_on_soil == is_full
+      and identical(release.heat, promised_heat(before.ripeness, is_full))
       and identical(self, Field { ..before, release })
   } else {
     identical(self, before)
   }
 }
 
-pub fn Ground.nudge(edit self, x: F64) {
+// The degrees that a nudge asks of a pool that's this ripe.
+spec fn promised_heat(ripeness: F64, is_full: Bool) -> F64 {
+  from_pool = ripeness * 300.0 * min(ripeness, 1.0)
+  if is_full { max(from_pool, 300.0) } else { from_pool }
+}
+
+pub fn Ground.nudge(edit self, x: F64, is_evening: Bool = false) {
   claim every plot in 0..plot_count {
     (was, now) = ((old @fields)[plot], @fields[plot])
-    if plot == land.plot_at(x) { now.is_nudged(was) } else { identical(now, was) }
+    if plot == land.plot_at(x) { now.is_nudged(was, is_evening) } else { identical(now, was) }
   }
 
   edit field = @fields[land.plot_at(x)]
-  if field.can_be_nudged() { field.break_loose(x - land.middle_of(land.number_at(x))) }
+  offset = x - land.middle_of(land.number_at(x))
+  if is_evening and field.cover.saves_warmth() and field.release is none {
+    field.break_loose(offset)
+    field.call_on_soil()
+  } else if field.can_be_nudged() {
+    field.break_loose(offset)
+  }
 }
 
 // A thin pool clings to the ground. Of one that's half full only half comes away, in a feeble puff.
@@ -73,6 +96,14 @@ fn Field.break_loose(edit self, offset: F64) {
 
   loose = @ripeness * ripe_pool * min(@ripeness, 1.0)
   @release = Release { offset: offset.clamp(-3.5, 3.5), heat: loose }
+}
+
+// Makes its plume a full one, if it isn't more than that already.
+fn Field.call_on_soil(edit self) {
+  if edit @release is some(release) {
+    release.heat = max(release.heat, ripe_pool)
+    release.draws_on_soil = true
+  }
 }
 
 // The air's open columns cover the stretch of country that begins at `air_start`.
@@ -173,9 +204,19 @@ fn Field.step(
     @release is not none
   }
 
+  // A plume goes on as it began, and one that begins by itself leaves the soil alone.
+  claim if @release is some(now) {
+    if old @release is some(was) {
+      identical(now.heat, was.heat) and now.draws_on_soil == was.draws_on_soil
+    } else {
+      not now.draws_on_soil
+    }
+  }
+
   @shade = shade
   @gather(edit account, plot, sunshine, seconds)
   if @ripeness >= 1.0 and @release is none and not @is_held() { @break_loose(0.0) }
+  @top_up_pool(edit account, plot, seconds)
   @feed_plume(edit account, plot, has_air, seconds)
   @ripeness = degrees_in(account, pool(plot)) / ripe_pool
 }
@@ -201,6 +242,31 @@ fn Field.gather(self, edit account: Heat, plot: Plot, sunshine: F64, seconds: F6
   account.radiate(pool(plot), heat.of_degrees(degrees_in(account, pool(plot)) * leak * seconds))
 }
 
+// The soil gives its pool whatever that lacks for this step of a plume that draws on it.
+fn Field.top_up_pool(self, edit account: Heat, plot: Plot, seconds: F64) {
+  claim account.follows(old account) and account.differs_only_at(plot, old account)
+  claim account.has_same_air(old account)
+
+  // No heat is made for a full plume. What its pool gains, its own soil loses.
+  claim account.from_sun == old account.from_sun and account.to_sky == old account.to_sky
+  claim account.held(soil(plot)) + account.held(pool(plot))
+    == old account.held(soil(plot)) + old account.held(pool(plot))
+
+  // It only goes short when the soil has nothing left, and no other plume takes anything.
+  claim if @release is some(release) and release.draws_on_soil {
+    needed = max(heat.of_degrees(release.due_in(seconds)), old account.held(pool(plot)))
+    account.held(pool(plot))
+      == min(needed, old account.held(soil(plot)) + old account.held(pool(plot)))
+  } else {
+    identical(account, old account)
+  }
+
+  if @release is some(release) and release.draws_on_soil {
+    lack = heat.of_degrees(release.due_in(seconds)) - account.held(pool(plot))
+    if lack > 0 { account.pass(soil(plot), pool(plot), lack) }
+  }
+}
+
 // A plume's foot wanders from side to side, which makes it curl. One that's too far from the
 // glider to have any cells over it gives its heat straight to the sky.
 fn Field.feed_plume(edit self, edit account: Heat, plot: Plot, has_air: Bool, seconds: F64) {
@@ -222,8 +288,7 @@ fn Field.feed_plume(edit self, edit account: Heat, plot: Plot, has_air: Bool, se
   }
 
   release = @release else return
-  progress = min(release.progress + seconds / release_seconds, 1.0)
-  due = release.heat * (share_spent(progress) - share_spent(release.progress))
+  (progress, due) = (release.progress_after(seconds), release.due_in(seconds))
   spent = min(due, degrees_in(account, pool(plot)))
   if has_air {
     wander = (progress * 15.0).sin() * (if plot % 2 == 0 { 2.2 } else { -2.2 })
@@ -232,7 +297,17 @@ fn Field.feed_plume(edit self, edit account: Heat, plot: Plot, has_air: Bool, se
     account.radiate(pool(plot), heat.of_degrees(spent))
   }
 
-  @release = if progress < 1.0 { Release { ..release, progress } } else { none }
+  owed = if release.draws_on_soil { due - spent } else { 0.0 }
+  @release = if progress < 1.0 { Release { ..release, progress, owed } } else { none }
+}
+
+fn Release.progress_after(self, seconds: F64) -> F64 {
+  min(@progress + seconds / release_seconds, 1.0)
+}
+
+// The degrees that it should give in its next step.
+fn Release.due_in(self, seconds: F64) -> F64 {
+  @heat * (share_spent(@progress_after(seconds)) - share_spent(@progress)) + @owed
 }
 
 // A plume is fed strongly at first, and then trails off.

@@ -156,3 +156,79 @@ test "a field takes in the sun by how dark it is, how high the sun is and how li
 fn plot_totals(account: Heat) -> List<Int> {
   List.filled_by(plot_count, plot => account.held(soil(plot)) + account.held(pool(plot)))
 }
+
+// Only this field has any heat, and no sun has ever reached the others.
+fn Farm.holding(cover: Cover, in_soil: F64, in_pool: F64) -> Farm {
+  var farm = Farm()
+  farm.account.shine(Int(cover), heat.of_degrees(in_soil))
+  farm.fill_pool(Int(cover), in_pool / ripe_pool)
+  farm
+}
+
+// Steps this field alone until its plume is over, and returns the degrees that the air has had.
+fn Farm.finish_plume(edit self, cover: Cover, sunshine: F64 = 0.0) -> F64 {
+  edit field = @ground.fields[Int(cover)]
+  var steps = 0
+  while field.release is not none {
+    field.step(edit @account, Int(cover), 0.0, sunshine, true, 0.05)
+    steps += 1
+  }
+
+  expect steps is 0 | 220 | 221
+  F64(@account.account().air) / F64(heat.per_degree)
+}
+
+test "in the evening a wood or a pond gives a full plume from its soil, however thin its pool is" {
+  (cover, in_pool) = (each(Cover.wood, Cover.pond), each(0.0, 30.0, 150.0, 299.0))
+  var farm = Farm.holding(cover, 350.0 - in_pool, in_pool)
+  farm.ground.nudge(land.middle_of(Int(cover)), is_evening: true)
+  given = farm.finish_plume(cover)
+  expect (given - 300.0).abs() < 0.5
+  expect plot_totals(farm.account)[Int(cover)] <= heat.of_degrees(350.0 - given) + 1
+}
+
+test "an evening nudge is like any other on the other fields, and on a pool that's more than full" {
+  (cover, in_pool) = (each(Cover.all), each(30.0, 150.0, 400.0))
+  if cover is :wood | :pond and in_pool < 300.0 { return }
+  var by_day = Farm.holding(cover, 500.0, in_pool), late = copy by_day
+  by_day.ground.nudge(land.middle_of(Int(cover)))
+  late.ground.nudge(land.middle_of(Int(cover)), is_evening: true)
+  expect late.finish_plume(cover) == by_day.finish_plume(cover) and late.account == by_day.account
+}
+
+test "a wood or a pond that has less than a full plume gives all that it has, and no more" {
+  (cover, in_soil) = (each(Cover.wood, Cover.pond), each(0.0, 40.0, 290.0))
+  var farm = Farm.holding(cover, in_soil, 0.0)
+  farm.ground.nudge(land.middle_of(Int(cover)), is_evening: true)
+  expect in_soil - 0.5 < farm.finish_plume(cover) <= in_soil
+  expect farm.account.from_sun == heat.of_degrees(in_soil)
+}
+
+// A fierce sun gives this wood 230 degrees in 11 seconds, but too slowly for the plume's first
+// half.
+test "a full plume that runs dry on the way makes it up, if the sun gives enough before its end" {
+  var farm = Farm.holding(:wood, 75.0, 0.0)
+  farm.ground.nudge(land.middle_of(Int(Cover.wood)), is_evening: true)
+  expect (farm.finish_plume(:wood, sunshine: 2.0) - 300.0).abs() < 0.5
+}
+
+test "an evening plume falls short only if it has emptied its field, and never gives less for it" (
+  in_soil: u8,
+  in_pool: u8,
+  sun: u8,
+) {
+  (cover, sunshine) = (each(Cover.wood, Cover.pond), F64(sun) / 100.0)
+  var by_day = Farm.holding(cover, F64(in_soil) * 2.0, F64(in_pool) * 2.0), late = copy by_day
+  by_day.ground.nudge(land.middle_of(Int(cover)))
+  late.ground.nudge(land.middle_of(Int(cover)), is_evening: true)
+  given = late.finish_plume(cover, sunshine: sunshine)
+  expect by_day.finish_plume(cover, sunshine: sunshine) - 0.5 < given
+  expect given < max(F64(in_pool) * 2.0, 300.0) + 0.5
+  expect given > 299.5 or plot_totals(late.account)[Int(cover)] < heat.of_degrees(0.1)
+}
+
+// The same ground, with nothing rising from this plot in its next step.
+pub fn without_plume(take ground: Ground, plot: Plot) -> Ground {
+  ground.fields[plot] = Field { cover: ground.fields[plot].cover }
+  ground
+}

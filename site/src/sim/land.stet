@@ -17,6 +17,9 @@ pub table Cover | darkness: F64 | lag: F64 | place: Str {
 // Whether sunlight on it soon turns into a good pool.
 pub fn Cover.warms_quickly(self) -> Bool { @darkness >= 0.6 and @lag < 10.0 }
 
+// Whether a nudge in the evening can call up the warmth that's in its soil.
+pub fn Cover.saves_warmth(self) -> Bool { self is :wood | :pond }
+
 // The country is dealt from this hand again and again, so that no stretch of it is hopeless.
 const hand: List<Cover> = [:plowed, :plowed, :roofs, :wheat, :meadow, :meadow, :wood, :pond]
 

@@ -100,7 +100,7 @@ pub fn World.touch(edit self, touches: [Touch]) {
 
     match touch {
       :shade(cloud, x) => @clouds.pull(cloud, x, tick_seconds)
-      :nudge(x) => @ground.nudge(x)
+      :nudge(x) => @ground.nudge(x, is_evening: day.is_evening(@ticks))
     }
   }
 }
@@ -111,7 +111,7 @@ spec fn World.shows_only(self, touches: [Touch], before: World) -> Bool {
   has_nudged_its_fields = every plot in 0..grid.plot_count {
     (was, now) = (before.ground.fields[plot], @ground.fields[plot])
     is_touched = touches.any(touch => touch is :nudge(x) and land.plot_at(x) == plot)
-    if is_touched { now.is_nudged(was) } else { identical(now, was) }
+    if is_touched { now.is_nudged(was, day.is_evening(before.ticks)) } else { identical(now, was) }
   }
 
   has_nudged_its_fields

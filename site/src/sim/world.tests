@@ -1,4 +1,6 @@
 import ./clouds { shadows_at }
+import ./ground { without_plume }
+import ./land { Cover }
 
 pub fn run_for(edit world: World, seconds: Int, touches: [Touch] = []) {
   for _ in 0..seconds * ticks_per_second {
@@ -241,4 +243,133 @@ test "however fierce the sun is, a plowed field in full shade gains nothing" {
   run_for(edit world, 5, touches: [:shade(0, land.middle_of(far_plot))])
   expect world.heat.held(heat.soil(far_plot)) + world.heat.held(heat.pool(far_plot)) == 0
   expect world.ground.fields[far_plot + 2].ripeness > 0.0
+}
+
+// Leaves the world alone until this many seconds after the first throw.
+fn World.wait_until(edit self, seconds: Int) {
+  while @ticks < seconds * ticks_per_second { @step() }
+}
+
+// The middle of the field that's this far ahead of the glider.
+fn World.field_ahead(self, cover: Cover, meters: Int) -> F64 {
+  x = land.middle_of(land.number_at(@flight.x() + F64(meters) / 5.0))
+  expect ((x - @flight.x()) * 5.0 - F64(meters)).abs() < 1.0
+  expect @ground.fields[land.plot_at(x)].cover == cover
+  x
+}
+
+// What a step of the ground would now add to the air, less what it would without this plot's plume.
+fn World.next_gift(self, plot: grid.Plot) -> Int {
+  var rising = copy self, still = World { ..self, ground: without_plume(@ground, plot) }
+  rising.step_ground(air_seconds)
+  still.step_ground(air_seconds)
+  rising.heat.account().air - still.heat.account().air
+}
+
+// All that a plume gave to the air, and the tick at which it was over.
+data Plume { degrees: F64, ended_at: Int }
+
+fn Plume.gave(self, degrees: Int) -> Bool { (@degrees - F64(degrees)).abs() < 1.5 }
+
+// Taps x in a copy of the world, and again after some seconds if that's asked for.
+fn World.try_tap(self, x: F64, again_after: Int = 0) -> Plume {
+  var world = copy self, given = 0
+  world.touch([:nudge(x)])
+  while world.ground.fields[land.plot_at(x)].release is not none {
+    if world.ticks == @ticks + again_after * ticks_per_second { world.touch([:nudge(x)]) }
+    if (world.ticks + 1) % ticks_per_air_step == 0 { given += world.next_gift(land.plot_at(x)) }
+    world.step()
+  }
+
+  Plume { degrees: F64(given) / F64(heat.per_degree), ended_at: world.ticks }
+}
+
+// An hour takes 20 seconds, so 17:00 is 180 seconds after the throw, and dusk is 240.
+test "in country 69, woods and ponds give a full plume from 17:00 until dusk, and only then" {
+  set_time_limit(10m)
+  var world = World(69)
+  world.wait_until(170)
+  half_past_four = copy world
+  while world.ticks < 180 * 60 - 1 { world.step() }
+  just_before_five = copy world
+  world.step()
+  pond = world.field_ahead(:pond, 92)
+  plume = world.try_tap(pond)
+  expect plume.gave(300) and (plume.ended_at - 191 * 60).abs() <= ticks_per_air_step
+  expect world.try_tap(pond, again_after: 3) == plume
+  expect half_past_four.try_tap(pond).gave(56)
+  expect just_before_five.try_tap(pond, again_after: 3).gave(64)
+  expect world.try_tap(world.field_ahead(:meadow, 212)).gave(103)
+
+  world.wait_until(200)
+  shaded_pond = world.field_ahead(:pond, 266)
+  expect world.ground.fields[land.plot_at(shaded_pond)].shade > 0.8
+  expect world.try_tap(shaded_pond).gave(300)
+
+  world.wait_until(230)
+  wood = world.field_ahead(:wood, 207)
+  late = world.try_tap(wood)
+  expect late.gave(300) and late.ended_at > day.ticks_to_dusk
+  while world.ticks < day.ticks_to_dusk - 1 { world.step() }
+  expect world.try_tap(wood).gave(300)
+  world.wait_until(241)
+  expect world.try_tap(wood).gave(186)
+}
+
+test "on a hazy evening a wood gives a full plume, which flattens under the lid" {
+  set_time_limit(10m)
+  var world = World(101, weather: :hazy)
+  world.wait_until(200)
+  wood = world.field_ahead(:wood, 139)
+  expect world.flight.is_aloft(world.ticks) and world.try_tap(wood).gave(300)
+
+  var untapped = copy world
+  world.touch([:nudge(wood)])
+  world.wait_until(212)
+  untapped.wait_until(212)
+  expect world.warmer_width(untapped, 22) > 2 * world.warmer_width(untapped, 9) > 0
+  expect world.is_still_and_cold_above_the_lid()
+}
+
+// How many cells of a row are clearly warmer than in the other world.
+fn World.warmer_width(self, other: World, row: grid.Row) -> Int {
+  List
+    .filled_by(grid.columns, column => grid.cell(column, row))
+    .count(k => @air.warmth[k] > other.air.warmth[k] + 0.2)
+}
+
+// The world at another tick, with the air's cells over this plot.
+fn World.moved_to(self, plot: grid.Plot, ticks: Int) -> World {
+  x = plot * grid.plot_width - 40
+  World { ..self, ticks, flight: Flight(x, ticks), focus: F64(x) }
+}
+
+test "on any cloudy evening a sunlit pond gives a full plume, and one that has lain in shade none" {
+  set_time_limit(10m)
+  var world = World(69, weather: :cloudy)
+  world.wait_until(190)
+  ponds = List
+    .filled_by(grid.plot_count, plot => land.plot_of(plot))
+    .filter(plot => world.ground.fields[plot].cover == :pond)
+    .sorted_by(plot => world.heat.held(heat.soil(plot)))
+  [shaded, .., sunlit] = ponds else panic("there are too few ponds")
+  for ticks in [world.ticks, world.ticks + 2 * day.ticks_per_day] {
+    expect world.moved_to(sunlit, ticks).try_tap(land.middle_of(sunlit)).gave(300)
+    expect world.moved_to(shaded, ticks).try_tap(land.middle_of(shaded)).gave(0)
+  }
+}
+
+// These figures were taken before the evening had any rules of its own.
+test "a day with no presses goes as it always has, to the last unit of heat" {
+  set_time_limit(10m)
+  (weather, figures) = each(
+    (Weather.fair, [1616802177, 46812309, 89429866, 38699891]),
+    (Weather.cloudy, [798937688, 26052877, 32668354, 47881656]),
+    (Weather.hazy, [1616802177, 46812309, 89429881, 59760000]),
+  )
+
+  var world = World(69, weather: weather)
+  world.wait_until(300)
+  account = world.heat.account()
+  expect [account.sun, account.soil, account.pools, world.flight.glider.x] == figures
 }
