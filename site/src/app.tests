@@ -1100,6 +1100,49 @@ test "a cloudy day has a bank of clouds, and a sunbeam comes down through a gap 
   expect visit.color(x - 7.0, 40.0).r > air.r + 25
 }
 
+// How many of a lattice of 60 pixels on the plot at x are pale and rosy.
+fn Visit.misty_pixels(self, x: F64, is_phone: Bool = false) -> Int {
+  List.filled_by(60, k => (x - 2.5 + F64(k % 6), -2.5 - F64(k / 6) * 0.6)).count(((across, y)) => {
+    color = if is_phone { @color_on_phone(across, y) } else { @color(across, y) }
+    color.r > 160 and color.r > color.g + 6 and color.r > color.b and color.b > color.g - 30
+  })
+}
+
+// A phone's window is 390 pixels wide, and shows 72 cells.
+fn Visit.color_on_phone(self, x: F64, y: F64) -> TestColor {
+  from_middle = (x - @twin.focus - 17.28) * (1.0 - y * 0.022)
+  @tab.color_at(css("canvas"), 195.0 + from_middle * 390.0 / 72.0, 546.2 - y * 390.0 / 72.0)
+}
+
+test "mist lies on the woods and ponds from 17:00 until dusk, and shows on a phone too" {
+  set_time_limit(20m)
+  var visit = Visit(country: 69)
+  visit.pass(171)
+  expect visit.figures()[0] == "16:30"
+  for cover in [Cover.pond, Cover.wood] { expect visit.misty_pixels(visit.middle_of(cover)) == 0 }
+
+  // At 17:00 the pond was 92 m ahead of the glider, and the meadow 212 m.
+  visit.pass(13)
+  (pond, wood, meadow) = (402.0, 414.0, 426.0)
+  expect visit.figures()[0] == "17:10" and visit.misty_pixels(meadow) == 0
+  expect visit.misty_pixels(pond) >= 10 and visit.misty_pixels(wood) >= 10
+  expect is_golden(visit.color(pond, 1.5)) and is_golden(visit.color(wood, 1.5))
+
+  visit.tab.resize(390, 740)
+  visit.pass(1)
+  expect [pond, wood].all(x => visit.misty_pixels(x, is_phone: true) >= 10)
+  expect visit.misty_pixels(meadow, is_phone: true) == 0
+
+  // The last two looks are a second before dusk, and five seconds after it.
+  visit.tab.resize(1000, 740)
+  visit.pass(54)
+  last_wood = visit.middle_of(:wood)
+  expect visit.misty_pixels(last_wood) >= 10
+  visit.pass(6)
+  expect visit.misty_pixels(last_wood) == 0
+  expect visit.tab.is_visible("At rest at last in a plowed field at 20:00, after 2.80 km.")
+}
+
 // What the choice says of fair, cloudy and hazy days, with a star after any that has one.
 fn records_in(tab: BrowserTab) -> List<Text> {
   tab.click("Weather")
@@ -1222,6 +1265,14 @@ test "on a phone, the day's name, the advice, a message, the buttons and the cho
   expect_all_seen(tab, parts)
   for box in tab.bounding_boxes(css(".choice header button, .weather, .weather small")) {
     expect is_within(box, tab.bounding_box(css(".choice")))
+  }
+}
+
+test "the help tells of the evening's mist and its full plumes" {
+  tab = open_tab("/")
+  tab.press("?")
+  for words in ["from 17:00 until dusk", "warm mist", "a full plume"] {
+    expect tab.has_text(css("dialog"), words)
   }
 }
 

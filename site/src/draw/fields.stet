@@ -5,6 +5,7 @@ import shading {
 import ../rules/grid
 import ../sim/land { Cover }
 import ../sim/world { World }
+import ./mist
 import ./shapes
 import ./sky
 import ./view { View, field_depth }
@@ -18,6 +19,7 @@ pub data Patch {
   cover: Cover,
   ripeness: F32,
   shade: F32,
+  mist: F32,
   is_releasing: Bool,
 }
 
@@ -33,6 +35,7 @@ pub fn in_view(world: World, view: View) -> List<Patch> {
       cover: field.cover,
       ripeness: F32(field.ripeness),
       shade: F32(field.shade),
+      mist: mist.thickness_on(plot, world),
       is_releasing: field.release is not none,
     }
   })

@@ -13,6 +13,7 @@ import ./dart { Pose }
 import ./fields
 import ./fireflies
 import ./marks { Mark, Trace }
+import ./mist
 import ./overcast
 import ./props
 import ./shade { Cloud }
@@ -76,6 +77,7 @@ pub fn Scene.draw(self, world: World, view: View, hints: [Mark], canvas: HTMLCan
       draw_shade(edit pass, view, clouds)
     }
 
+    draw_mist(edit pass, view, world)
     draw_foreground(edit pass, view)
     @draw_air(edit pass, view, F32(world.air_lag()))
     draw_clouds(edit pass, view, clouds)
@@ -143,6 +145,16 @@ fn draw_sunbeams(edit pass: g.RenderPass, view: View, clouds: gpu.Buffer<Cloud>)
     :add,
     quad => quad,
     (pixel, _) => overcast.beam_at(view, pixel.position_2d(), clouds.items()).opaque(),
+  )
+}
+
+// It goes over the shade, since a shaded pond is as good to tap as a sunlit one.
+fn draw_mist(edit pass: g.RenderPass, view: View, world: World) {
+  pass.draw_quads(
+    gpu.Buffer.of(fields.in_view(world, view).filter(patch => patch.mist > 0)),
+    :alpha,
+    patch => patch.quad(view),
+    (pixel, patch) => mist.color_at(view, patch, pixel.position_2d()),
   )
 }
 

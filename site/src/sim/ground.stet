@@ -230,6 +230,11 @@ fn degrees_in(account: Heat, store: heat.Store) -> F64 {
   F64(account.held(store)) / F64(heat.per_degree)
 }
 
+// How many full plumes a plot's soil and pool hold between them.
+pub fn plumes_in(account: Heat, plot: Plot) -> F64 {
+  (degrees_in(account, soil(plot)) + degrees_in(account, pool(plot))) / ripe_pool
+}
+
 fn Field.gather(self, edit account: Heat, plot: Plot, sunshine: F64, seconds: F64) {
   claim account.follows(old account) and account.differs_only_at(plot, old account)
   claim account.has_same_air(old account)
