@@ -18,7 +18,7 @@ const settling_ticks = 36
 // A pointer goes by the browser's number for it, and a key by what it reaches for.
 type Holder = pointer(Int) | key(Reach)
 
-// What a press has hold of. It has nothing once a later one has taken its cloud.
+// What a press has hold of. It has nothing once it has lost its cloud.
 type Grip = fields | cloud(CloudId) | nothing
 
 // Places run from (0, 0) at the window's top left to (1, 1), and `view` is what they were last read
@@ -105,11 +105,15 @@ pub fn Hand.is_touching(self) -> Bool { @presses.any(press => not press.is_over(
 
 // What the hand does in the next tick.
 pub fn Hand.next_touches(edit self, view: View, sky: Clouds) -> List<Touch> {
+  claim every touch in result { touch.fits(sky) }
+
   for edit press in @presses { press.step(view, sky) }
   @presses.retain(press => press.holder is not none or not press.is_over())
 
   // Of the presses that have one cloud, the latest keeps it.
   for k in 0..@presses.size {
+    invariant every press in @presses { press.fits(sky) }
+
     grip = @presses[k].grip
     if grip is some(:cloud(_)) and @presses[k + 1..].any(later => later.grip == grip) {
       @presses[k].grip = :nothing
@@ -119,10 +123,17 @@ pub fn Hand.next_touches(edit self, view: View, sky: Clouds) -> List<Touch> {
   @presses.filter_map(press => press.touch())
 }
 
+spec fn Press.fits(self, sky: Clouds) -> Bool { @grip is not some(:cloud(id)) or sky.has(id) }
+
 fn Press.step(edit self, view: View, sky: Clouds) {
+  claim @fits(sky)
+
   // The country slides under the window. A tap stays on the spot that it was aimed at, and only a
   // press that's being held goes along with the window.
   if @view is none or (@is_down() and @ticks >= tap_ticks) { @view = view }
+
+  // A cloud can't be carried over from a larger sky into this one.
+  if @grip is some(:cloud(id)) and not sky.has(id) { @grip = :nothing }
   if @grip is none { @grip = @first_grip(view, sky) }
   if not @is_down() { @ticks_since_lift += 1 }
   @ticks += 1

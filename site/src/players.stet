@@ -59,6 +59,9 @@ pub fn Players.next_touches(edit self, world: World, view: View) -> List<Touch> 
   // Whatever the player is pressing, a touch that the helper makes is counted as help.
   claim every Helper.next_touch returned touch { touch is none or @has_helped(world.flight) }
 
+  // Neither of them ever names a cloud that isn't in this world's sky.
+  claim every touch in result { touch.fits(world.clouds) }
+
   own = @hand.next_touches(view, world.clouds)
   if @hand.is_touching() { return own }
   if edit @stand_in is some(playing) and playing.next_touch(world) is some(touch) {

@@ -99,6 +99,21 @@ test "a cloud follows the later of two fingers, and stays when that one lifts" {
   expect (table.world.clouds.shadows[1] - 55.0).abs() < 0.5 and table.world.clouds.held.is_empty()
 }
 
+// The page ends every press before it changes the sky, but the proof doesn't rest on that.
+test "neither a finger nor the helper carries a cloud into a sky that hasn't got it" {
+  var table = Table { world: World(11, weather: :cloudy) }
+  if each(false, true) {
+    table.players.hand.put_down(1, point_over(table.view, table.world.clouds.shadows[40]))
+  } else {
+    table.players.stand_in = helper.pulling(40)
+  }
+
+  expect table.tick() is [:shade(40, _)]
+  table.world = World(11)
+  table.play(10)
+  expect table.world.clouds.held.is_empty()
+}
+
 test "the helper waits for a finger that has lost its cloud, and what it does then counts as help" {
   var table = Table { world: World(3) }
   table.players.toggle_helper()

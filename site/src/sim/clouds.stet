@@ -64,7 +64,10 @@ pub fn Clouds.drift(edit self, seconds: F64) {
   }
 }
 
+pub fn Clouds.has(self, id: CloudId) -> Bool { id < @shadows.size }
+
 pub fn Clouds.nearest(self, x: F64) -> CloudId {
+  claim @has(result)
   claim not any id in 0..@shadows.size {
     land.gap(x, @shadows[id]).abs() < land.gap(x, @shadows[result]).abs()
   }
@@ -81,6 +84,11 @@ pub fn Clouds.nearest(self, x: F64) -> CloudId {
 pub fn Clouds.pull(edit self, id: CloudId, x: F64, seconds: F64) {
   // A shadow that wasn't a number would quietly spoil the shade on every field, for good.
   require x.is_finite()
+
+  // Every caller has to prove that its cloud is in this sky, so naming one can't stop the flight.
+  require @has(id)
+  proved require @has(id)
+  claim never panics
 
   // This one is now held too, and no other has moved.
   claim every other: CloudId { @held.has(other) == (other == id or (old @held).has(other)) }

@@ -20,8 +20,11 @@ pub fn Helper.new() -> Helper { Helper {} }
 
 // What the helper does in the next tick.
 pub fn Helper.next_touch(edit self, world: World) -> Touch? {
+  claim result is not some(touch) or touch.fits(world.clouds)
+
   @busy_ticks += 1
-  if @touch is none or @busy_ticks >= ticks_per_turn { (@touch, @busy_ticks) = (choose(world), 0) }
+  has_errand = @touch is some(touch) and touch.fits(world.clouds)
+  if not has_errand or @busy_ticks >= ticks_per_turn { (@touch, @busy_ticks) = (choose(world), 0) }
 
   if @busy_ticks < touch_ticks { @touch } else { none }
 }

@@ -1,9 +1,13 @@
+import ./clouds { CloudId }
 import ./day
 import ./weather { Weather }
 
 pub fn touches_of(touch: Touch?) -> List<Touch> {
   if touch is some(one) { [one] } else { [] }
 }
+
+// A helper that has just begun to move this cloud.
+pub fn pulling(cloud: CloudId) -> Helper { Helper { touch: :shade(cloud, 0.0) } }
 
 // Plays until the first glider lands or dusk comes, and says whether it lasted.
 fn lasts_the_day(seed: Int, take player: Helper?) -> Bool {

@@ -23,6 +23,9 @@ const air_behind = 48.0
 // can't be handed one that someone else was holding.
 pub type Touch = shade(cloud: CloudId, x: F64) | nudge(x: F64)
 
+// Whether the cloud that it names, if any, is in this sky.
+pub fn Touch.fits(self, sky: Clouds) -> Bool { self is not :shade(cloud, _) or sky.has(cloud) }
+
 // `focus` follows the glider smoothly, and the view and the air's cells follow the focus. `fallen`
 // is the flight before this one.
 pub type World {
@@ -88,6 +91,9 @@ pub fn World.air_lag(self) -> F64 { F64(@ticks.floor_mod(ticks_per_air_step)) * 
 
 // Applies all that the player is doing in this tick.
 pub fn World.touch(edit self, touches: [Touch]) {
+  // Every caller has to prove that it only names clouds that are in this world's sky.
+  proved require every touch in touches { touch.fits(@clouds) }
+
   // The player can't reach the glider, the air or any heat, but only the ground and its shade.
   claim identical(self, World { ..old self, ground: @ground, clouds: @clouds })
 
