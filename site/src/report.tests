@@ -29,10 +29,10 @@ test "the report follows the glider from the balloon into the first plume" {
   expect seen.has(:climbing) and seen.has(:gliding)
 }
 
-// All the news from morning until the first glider is replaced or the night is half gone.
+// All the news from morning until the first glider is replaced, or the second day is over.
 fn news_of(take world: World, take player: Helper?) -> List<News> {
   var told = List<News>()
-  while world.fallen is none and world.ticks < day.ticks_per_day - 5 * 60 {
+  while world.fallen is none and world.ticks < 2 * day.ticks_per_day {
     if edit player is some(helper) { world.touch(touches_of(helper.next_touch(world))) }
     world.step()
     if news(world) is some(item) { told.push(item) }
