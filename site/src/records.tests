@@ -1,4 +1,6 @@
 import ./hand { view_after }
+import ./sim/day
+import ./sim/helper { Helper }
 import ./sim/world { run_for }
 
 expect [0, 59, 60, 240, 3725].map(duration)
@@ -30,4 +32,21 @@ test "time stops counting at the helper's first touch, and doesn't start again w
   run_for(edit world, 3)
   records.note(world, players)
   expect records == unaided and records.cloudy.seconds == 2
+}
+
+// The player makes each nudge that a helper would, from 150 seconds after the first throw.
+test "an unaided glider that's thrown at 16:20 earns the star at the second dusk" {
+  set_time_limit(15m)
+  var world = World(19), guide = Helper(), records = Records {}
+  while world.ticks < 150 * 60 { world.step() }
+  while world.ticks < day.ticks_per_day + day.ticks_to_dusk {
+    expect not records.fair.has_star
+    world.touch(if guide.next_touch(world) is some(:nudge(x)) { [:nudge(x)] } else { [] })
+    world.step()
+    records.note(world, Players())
+  }
+
+  expect day.clock(day.hour_at(world.flight.thrown_at)) == "16:20"
+  expect report.news(world) is some(:dusk(text)) and text.ends_with(" 3.41 km of country.")
+  expect records.fair.has_star and not records.cloudy.has_star and not records.hazy.has_star
 }
