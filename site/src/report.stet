@@ -69,13 +69,13 @@ pub type News = dusk(Text) | landing(Text)
 
 // What there is to tell of the tick that has just ended.
 pub fn news(world: World) -> News? {
-  // A win is told of just as dusk comes, and only of a glider that's aloft and was thrown in that
-  // day's first hour.
-  spec since_throw = world.ticks - world.flight.thrown_at
+  // A win is told of as each dusk comes, and just of a glider that's aloft and was thrown before
+  // 9:00 that day.
+  spec nine_today = world.ticks / day.ticks_per_day * day.ticks_per_day + day.ticks_per_hour
   claim if world.flight.thrown_at >= 0 and world.flight.landed_at is none {
     (result is some(:dusk(_)))
       == (world.ticks % day.ticks_per_day == day.ticks_to_dusk
-        and day.ticks_to_dusk - day.ticks_per_hour < since_throw <= day.ticks_to_dusk)
+        and world.flight.thrown_at < nine_today)
   }
 
   claim if world.flight.landed_at is some(landed_at) and landed_at < world.ticks {

@@ -107,6 +107,13 @@ pub fn Flight.seconds_aloft(self, now: Int) -> Int {
 // Whether this one glider was thrown in the morning, and was still aloft at dusk. The throw can be
 // a little late, since the last day's glider may have stayed up until dawn.
 pub fn Flight.has_lasted_the_day(self, now: Int) -> Bool {
+  // Any day counts that it flew all of, from before 9:00 until dusk, and nothing less does.
+  claim result == any number: Int {
+    morning = number * day.ticks_per_day
+    @thrown_at < morning + day.ticks_per_hour
+      and morning + day.ticks_to_dusk <= (@landed_at else now)
+  }
+
   lateness = @thrown_at % day.ticks_per_day
   lateness < day.ticks_per_hour
     and (@landed_at else now) >= @thrown_at - lateness + day.ticks_to_dusk
