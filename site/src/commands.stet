@@ -79,7 +79,7 @@ pub view Help() {
       </li>
       <li>
         <strong>"Earn the stars. "</strong>
-        "Each weather keeps your longest flight and your farthest, and gets a star when you reach dusk. They're shown under Weather. Nothing counts that's flown with the helper."
+        "Each weather keeps your longest flight and your farthest, and gets a star when you reach dusk with a glider that was thrown before 9:00, or on an earlier day. They're shown under Weather. Nothing counts that's flown with the helper."
       </li>
     </ul>
     <shortcuts.Sheet commands={all}/>

@@ -85,7 +85,8 @@ pub fn news(world: World) -> News? {
   flight = world.flight
   flown = distance(flight.meters_flown())
   has_lasted = flight.has_lasted_the_day(world.ticks)
-  if has_lasted and not flight.has_lasted_the_day(world.ticks - 1) {
+  is_dusk = world.ticks % day.ticks_per_day == day.ticks_to_dusk
+  if is_dusk and has_lasted and flight.is_aloft(world.ticks) {
     return :dusk("Dusk, and still aloft! One glider, all day, and {flown} of country.")
   }
 

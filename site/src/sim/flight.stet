@@ -104,17 +104,19 @@ pub fn Flight.seconds_aloft(self, now: Int) -> Int {
   max(end - @thrown_at, 0) / ticks_per_second
 }
 
-// Whether this one glider was thrown in the morning, and was still aloft at dusk. The throw can be
-// a little late, since the last day's glider may have stayed up until dawn.
+// Whether this one glider has ever been aloft from a morning to that day's dusk. The throw can be a
+// little late, since the last day's glider may have stayed up until dawn.
 pub fn Flight.has_lasted_the_day(self, now: Int) -> Bool {
   // Any day counts that it flew all of, from before 9:00 until dusk, and nothing less does.
-  claim result == any number: Int {
-    morning = number * day.ticks_per_day
-    @thrown_at < morning + day.ticks_per_hour
-      and morning + day.ticks_to_dusk <= (@landed_at else now)
-  }
+  claim result == any number: Int { @spans_day(number, now) }
 
-  lateness = @thrown_at % day.ticks_per_day
-  lateness < day.ticks_per_hour
-    and (@landed_at else now) >= @thrown_at - lateness + day.ticks_to_dusk
+  first_whole_day = (@thrown_at - day.ticks_per_hour).floor_div(day.ticks_per_day) + 1
+  prove @spans_day(first_whole_day, now) or not any number: Int { @spans_day(number, now) }
+  (@landed_at else now) >= first_whole_day * day.ticks_per_day + day.ticks_to_dusk
+}
+
+// The first day's number is 0.
+spec fn Flight.spans_day(self, number: Int, now: Int) -> Bool {
+  morning = number * day.ticks_per_day
+  @thrown_at < morning + day.ticks_per_hour and morning + day.ticks_to_dusk <= (@landed_at else now)
 }

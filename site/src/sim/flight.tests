@@ -39,6 +39,12 @@ test "only a flight that spans morning to dusk has lasted the day" {
   expect not glide(0, 3000).has_lasted_the_day(day.ticks_to_dusk)
 }
 
+test "a throw at 9:00 or later has to last until the next day's dusk" {
+  (flight, next_dusk) = (Flight(0, each(1200, 13200)), day.ticks_per_day + day.ticks_to_dusk)
+  expect flight.has_lasted_the_day(next_dusk) and not flight.has_lasted_the_day(next_dusk - 1)
+  expect Flight(0, 1199).has_lasted_the_day(day.ticks_to_dusk)
+}
+
 test "no glider is thrown after 19:00 by the clock, or before 8:00" {
   flight = glide(0, 3000)
   for thrown_at in day.ticks_per_day..=2 * day.ticks_per_day {
