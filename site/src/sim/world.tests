@@ -1,3 +1,4 @@
+import ../draw/mist
 import ./clouds { shadows_at }
 import ./ground { without_plume }
 import ./land { Cover }
@@ -357,6 +358,18 @@ test "on any cloudy evening a sunlit pond gives a full plume, and one that has l
     expect world.moved_to(sunlit, ticks).try_tap(land.middle_of(sunlit)).gave(300)
     expect world.moved_to(shaded, ticks).try_tap(land.middle_of(shaded)).gave(0)
   }
+}
+
+test "an empty pond and a nearly empty wood have no mist, and a tap still gives what there is" {
+  set_time_limit(5m)
+  var world = World(101, weather: :cloudy)
+  world.wait_until(200)
+  (pond, wood) = (world.field_ahead(:pond, 211), world.field_ahead(:wood, 91))
+  plots = [pond, wood, world.field_ahead(:wood, -28)].map(x => land.plot_at(x))
+  expect plots.map(plot => (ground.plumes_in(world.heat, plot) * 300.0).round())
+    == [0.0, 40.0, 761.0]
+  expect world.try_tap(wood).gave(117)
+  expect plots.map(plot => F64(mist.thickness_on(plot, world))) == [0.0, 0.0, 1.0]
 }
 
 // These figures were taken before the evening had any rules of its own.
