@@ -1,4 +1,4 @@
-import ../sim/land
+import ../rules/heat
 import ./light
 
 test "the mist comes and goes over a second and a half, from 17:00 and from dusk, on every day" {
@@ -11,22 +11,29 @@ test "the mist comes and goes over a second and a half, from 17:00 and from dusk
   }
 }
 
-test "it lies on every wood and pond and nowhere else, and is thickest where a full plume waits" {
+// A cloudy evening has woods and ponds that are empty, that are full, and that are in between.
+test "it lies only on woods and ponds, and thickens evenly from none at 100 degrees to full at 300" {
   set_time_limit(5m)
-  var world = World(69, weather: :cloudy), seen = Set<Bool>()
-  while world.hour() < 17.5 { world.step() }
-  for plot, field in world.ground.fields {
-    thickness = thickness_on(land.plot_of(plot), world)
-    if field.cover is :wood | :pond {
-      is_full = ground.plumes_in(world.heat, land.plot_of(plot)) >= 1.0
-      expect thickness >= 0.4 and (thickness == 1) == is_full
-      _ = seen.add(is_full)
-    } else {
-      expect thickness == 0
+  var world = World(69, weather: :cloudy), hundreds_seen = Set<Int>()
+  for hour in [17.5, 18.5, 19.5] {
+    while world.hour() < hour { world.step() }
+    for plot in 0..grid.plot_count {
+      thickness = F64(thickness_on(plot, world))
+      units = world.heat.held(heat.soil(plot)) + world.heat.held(heat.pool(plot))
+      degrees = F64(units) / 10_000.0
+      is_wood_or_pond = world.ground.fields[plot].cover is :wood | :pond
+      if is_wood_or_pond { _ = hundreds_seen.add(min(units / 1_000_000, 3)) }
+      if not is_wood_or_pond or degrees < 100.0 {
+        expect thickness == 0.0
+      } else if degrees < 300.0 {
+        expect (100.0 + thickness * 200.0 - degrees).abs() < 0.01
+      } else {
+        expect thickness == 1.0
+      }
     }
   }
 
-  expect seen.size == 2
+  expect hundreds_seen.size == 4
 }
 
 // Pools stand on the fields' far edge, and the glider lands there.
