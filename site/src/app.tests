@@ -1143,6 +1143,19 @@ test "mist lies on the woods and ponds from 17:00 until dusk, and shows on a pho
   expect visit.tab.is_visible("At rest at last in a plowed field at 20:00, after 2.80 km.")
 }
 
+test "on a cloudy evening the mist is drawn on a warm wood, and not on one that's nearly empty" {
+  set_time_limit(20m)
+  twin = World(101, weather: :cloudy)
+  var visit = Visit { tab: open_at("/?country=101&weather=cloudy"), twin, flock: Flock(twin) }
+  wait(100ms)
+  visit.pass(201)
+  (behind, ahead) = (visit.twin.flight.x() - 28.0 / 5.0, visit.twin.flight.x() + 91.0 / 5.0)
+  expect visit.figures()[0] == "18:00" and visit.misty_pixels(behind) >= 10
+
+  // Trees have little blue in them, so even a thin mist would show.
+  expect not visit.plot_has(ahead, color => color.b > 90)
+}
+
 // What the choice says of fair, cloudy and hazy days, with a star after any that has one.
 fn records_in(tab: BrowserTab) -> List<Text> {
   tab.click("Weather")
@@ -1271,7 +1284,7 @@ test "on a phone, the day's name, the advice, a message, the buttons and the cho
 test "the help tells of the evening's mist and its full plumes" {
   tab = open_tab("/")
   tab.press("?")
-  for words in ["from 17:00 until dusk", "warm mist", "a full plume"] {
+  for words in ["from 17:00 until dusk", "warm mist", "a full plume", "no mist has little or no"] {
     expect tab.has_text(css("dialog"), words)
   }
 }

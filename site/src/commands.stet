@@ -59,7 +59,7 @@ pub view Help() {
     <ul>
       <li>
         <strong>"Sun fills the pools. "</strong>
-        "Roofs and plowed fields are quick, and meadows are slow. Woods and ponds save their warmth for the evening: from 17:00 until dusk a warm mist lies on them, and a tap sends up a full plume however thin the pool looks, or less where the mist is thin."
+        "Roofs and plowed fields are quick, and meadows are slow. Woods and ponds save their warmth for the evening: from 17:00 until dusk a warm mist lies on them, and a tap sends up a full plume however thin the pool looks, or less where the mist is thin. One with no mist has little or no warmth left to give."
       </li>
       <li>
         <strong>"Tap a pool to send it up. "</strong>

@@ -11,14 +11,18 @@ import ./view { View }
 const fade_ticks = 90
 const wisps = 5
 
+// A field that holds fewer degrees than this isn't worth a tap.
+const least_degrees = 100.0
+
 const rose = srgb(0xffc0b0)
 const peach = srgb(0xffe6cc)
 
 // How thick the mist on a plot is, from 0.0 to 1.0. It's thinner where there's no full plume to be
-// had, but never gone.
+// had, and gone where there's little or nothing.
 pub fn thickness_on(plot: Plot, world: World) -> F32 {
   if not world.ground.fields[plot].cover.saves_warmth() { return 0 }
-  fade_at(world.ticks) * (0.4 + 0.6 * saturate(F32(ground.plumes_in(world.heat, plot))))
+  spare = ground.degrees_on(world.heat, plot) - least_degrees
+  fade_at(world.ticks) * saturate(F32(spare / (ground.ripe_pool - least_degrees)))
 }
 
 fn fade_at(ticks: Int) -> F32 {

@@ -11,10 +11,10 @@ test "the mist comes and goes over a second and a half, from 17:00 and from dusk
   }
 }
 
-// A cloudy evening has woods and ponds that are empty, that are full, and that are in between.
+// This cloudy evening has woods and ponds that are empty, that are full, and that are in between.
 test "it lies only on woods and ponds, and thickens evenly from none at 100 degrees to full at 300" {
   set_time_limit(5m)
-  var world = World(69, weather: :cloudy), hundreds_seen = Set<Int>()
+  var world = World(102, weather: :cloudy), hundreds_seen = Set<Int>()
   for hour in [17.5, 18.5, 19.5] {
     while world.hour() < hour { world.step() }
     for plot in 0..grid.plot_count {

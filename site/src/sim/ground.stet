@@ -9,7 +9,7 @@ import ./land { Cover }
 // Amounts of heat are given here as the degrees by which they'd warm one cell. The first is what
 // full sun gives a black plot in a second.
 const full_sun = 19.0
-const ripe_pool = 300.0
+pub const ripe_pool = 300.0
 const least_ripeness = 0.15
 
 // The share of its heat that a pool loses to the sky each second.
@@ -230,9 +230,9 @@ fn degrees_in(account: Heat, store: heat.Store) -> F64 {
   F64(account.held(store)) / F64(heat.per_degree)
 }
 
-// How many full plumes a plot's soil and pool hold between them.
-pub fn plumes_in(account: Heat, plot: Plot) -> F64 {
-  (degrees_in(account, soil(plot)) + degrees_in(account, pool(plot))) / ripe_pool
+// The degrees that a plot's soil and pool hold between them.
+pub fn degrees_on(account: Heat, plot: Plot) -> F64 {
+  degrees_in(account, soil(plot)) + degrees_in(account, pool(plot))
 }
 
 fn Field.gather(self, edit account: Heat, plot: Plot, sunshine: F64, seconds: F64) {

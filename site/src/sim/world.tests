@@ -366,8 +366,7 @@ test "an empty pond and a nearly empty wood have no mist, and a tap still gives 
   world.wait_until(200)
   (pond, wood) = (world.field_ahead(:pond, 211), world.field_ahead(:wood, 91))
   plots = [pond, wood, world.field_ahead(:wood, -28)].map(x => land.plot_at(x))
-  expect plots.map(plot => (ground.plumes_in(world.heat, plot) * 300.0).round())
-    == [0.0, 40.0, 761.0]
+  expect plots.map(plot => ground.degrees_on(world.heat, plot).round()) == [0.0, 40.0, 761.0]
   expect world.try_tap(wood).gave(117)
   expect plots.map(plot => F64(mist.thickness_on(plot, world))) == [0.0, 0.0, 1.0]
 }
