@@ -1,5 +1,6 @@
 import shading { Vec2 }
 import ./sim/clouds { CloudId, Clouds }
+import ./sim/land
 import ./hand { point_for, view_after }
 
 // A world whose clock stands still, so that only a touch can move a cloud.
@@ -233,5 +234,48 @@ test "whatever else goes on, a press moves only the cloud that it began on, and 
         }
       }
     }
+  }
+}
+
+// Plays on to this tick in a window that follows the glider, and gives the ticks in which the field
+// at x began to rise, or stopped.
+fn Table.changes_until(edit self, tick: Int, x: F64) -> List<Int> {
+  var changes = List<Int>()
+  while @world.ticks < tick {
+    was_rising = @is_rising(x)
+    @view = View.of(@world, 1000, 740)
+    @play(1)
+    if @is_rising(x) != was_rising { changes.push(@world.ticks - 1) }
+  }
+
+  changes
+}
+
+fn Table.is_rising(self, x: F64) -> Bool {
+  @world.ground.fields[land.plot_at(x)].release is not none
+}
+
+// 17:00 is at tick 10,800, when this pond is 92 m ahead. A plume takes 660 ticks, which the ground
+// counts in threes.
+test "a pond that's tapped again just before its plume ends sends up only the one" {
+  set_time_limit(5m)
+  var first = Table { world: World(69) }
+  pond = 402.0
+  _ = first.changes_until(10_800, pond)
+  first.players.hand.put_down(1, point_for(first.view, pond, -4))
+  first.players.hand.lift(1)
+  expect first.changes_until(10_800 + 642, pond) == [10_800]
+
+  // These are a tap at 10.7 s, a tap at 11.2 s, and a finger that stays for a second from 10.7 s.
+  for (down, up, again) in [(642, 642, none), (672, 672, some(672)), (642, 702, some(666))] {
+    var table = copy first
+    var changes = table.changes_until(10_800 + down, pond)
+    table.players.hand.put_down(1, point_for(table.view, pond, -4))
+    changes += table.changes_until(10_800 + up, pond)
+    table.players.hand.lift(1)
+    changes += table.changes_until(10_800 + 780, pond)
+    expect changes.first() is some(end) and (end - 10_800 - 660).abs() <= 3
+    expect changes.get(1).map(tick => tick - 10_800) == again
+    expect table.world.ground.fields[land.plot_at(pond)].release?.heat == again.map(_ => 300.0)
   }
 }
