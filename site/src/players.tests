@@ -279,3 +279,56 @@ test "a pond that's tapped again just before its plume ends sends up only the on
     expect table.world.ground.fields[land.plot_at(pond)].release?.heat == again.map(_ => 300.0)
   }
 }
+
+// A sliding finger moves on to the next field, and a key repeats as fast as any keyboard's does.
+type Presser = still_finger | sliding_finger | key | repeating_key
+
+// Presses the field at x for this many ticks, and gives those in which anything was touched.
+fn Table.ticks_touched(edit self, presser: Presser, x: F64, ticks_down: Int) -> List<Int> {
+  // The aim begins in the middle of the window.
+  @view.corner.x = F32(x) - 50
+  if presser is :key | :repeating_key {
+    @players.hand.tap_at_aim(:fields, @view)
+  } else {
+    @players.hand.put_down(1, point_for(@view, x, 0))
+  }
+
+  var touched = List<Int>()
+  for tick in 0..72 {
+    if tick == ticks_down {
+      @players.hand.lift(1)
+      @players.hand.release_key(:fields)
+    }
+
+    if not @tick().is_empty() { touched.push(tick) }
+    @world.step()
+    if presser == :sliding_finger { @players.hand.move(1, point_for(@view, x + 12.0, 0)) }
+    if presser == :repeating_key and tick % 2 == 1 { @players.hand.repeat_key(:fields, @view) }
+  }
+
+  touched
+}
+
+// Every country's first plume rises from this field, and is over seven seconds after the throw.
+test "any press that begins on a rising field touches nothing, until it has been held for 0.4 s" {
+  set_time_limit(10m)
+  (presser, x) = (each(Presser.all), land.middle_of(land.first_dark_plot))
+  var before = Table { world: World(11) }
+  for ticks_left in [60, 25, 24, 12, 1] {
+    before.play(7 * 60 - ticks_left - before.world.ticks)
+    expect before.is_rising(x)
+    for ticks_down in [0, 5, 23, 24, 25, 40] {
+      var table = copy before
+      touched = table.ticks_touched(presser, x, ticks_down)
+      if ticks_down <= 24 or presser == :key {
+        expect touched.is_empty() and not table.is_rising(x)
+      } else {
+        expect touched.first() == 24 and every tick in 24..ticks_down { touched.has(tick) }
+      }
+    }
+  }
+
+  // A tick later the field is like any other.
+  before.play(1)
+  expect before.ticks_touched(presser, x, 5).first() == 0 and before.is_rising(x)
+}
