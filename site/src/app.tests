@@ -376,6 +376,11 @@ test "a tap and a key that are pressed while paused do nothing when the flight g
   for shadow in visit.twin.clouds.shadows[..2] { expect is_white(visit.color(shadow - 8.5, 51.0)) }
 }
 
+// The aim begins on the first plume's field, where a tap does nothing while that's rising.
+fn Visit.aim_past_first_plume(self) {
+  for _ in 0..6 { @tab.press("right") }
+}
+
 type Stillness = paused | reading_help | choosing_weather | without_gpu
 
 fn Visit.hold_still(self, stillness: Stillness) {
@@ -401,6 +406,7 @@ test "whatever holds the flight still, no press that begins then ever changes th
   set_time_limit(10m)
   visit = Visit()
   visit.tab.set_gpu_drawing(false)
+  visit.aim_past_first_plume()
   for stillness in Stillness.all {
     visit.hold_still(stillness)
     for key in ["up", "down"] {
@@ -439,6 +445,7 @@ test "whatever holds the flight still, no press that begins then ever changes th
 test "a tap that was made while paused doesn't land in the next morning's country" {
   set_time_limit(10m)
   var visit = Visit()
+  visit.aim_past_first_plume()
   visit.tab.click("Pause")
   visit.tab.press("down")
   visit.tab.click("New morning")
@@ -609,13 +616,19 @@ test "the keyboard plays too, and the advice moves on as each touch is tried" {
   set_time_limit(10m)
   var visit = Visit()
   expect visit.tab.has_text(css(".advice"), "Tap a golden pool")
+
+  // The first tap is on a field that's rising, so it doesn't count.
   visit.tab.press("right")
   visit.tab.press("down")
   visit.pass(1)
-  expect visit.tab.has_text(css(".advice"), "Now drag a cloud")
+  expect visit.tab.has_text(css(".advice"), "Tap a golden pool")
 
   // The aim's ring is 53% of the way across the window.
   expect is_white(visit.tab.color_at(css("canvas"), 530.0, 583.0))
+  visit.aim_past_first_plume()
+  visit.tab.press("down")
+  visit.pass(1)
+  expect visit.tab.has_text(css(".advice"), "Now drag a cloud")
   visit.tab.press("up")
   visit.pass(1)
   expect visit.tab.count(css(".advice")) == 0
@@ -814,8 +827,10 @@ test "a key that's held through a new morning does nothing in it" {
   set_time_limit(10m)
   visit = Visit()
   visit.tab.set_gpu_drawing(false)
+  visit.aim_past_first_plume()
   visit.tab.key_down("down")
   visit.tab.click("New morning")
+  visit.aim_past_first_plume()
   visit.tab.key_repeat("down")
   wait(1s)
 

@@ -4,6 +4,8 @@
 import shading { Vec2, vec2 }
 import ./draw/view { View }
 import ./sim/clouds { CloudId, Clouds }
+import ./sim/ground { Ground }
+import ./sim/land
 import ./sim/world { Touch }
 
 // A press that begins below this height is on the fields or their pools.
@@ -18,8 +20,10 @@ const settling_ticks = 36
 // A pointer goes by the browser's number for it, and a key by what it reaches for.
 type Holder = pointer(Int) | key(Reach)
 
-// What a press has hold of. It has nothing once it has lost its cloud.
-type Grip = fields | cloud(CloudId) | nothing
+// What a press has hold of. It has nothing once it has lost its cloud. One that began on a rising
+// field only gets the fields once it's being held, so a tap can't outlast the plume and start
+// another.
+type Grip = fields | rising_field(ticks_held: Int) | cloud(CloudId) | nothing
 
 // Places run from (0, 0) at the window's top left to (1, 1), and `view` is what they were last read
 // in. A key says what it reaches for, and a pointer's height says so. `holder` is what's holding
@@ -104,10 +108,10 @@ pub spec fn Hand.is_empty(self) -> Bool { @presses.is_empty() }
 pub fn Hand.is_touching(self) -> Bool { @presses.any(press => not press.is_over()) }
 
 // What the hand does in the next tick.
-pub fn Hand.next_touches(edit self, view: View, sky: Clouds) -> List<Touch> {
+pub fn Hand.next_touches(edit self, view: View, sky: Clouds, ground: Ground) -> List<Touch> {
   claim every touch in result { touch.fits(sky) }
 
-  for edit press in @presses { press.step(view, sky) }
+  for edit press in @presses { press.step(view, sky, ground) }
   @presses.retain(press => press.holder is not none or not press.is_over())
 
   // Of the presses that have one cloud, the latest keeps it.
@@ -125,7 +129,7 @@ pub fn Hand.next_touches(edit self, view: View, sky: Clouds) -> List<Touch> {
 
 spec fn Press.fits(self, sky: Clouds) -> Bool { @grip is not some(:cloud(id)) or sky.has(id) }
 
-fn Press.step(edit self, view: View, sky: Clouds) {
+fn Press.step(edit self, view: View, sky: Clouds, ground: Ground) {
   claim @fits(sky)
 
   // The country slides under the window. A tap stays on the spot that it was aimed at, and only a
@@ -134,7 +138,11 @@ fn Press.step(edit self, view: View, sky: Clouds) {
 
   // A cloud can't be carried over from a larger sky into this one.
   if @grip is some(:cloud(id)) and not sky.has(id) { @grip = :nothing }
-  if @grip is none { @grip = @first_grip(view, sky) }
+  if @grip is none { @grip = @first_grip(view, sky, ground) }
+  if @grip is some(:rising_field(ticks_held)) and @holder is not none {
+    @grip = if ticks_held < tap_ticks { :rising_field(ticks_held + 1) } else { :fields }
+  }
+
   if not @is_down() { @ticks_since_lift += 1 }
   @ticks += 1
 }
@@ -145,7 +153,7 @@ fn Press.touch(self) -> Touch? {
   match try @grip {
     :fields => :nudge(x)
     :cloud(id) => :shade(id, x)
-    :nothing => none
+    :rising_field(_) | :nothing => none
   }
 }
 
@@ -157,9 +165,11 @@ fn Press.is_over(self) -> Bool {
   if @grip is some(:cloud(_)) { @ticks_since_lift > settling_ticks } else { @ticks > tap_ticks }
 }
 
-fn Press.first_grip(self, view: View, sky: Clouds) -> Grip {
+fn Press.first_grip(self, view: View, sky: Clouds, ground: Ground) -> Grip {
   reach = @reach else (if view.place_of(@began_at).y < pool_tops { :fields } else { :sky })
-  if reach == :sky { :cloud(sky.nearest(ground_under(@began_at, view))) } else { :fields }
+  x = ground_under(@began_at, view)
+  if reach == :sky { return :cloud(sky.nearest(x)) }
+  if ground.fields[land.plot_at(x)].release is none { :fields } else { :rising_field(0) }
 }
 
 fn ground_under(point: Vec2, view: View) -> F64 { F64(view.x_under(view.place_of(point))) }

@@ -3,17 +3,20 @@ import ./draw/light { Light }
 import ./sim/clouds { shadows_at }
 import ./sim/world { World, run_for }
 
+// No field of this is rising.
+pub const calm = Ground.of(land.lay_out(1))
+
 // It shows x from -26 to 74, and the ground is 77% of the way down.
 fn first_view() -> View { View.of(World(1), 1000, 740) }
 
 test "a press nudges if it begins on the fields, and goes on nudging when it's dragged off them" {
   var hand = Hand()
   view = first_view()
-  expect hand.next_touches(view, Clouds(1)).is_empty()
+  expect hand.next_touches(view, Clouds(1), calm).is_empty()
   hand.put_down(1, vec2(0.6, 0.77))
-  expect hand.next_touches(view, Clouds(1)) is [:nudge(x)] and (x - 34.0).abs() < 0.1
+  expect hand.next_touches(view, Clouds(1), calm) is [:nudge(x)] and (x - 34.0).abs() < 0.1
   hand.move(1, vec2(0.6, 0.1))
-  expect hand.next_touches(view, Clouds(1)) is [:nudge(_)]
+  expect hand.next_touches(view, Clouds(1), calm) is [:nudge(_)]
 }
 
 test "a tap in the sky that ends before the next tick still shades, and then lets go" {
@@ -21,12 +24,12 @@ test "a tap in the sky that ends before the next tick still shades, and then let
   view = first_view()
   hand.put_down(1, vec2(0.6, 0.3))
   hand.lift(1)
-  first = hand.next_touches(view, Clouds(1))
+  first = hand.next_touches(view, Clouds(1), calm)
   expect first is [:shade(_, _)]
 
   hand.move(1, vec2(0.9, 0.9))
-  for _ in 1..settling_ticks { expect hand.next_touches(view, Clouds(1)) == first }
-  expect hand.next_touches(view, Clouds(1)).is_empty()
+  for _ in 1..settling_ticks { expect hand.next_touches(view, Clouds(1), calm) == first }
+  expect hand.next_touches(view, Clouds(1), calm).is_empty()
 }
 
 test "the keyboard nudges or shades the spot that it's aiming at" {
@@ -35,9 +38,10 @@ test "the keyboard nudges or shades the spot that it's aiming at" {
   expect hand.aimed_at(view) is none
   hand.move_aim(2)
   hand.tap_at_aim(:fields, view)
-  expect hand.next_touches(view, Clouds(1)) is [:nudge(nudged)] and (nudged - 30.0).abs() < 0.01
+  expect hand.next_touches(view, Clouds(1), calm) is [:nudge(nudged)]
+    and (nudged - 30.0).abs() < 0.01
   hand.tap_at_aim(:sky, view)
-  expect hand.next_touches(view, Clouds(1)) is [:nudge(_), :shade(_, shaded)]
+  expect hand.next_touches(view, Clouds(1), calm) is [:nudge(_), :shade(_, shaded)]
     and (shaded - 30.0).abs() < 0.01
 }
 
@@ -46,20 +50,21 @@ test "the up key brings the cloud that's nearest its aim, however the sunbeams l
   view = first_view()
   hand.move_aim(2)
   hand.tap_at_aim(:sky, view)
-  expect hand.next_touches(view, shadows_at([24.0, 38.0])) is [:shade(0, _)]
+  expect hand.next_touches(view, shadows_at([24.0, 38.0]), calm) is [:shade(0, _)]
 }
 
 test "a held key taps again wherever its aim is by then, and a pointer only hides an idle aim" {
   var hand = Hand()
   view = first_view()
   hand.tap_at_aim(:fields, view)
-  for _ in 0..=tap_ticks { _ = hand.next_touches(view, Clouds(1)) }
+  for _ in 0..=tap_ticks { _ = hand.next_touches(view, Clouds(1), calm) }
   expect not hand.is_touching()
 
   hand.move_aim(2)
   hand.put_down(1, vec2(0.6, 0.3))
   hand.repeat_key(:fields, view)
-  expect hand.next_touches(view, Clouds(1)) is [:nudge(x), :shade(_, _)] and (x - 30.0).abs() < 0.01
+  expect hand.next_touches(view, Clouds(1), calm) is [:nudge(x), :shade(_, _)]
+    and (x - 30.0).abs() < 0.01
 
   hand.release_key(:fields)
   hand.put_down(1, vec2(0.6, 0.3))
@@ -77,7 +82,7 @@ test "a press in a window of any shape touches a real place" (
   var hand = Hand()
   hand.put_down(1, vec2(F32(x) / 50, F32(y) / 50))
   view = View.of(World(1), F32(max(width, 1)), F32(max(height, 1)))
-  expect hand.next_touches(view, Clouds(1)) is [:nudge(at) | :shade(_, at)] and at.is_finite()
+  expect hand.next_touches(view, Clouds(1), calm) is [:nudge(at) | :shade(_, at)] and at.is_finite()
 }
 
 // The point of the window at which this place in the picture is.
@@ -93,7 +98,7 @@ test "a tap at the end of a field leaves the next field's pool alone" {
   hand.put_down(1, point_for(View.of(world, 1000, 740), 71.5, 0))
   hand.lift(1)
   for _ in 0..60 {
-    world.touch(hand.next_touches(View.of(world, 1000, 740), world.clouds))
+    world.touch(hand.next_touches(View.of(world, 1000, 740), world.clouds, world.ground))
 
     world.step()
   }
@@ -132,7 +137,7 @@ test "a tap by finger or key only touches the place that was under it, however t
   for tick in 0..120 {
     // A finger can take up to a third of a second to lift.
     if tick == slowness % 21 { hand.lift(1) }
-    if hand.next_touches(view_after(tick, speed), Clouds(1)) is [:nudge(at) | :shade(_, at)] {
+    if hand.next_touches(view_after(tick, speed), Clouds(1), calm) is [:nudge(at) | :shade(_, at)] {
       _ = places.add((at * 100.0).to_int_clamped())
     }
   }
@@ -143,8 +148,9 @@ test "a tap by finger or key only touches the place that was under it, however t
 test "a press that's held still goes along with the window" {
   var hand = Hand()
   hand.put_down(1, point_for(view_after(0, 3), 50.0, 0))
-  for tick in 0..120 { _ = hand.next_touches(view_after(tick, 3), Clouds(1)) }
-  expect hand.next_touches(view_after(120, 3), Clouds(1)) is [:nudge(x)] and (x - 56.0).abs() < 0.01
+  for tick in 0..120 { _ = hand.next_touches(view_after(tick, 3), Clouds(1), calm) }
+  expect hand.next_touches(view_after(120, 3), Clouds(1), calm) is [:nudge(x)]
+    and (x - 56.0).abs() < 0.01
 }
 
 type Finger = Int where 0 <= it < 3
@@ -214,13 +220,13 @@ test "each press does what it would have done alone, until a later one takes its
         view = view_after(now, 3)
         var wanted = List<Touch>(), taken_later = Set<CloudId>()
         for k in reverse 0..presses.size {
-          alone = presses[k].hand.next_touches(view, sky)
+          alone = presses[k].hand.next_touches(view, sky, calm)
           if alone is [:shade(cloud, _)] { presses[k].cloud = cloud }
           if presses[k].cloud is some(cloud) and not taken_later.add(cloud) { continue }
           wanted = alone + wanted
         }
 
-        touches = hand.next_touches(view, sky)
+        touches = hand.next_touches(view, sky, calm)
         expect touches == wanted
         for touch in touches {
           if touch is :shade(cloud, x) { sky.pull(cloud, x, world.tick_seconds) }

@@ -62,7 +62,7 @@ pub fn Players.next_touches(edit self, world: World, view: View) -> List<Touch> 
   // Neither of them ever names a cloud that isn't in this world's sky.
   claim every touch in result { touch.fits(world.clouds) }
 
-  own = @hand.next_touches(view, world.clouds)
+  own = @hand.next_touches(view, world.clouds, world.ground)
   if @hand.is_touching() { return own }
   if edit @stand_in is some(playing) and playing.next_touch(world) is some(touch) {
     @helped_throw = world.flight.thrown_at

@@ -1,7 +1,7 @@
 import shading { Vec2 }
 import ./sim/clouds { CloudId, Clouds }
 import ./sim/land
-import ./hand { point_for, view_after }
+import ./hand { calm, point_for, view_after }
 
 // A world whose clock stands still, so that only a touch can move a cloud.
 data Table { world: World, players: Players = Players(), view: View = view_after(0, 0) }
@@ -158,7 +158,7 @@ test "however a cloud is dragged, it comes to rest where the pointer let go" (
 
 fn follow(edit hand: Hand, edit sky: Clouds, ticks: Int) {
   for _ in 0..ticks {
-    if hand.next_touches(view_after(0, 0), sky) is [:shade(cloud, x)] {
+    if hand.next_touches(view_after(0, 0), sky, calm) is [:shade(cloud, x)] {
       sky.pull(cloud, x, world.tick_seconds)
     }
   }
@@ -309,13 +309,14 @@ fn Table.ticks_touched(edit self, presser: Presser, x: F64, ticks_down: Int) -> 
   touched
 }
 
-// Every country's first plume rises from this field, and is over seven seconds after the throw.
+// Every country's first plume rises from this field.
 test "any press that begins on a rising field touches nothing, until it has been held for 0.4 s" {
   set_time_limit(10m)
   (presser, x) = (each(Presser.all), land.middle_of(land.first_dark_plot))
-  var before = Table { world: World(11) }
+  var before = Table { world: World(11) }, untouched = World(11)
+  while untouched.ground.fields[land.first_dark_plot].release is not none { untouched.step() }
   for ticks_left in [60, 25, 24, 12, 1] {
-    before.play(7 * 60 - ticks_left - before.world.ticks)
+    before.play(untouched.ticks - ticks_left - before.world.ticks)
     expect before.is_rising(x)
     for ticks_down in [0, 5, 23, 24, 25, 40] {
       var table = copy before
