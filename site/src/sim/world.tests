@@ -311,6 +311,11 @@ test "in country 69, woods and ponds give a full plume from 17:00 until dusk, an
   wood = world.field_ahead(:wood, 207)
   late = world.try_tap(wood)
   expect late.gave(300) and late.ended_at > day.ticks_to_dusk
+
+  // The ground hurries with the clock after dusk, so this plume takes 8 seconds and not 11.
+  world.wait_until(239)
+  hurried = world.try_tap(wood)
+  expect hurried.gave(300) and (hurried.ended_at - 247 * 60).abs() <= ticks_per_air_step
   while world.ticks < day.ticks_to_dusk - 1 { world.step() }
   expect world.try_tap(wood).gave(300)
   world.wait_until(241)
