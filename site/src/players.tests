@@ -1,6 +1,7 @@
 import shading { Vec2 }
 import ./sim/clouds { CloudId, Clouds }
 import ./sim/land
+import ./sim/weather { Weather }
 import ./hand { calm, point_for, view_after }
 
 // A world whose clock stands still, so that only a touch can move a cloud.
@@ -332,4 +333,20 @@ test "any press that begins on a rising field touches nothing, until it has been
   // A tick later the field is like any other.
   before.play(1)
   expect before.ticks_touched(presser, x, 5).first() == 0 and before.is_rising(x)
+}
+
+// These figures were taken before a tap on a rising field had a rule of its own.
+test "a day with only the helper's touches goes as it always has, to the last unit of heat" {
+  set_time_limit(10m)
+  (weather, figures) = each(
+    (Weather.fair, [1614146132, 42457851, 196915, 39257938]),
+    (Weather.cloudy, [1078782107, 40936366, 6546152, 34745023]),
+    (Weather.hazy, [1621101048, 45085391, 0, 43956000]),
+  )
+
+  var table = Table { world: World(69, weather: weather) }
+  table.players.toggle_helper()
+  table.play(300 * 60)
+  account = table.world.heat.account()
+  expect [account.sun, account.soil, account.air, table.world.flight.glider.x] == figures
 }
