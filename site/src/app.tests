@@ -1,12 +1,11 @@
 import json
-import test_tabs {
-  BoundingBox, BrowserTab, TestColor, becomes_true, css, open_blank_tab, open_tab, wait,
-}
+import test_tabs { BrowserTab, TestColor, becomes_true, css, open_blank_tab, open_tab, wait }
 import ./draw/birds { Flock }
 import ./draw/fields
 import ./draw/fireflies
 import ./draw/sky
 import ./draw/view { View }
+import ./layout { expect_all_seen, is_within }
 import ./records { Records }
 import ./report { Report }
 import ./rules/grid
@@ -1253,23 +1252,6 @@ test "two tabs that fly at once each keep their own weather's records" {
   wait(4100ms)
   expect records_in(fair)
     == ["Longest 3 s · Farthest 50 m", not_flown, "Longest 3 s · Farthest 51 m"]
-}
-
-fn is_within(inner: BoundingBox, outer: BoundingBox) -> Bool {
-  inner.width > 0.0
-    and inner.x >= outer.x
-    and inner.y >= outer.y
-    and inner.x + inner.width <= outer.x + outer.width
-    and inner.y + inner.height <= outer.y + outer.height
-}
-
-// Each of these is wholly in the window, and none covers another.
-fn expect_all_seen(tab: BrowserTab, selectors: Str) {
-  boxes = tab.bounding_boxes(css(selectors))
-  for k, box in boxes {
-    expect is_within(box, tab.bounding_box(css("canvas")))
-    expect boxes[..k].all(other => not other.overlaps(box))
-  }
 }
 
 test "on a phone, the day's name, the advice, a message, the buttons and the choice all fit" {
