@@ -6,10 +6,28 @@
 
 html, body { height: 100%; overflow: hidden; background: #0a1a1c; }
 
-/* A window that's any wider than this would show more country than the air's cells cover. */
-main { position: fixed; inset: 0; max-width: 240vh; margin: 0 auto; padding: 0; background: none; }
+/* A window that's any wider than this would show more country than the air's cells cover. A short
+   one comes to that sooner, since its picture shrinks to make room for the panel. */
+main {
+  position: fixed;
+  inset: 0;
+  container-type: inline-size;
+  display: flex;
+  flex-direction: column;
+  max-width: min(240vh, max(35.5rem, 2.59 * (99vh - 2.75rem)));
+  margin: 0 auto;
+  padding: 0;
+  background: none;
+}
 
-canvas { display: block; width: 100%; height: 100%; cursor: pointer; touch-action: none; }
+canvas { position: absolute; width: 100%; height: 100%; cursor: pointer; touch-action: none; }
+
+/* A browser hands a finger's press to a button that's near, unless what's under the finger answers
+   presses too. A rule for :active is what tells it so. */
+canvas:active { cursor: pointer; }
+
+/* The picture keeps its fields and clouds within this, however much room the panel takes. */
+.stage { flex: 1; }
 
 .notice { position: absolute; inset: 40% 1rem auto; text-align: center; }
 
@@ -27,32 +45,37 @@ canvas { display: block; width: 100%; height: 100%; cursor: pointer; touch-actio
 }
 
 .panel {
-  position: absolute;
-  inset: auto 0 0;
+  position: relative;
   display: flex;
   flex-wrap: wrap;
-  gap: 0.5rem 1rem;
+  gap: clamp(0.125rem, 5vh - 1.5rem, 0.5rem) 0;
   align-items: center;
   justify-content: space-between;
   padding: 0 1.25rem clamp(0.1rem, 1vh, 0.75rem);
   color: #fdf6e0;
+  text-shadow: 0 0 3px #0a1a1c;
   pointer-events: none;
   user-select: none;
 }
 
 .panel dl { display: flex; gap: 0; margin: 0; font-variant-numeric: tabular-nums; white-space: nowrap; }
-.panel dt { height: 1rem; font-size: 0.72rem; line-height: 1rem; color: #b5cdb4; }
+.panel dt { height: 1rem; font-size: 0.75rem; line-height: 1rem; color: #d3e4d0; }
 .panel dd { margin: 0; }
-.panel progress { width: 4rem; height: 0.3rem; vertical-align: middle; background: #ffffff38; }
+.panel progress { width: min(4rem, 80%); height: 0.3rem; vertical-align: middle; background: #ffffff38; }
 
-.figures > div { width: 5.9rem; }
-.figures .flown { width: 7.5rem; }
-.figures dd { font: clamp(1rem, 3.2vh, 1.45rem) / 1.2 var(--font-heading); }
+/* The figures close up before the panel takes a second row. Their widths don't follow their text,
+   so that the picture stays put. */
+.figures { flex: 1 0 auto; max-width: 19.3rem; font-size: clamp(1rem, 3.2vh, 1.45rem); }
+.figures .time { flex: 1 0 auto; width: 3em; }
+.figures .height { flex: 1 0 auto; width: max(4.25rem, 3.2em); }
+.figures .flown { width: 7.6rem; }
+.figures dd { font: 1em / 1.2 var(--font-heading); }
 .trend-climbing :is(dt, dd) { color: #ffd873; }
 .trend-sinking :is(dt, dd) { color: #9cc4ff; }
 
 .heat > div { position: relative; min-width: 2.6rem; margin-left: 1.3rem; font-size: 0.9rem; }
-.heat > div + div::before { content: "+"; position: absolute; bottom: 0; left: -0.95rem; color: #b5cdb4; }
+.heat > div:first-child { margin-left: 0; }
+.heat > div + div::before { content: "+"; position: absolute; bottom: 0; left: -0.95rem; color: #d3e4d0; }
 .heat > div:nth-child(2)::before { content: "="; }
 
 .controls { --gap: 0.125rem; pointer-events: auto; }
@@ -61,8 +84,15 @@ canvas { display: block; width: 100%; height: 100%; cursor: pointer; touch-actio
 .toasts { --toasts-inset: 14vh auto auto 1rem; }
 .toast button:empty { display: none; }
 
-@media (max-width: 990px) { .panel .heat { display: none; } }
-@media (max-width: 560px) { .panel { justify-content: center; padding-bottom: 1.5rem; } }
+@container (max-width: 990px) { .panel .heat { display: none; } }
+
+@container (max-width: 700px) {
+  .panel { justify-content: center; padding-inline: 0; }
+  .panel .figures { padding-left: 0.75rem; }
+  .controls { --gap: 0; }
+}
+
+@media (max-width: 560px) { .panel { padding-bottom: clamp(0.1rem, 10vh - 2.75rem, 1.5rem); } }
 
 .advice {
   position: absolute;

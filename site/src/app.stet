@@ -45,6 +45,7 @@ view Page() {
       on.pointerup={game.lift(event.id)}
       on.pointercancel={game.lift(event.id)}
     ></canvas>
+    <div class="stage"></div>
     <p class="day">"Country {game.country} · {game.weather.label}"</p>
     if game.has_gpu == false {
       <p class="notice">"This page needs a browser with WebGPU."</p>

@@ -2,6 +2,7 @@
 import browser
 import gpu
 import graphics
+import page
 import router
 import shading { Vec2 }
 import widgets/toasts
@@ -9,8 +10,9 @@ import ./best
 import ./coach { Lesson }
 import ./draw/marks { Mark }
 import ./draw/scene { Scene }
-import ./draw/view { View }
+import ./draw/view { Stage, View }
 import ./hand { Hand, Reach }
+import ./layout
 import ./players { Players }
 import ./report { News, Report }
 import ./sim/helper
@@ -153,19 +155,22 @@ fn play_while_there_is_a_gpu(edit world: World, canvas: HTMLCanvasElement) {
     unspent = min(unspent + seconds, 6.25 * tick_seconds)
     last_frame = now
     graphics.resize_to_display(canvas, most_pixels: 3_000_000)
+    stage = layout.stage_of(box_of(".stage"), box_of("canvas"))
     while unspent >= tick_seconds {
-      tick(edit world, edit scene, view_of(world, canvas))
+      tick(edit world, edit scene, view_of(world, canvas, stage))
       unspent -= tick_seconds
     }
 
-    view = view_of(world, canvas)
+    view = view_of(world, canvas, stage)
     @last_view = view
     scene.draw(world, view, hints(world, view), canvas)
   }
 }
 
-fn view_of(world: World, canvas: HTMLCanvasElement) -> View {
-  View.of(world, F32(max(canvas.width, 1)), F32(max(canvas.height, 1)))
+fn box_of(selector: Str) -> page.Rect { page.rect(selector) else panic("it's always drawn") }
+
+fn view_of(world: World, canvas: HTMLCanvasElement, stage: Stage) -> View {
+  View.of(world, F32(max(canvas.width, 1)), F32(max(canvas.height, 1)), stage: stage)
 }
 
 // Until the lessons are over, rings close in on a pool when it's time to nudge it.

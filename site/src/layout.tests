@@ -20,14 +20,18 @@ test "on a small phone held sideways, a tap on the pond's near bank nudges it an
   set_time_limit(10m)
   tab = open_window("/?country=11", 667, 331, :finger)
   wait(10s)
-  expect tab.bounding_boxes(css(".controls button"))
-    .all(box => not (box.x <= 232.0 <= box.x + box.width and box.y <= 287.0 <= box.y + box.height))
+  look_at(tab, 667, 331)
+  var bank = 330.0
+  while is_hedge(tab.color_at(css("canvas"), 232.0, bank)) { bank -= 1.0 }
+  water = tab.color_at(css("canvas"), 232.0, bank - 22.0)
+  expect water.b > water.g > water.r
+  expect tab.bounding_boxes(css(".controls button")).all(box => box.y > bank)
 
-  tab.finger_down(css("canvas"), 232.0, 287.0)
+  tab.finger_down(css("canvas"), 232.0, bank)
   tab.finger_up()
   wait(1s)
   expect tab.is_visible("Country 11 · Fair") and tab.has_text(css(".advice"), "Now drag a cloud")
-  expect tab.texts(css(".time dd")) == ["8:20"]
+  expect tab.texts(css(".time dd")) == ["8:30"]
 }
 
 // The ticket's windows, the smallest of each shape, and some on each side of where the panel wraps.
@@ -99,5 +103,18 @@ test "in any window, the whole panel lies on the dark hedge, with full-sized but
     top = tab.bounding_boxes(css(parts)).map(box => box.y).min() else panic("there's no panel")
     expect colors_across(tab, top - 3.0).all(is_hedge)
     expect not colors_across(tab, top - F64(height) * 0.12).all(is_hedge)
+  }
+}
+
+test "a finger on the fields' near edge isn't drawn to the button that's just below it" {
+  set_time_limit(10m)
+  tab = open_window("/?country=11", 568, 320, :finger)
+  wait(3s)
+  for button in tab.bounding_boxes(css(".controls button")) {
+    tab.finger_down(css("canvas"), button.x + button.width / 2.0, button.y - 4.0)
+    tab.finger_up()
+    wait(500ms)
+    expect tab.count(css("dialog, [aria-pressed=true]")) == 0
+    expect tab.is_visible("Country 11 · Fair") and not tab.is_visible("Ready")
   }
 }

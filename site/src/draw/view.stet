@@ -6,13 +6,23 @@ import ../sim/weather { Weather }
 import ../sim/world { World }
 import ./light { Light }
 
-// Every window shows at least this much. style.css keeps it from being wider than the air's cells.
+// Every window shows at least this much, and none shows more country than the air's cells cover.
+// style.css keeps a window from being so wide that those two would clash.
 const least_width: F32 = 72
 const least_height: F32 = 74
+const most_width: F32 = 178
 
 // The fields are drawn below y = 0, as a strip this deep that's seen from a little above.
 pub const field_depth: F32 = 10.5
 const widening: F32 = 0.022
+
+// The play reaches from a little way into the hedge, up to the tops of the clouds.
+const play_bottom: F32 = -field_depth - 1
+const play_top: F32 = 57
+
+// The part of the window that the page leaves clear for the play, by how far down it begins and
+// ends, from 0.0 to 1.0.
+pub data Stage { top: F32 = 0, bottom: F32 = 1 }
 
 const hazy_lid = F32(Weather.hazy.lid)
 
@@ -27,12 +37,19 @@ pub data View {
   weather: Weather = :fair,
 }
 
-// The width and height are in pixels.
-pub fn View.of(world: World, width: F32, height: F32) -> View {
-  pixel = max(least_height / height, least_width / width)
+// The width and height are in pixels. The picture fills the window, and moves or shrinks as far as
+// it must to keep the play on the stage.
+pub fn View.of(world: World, width: F32, height: F32, stage: Stage = Stage {}) -> View {
+  to_fill_window = max(least_height / height, least_width / width)
+  to_fit_stage = (play_top - play_bottom) / max((stage.bottom - stage.top) * height, 1)
+  pixel = min(max(to_fill_window, to_fit_stage), most_width / width)
   size = vec2(width, height) * pixel
+
+  // If a window is too small for both, it's the fields that are kept clear.
+  lowest = max(-17 - (size.y - least_height) * 0.3, play_top - (1 - stage.top) * size.y)
+  bottom = min(lowest, play_bottom - (1 - stage.bottom) * size.y)
   View {
-    corner: vec2(F32(world.focus) - min(size.x * 0.26, 46), -17 - (size.y - least_height) * 0.3),
+    corner: vec2(F32(world.focus) - min(size.x * 0.26, 46), bottom),
     size,
     pixel,
     time: F32(world.ticks) / F32(grid.ticks_per_second),
