@@ -1,5 +1,9 @@
 // What lies over the picture, and what it mustn't cover, in windows of every size.
-import test_tabs { BoundingBox, BrowserTab, TestColor, css, open_blank_tab, wait }
+import shading { Vec2, vec2 }
+import test_tabs { BoundingBox, BrowserTab, TestColor, becomes_true, css, open_blank_tab, wait }
+import ./draw/view { View }
+import ./sim/helper { Helper, touches_of }
+import ./sim/world { World }
 
 with test_tabs
 
@@ -117,4 +121,98 @@ test "a finger on the fields' near edge isn't drawn to the button that's just be
     expect tab.count(css("dialog, [aria-pressed=true]")) == 0
     expect tab.is_visible("Country 11 · Fair") and not tab.is_visible("Ready")
   }
+}
+
+fn rect_of(tab: BrowserTab, selector: Str) -> Rect {
+  box = tab.bounding_box(css(selector))
+  Rect { x: box.x, y: box.y, width: box.width, height: box.height }
+}
+
+// The box that this part of the picture has in the window. Its corners are in cells, and x is
+// counted from the focus.
+fn box_between(tab: BrowserTab, world: World, low: Vec2, high: Vec2) -> BoundingBox {
+  canvas = rect_of(tab, "canvas")
+  stage = stage_of(rect_of(tab, ".stage"), canvas)
+  view = View.of(world, F32(canvas.width), F32(canvas.height), stage: stage)
+  corner = (vec2(F32(world.focus) + low.x, high.y) - view.corner) / view.pixel
+  size = (high - low) / view.pixel
+  BoundingBox {
+    x: canvas.x + F64(corner.x),
+    y: canvas.height - F64(corner.y),
+    width: F64(size.x),
+    height: F64(size.y),
+  }
+}
+
+fn clouds_in(tab: BrowserTab, world: World) -> BoundingBox {
+  box_between(tab, world, vec2(-200, 48.4), vec2(200, 56.9))
+}
+
+test "on a phone held sideways, the glider is in sight for as long as the message at dusk is up" {
+  set_time_limit(20m)
+  tab = open_window("/?country=6", 844, 340, :finger)
+  var twin = World(6), helper = Helper(), seconds_up = 0
+  wait(200ms)
+  tab.click("Watch")
+  tab.click("Try again")
+  wait(240s)
+  for second in 240..254 {
+    wait(1s)
+    while twin.ticks < second * 60 {
+      twin.touch(touches_of(helper.next_touch(twin)))
+      twin.step()
+    }
+
+    if tab.count(css(".toast")) == 0 { continue }
+    seconds_up += 1
+    at = vec2(F32(twin.flight.x() - twin.focus), F32(twin.flight.height()))
+    glider = box_between(tab, twin, at - vec2(3, 3), at + vec2(3, 3))
+    expect tab.has_text(css(".toast"), "Dusk, and still aloft!")
+    expect not tab.bounding_box(css(".toast")).overlaps(glider)
+  }
+
+  expect seconds_up == 12
+}
+
+test "on an upright phone, a landing's message leaves the clouds in sight, and its button works" {
+  set_time_limit(10m)
+  tab = open_window("/?country=11", 390, 664, :finger)
+  expect becomes_true(2m, () => tab.is_visible("Down in the wheat at 10:40, after 709 m."))
+  wait(500ms)
+  expect not tab.bounding_box(css(".toast")).overlaps(clouds_in(tab, World(11)))
+  tab.tap(css(".toast button", text: "Try again"))
+  expect tab.texts(css(".figures dd")) == ["7:50", "160 m", "0 m"]
+}
+
+const at_rest = "At rest at last in a plowed field at 20:00, after 2.80 km."
+
+// Left alone, this country's glider wins and then lands at once, so two messages are up.
+fn open_at_rest(width: Int, height: Int, pointer: Pointer) -> BrowserTab {
+  tab = open_window("/?country=69", width, height, pointer)
+  wait(240s)
+  expect becomes_true(5s, () => tab.is_visible("Landed"))
+  tab
+}
+
+fn messages_in(tab: BrowserTab) -> List<Text> { tab.texts(css(".toast > span")) }
+
+test "no message shows while the help or the choice is open, and its time runs on meanwhile" {
+  set_time_limit(20m)
+  tab = open_at_rest(1000, 740, :finger)
+  for (width, height) in [(1000, 740), (375, 553)] {
+    tab.resize(width, height)
+    for key in ["w", "?"] {
+      tab.press(key)
+      expect tab.is_visible(css("dialog")) and messages_in(tab).is_empty()
+      wait(1s)
+      tab.press("escape")
+      expect messages_in(tab).first() == at_rest
+      expect tab.is_visible(css(".toast button", text: "Try again"))
+    }
+  }
+
+  tab.press("w")
+  wait(9s)
+  tab.press("escape")
+  expect messages_in(tab).is_empty() and tab.is_visible(css(".advice"))
 }
