@@ -1,8 +1,11 @@
 // What lies over the picture, and what it mustn't cover, in windows of every size.
+import random
 import shading { Vec2, vec2 }
 import test_tabs { BoundingBox, BrowserTab, TestColor, becomes_true, css, open_blank_tab, wait }
 import ./draw/view { View }
+import ./sim/day
 import ./sim/helper { Helper, touches_of }
+import ./sim/weather { Weather }
 import ./sim/world { World }
 
 with test_tabs
@@ -215,4 +218,54 @@ test "no message shows while the help or the choice is open, and its time runs o
   wait(9s)
   tab.press("escape")
   expect messages_in(tab).is_empty() and tab.is_visible(css(".advice"))
+}
+
+// Wherever a glider's paper can be, by two corners. One flies at any height near the focus, and a
+// new one comes in from the right at its balloon's height.
+const glider_places: List<(Vec2, Vec2)> = [
+  (vec2(-13, -3), vec2(13, 51)), (vec2(-13, 29), vec2(200, 35)),
+]
+
+test "however it's played, a glider keeps to the places that the messages leave clear" {
+  set_time_limit(15m)
+  var world = World(3, weather: each(Weather.all)), dice = random.new(3)
+  while world.ticks < day.ticks_per_day {
+    is_tapping = world.ticks % 30 == 0
+    world.touch(if is_tapping { [:nudge(world.focus - 15.0 + dice.float() * 70.0)] } else { [] })
+    world.step()
+    (x, y) = (F32(world.flight.x() - world.focus), F32(world.flight.height()))
+    expect glider_places.any(
+      ((low, high)) => low.x + 3 <= x <= high.x - 3 and low.y + 3 <= y <= high.y - 3
+    )
+  }
+
+  expect world.fallen is not none
+}
+
+test "in any window the newer message shows, and none covers the play or the panel" {
+  set_time_limit(20m)
+  (tab, world) = (open_at_rest(568, 320, each(Pointer.all)), World(69))
+
+  // Once a key has been used, a message makes room to name one.
+  tab.press("p")
+  tab.set_frame_rate(60)
+  wait(200ms)
+  for width in [320, 360, 390, 454, 567, 568, 667, 768, 844, 1024, 1280, 1920] {
+    for height in [320, 340, 454, 553, 664, 757, 768, 1080] {
+      if width < 568 and height < 454 { continue }
+      tab.resize(width, height)
+      wait(40ms)
+      expect messages_in(tab).first() == at_rest
+      if width >= 1024 and height >= 664 { expect messages_in(tab).size == 2 }
+      expect_all_seen(tab, ".toast, .day, .advice, .panel")
+      expect not tab.overflows_horizontally(css(".toasts"))
+
+      fields_and_pools = box_between(tab, world, vec2(-200, -11), vec2(200, 9))
+      gliders = glider_places.map(((low, high)) => box_between(tab, world, low, high))
+      play = gliders + [fields_and_pools, clouds_in(tab, world)]
+      for message in tab.bounding_boxes(css(".toast")) {
+        expect not play.any(part => part.overlaps(message))
+      }
+    }
+  }
 }
