@@ -20,7 +20,7 @@ main {
   background: none;
 }
 
-canvas { position: absolute; width: 100%; height: 100%; cursor: pointer; touch-action: none; }
+canvas { position: absolute; inset: 0; width: 100%; height: 100%; cursor: pointer; touch-action: none; }
 
 /* A browser hands a finger's press to a button that's near, unless what's under the finger answers
    presses too. A rule for :active is what tells it so. */
@@ -81,9 +81,6 @@ canvas:active { cursor: pointer; }
 .controls { --gap: 0.125rem; pointer-events: auto; }
 .controls button { color: inherit; }
 
-.toasts { --toasts-inset: 14vh auto auto 1rem; }
-.toast button:empty { display: none; }
-
 @container (max-width: 990px) { .panel .heat { display: none; } }
 
 @container (max-width: 700px) {
@@ -107,6 +104,31 @@ canvas:active { cursor: pointer; }
 
 .advice h1 { font: italic clamp(1.5rem, 5.6vh, 2.7rem) / 1.15 var(--font-heading); color: inherit; }
 .advice p { margin: 0.4rem 0 0; font-size: clamp(0.9rem, 2.3vh, 1.1rem); color: inherit; text-wrap: balance; }
+
+/* The list of messages fills the room that layout.stet finds for it, with the newest first. */
+.toasts {
+  --toasts-inset: var(--room-top) auto auto var(--room-left);
+  container: messages / size;
+  width: var(--room-width);
+  height: var(--room-height);
+  padding: 0 0.5rem;
+  pointer-events: none;
+}
+
+.toast { gap: 0.4rem; max-width: 28rem; margin: 0 0 0.375rem auto; padding: 0.25rem 0.25rem 0.25rem 0.7rem; pointer-events: auto; }
+.toast > span { line-height: 1.2; }
+.toast button:empty { display: none; }
+
+@container messages (width < 28rem) { .toast > span { font-size: 0.875rem; } }
+@container messages (width < 24rem) { .toast kbd { display: none; } }
+
+/* Where two don't fit the newer shows, and a narrow one takes three lines. */
+@container messages (height < 6.5rem) or ((width < 24rem) and (height < 8.25rem)) {
+  .toast + .toast { display: none; }
+}
+
+.toast:nth-child(n + 3), main:has(dialog) .toast { display: none; }
+main:has(.toast) .advice { visibility: hidden; }
 
 .help { width: min(38rem, 92vw); max-width: none; }
 .help h2 { font: italic 1.8rem var(--font-heading); outline: none; }
@@ -142,14 +164,17 @@ canvas:active { cursor: pointer; }
 .weather-cloudy .swatch { background: linear-gradient(#35507a, #8fa6b8); }
 .weather-hazy .swatch { background: linear-gradient(#2a62b0 28%, #e9d3dc 30%, #a08cb4 45%, #c9a9b4); }
 
-/* There's only room for the latest message beside the choice. */
-main:has(.choice) .toast:has(~ .toast) { display: none; }
-
-/* An upright window has room for the advice above the clouds. A message goes under the advice, and
-   the choice between that and the panel. */
-@media (max-aspect-ratio: 3 / 4) {
+/* An upright or narrow window has no room for a message ahead of the glider. So it keeps some above
+   the clouds, under the day's name, and the advice goes there too. */
+@media (max-aspect-ratio: 3 / 4), (width < 35.5rem) and (height >= 25rem) {
+  .stage { margin-top: 6.375rem; }
   .advice { inset: 2.5rem 5vw auto; width: auto; text-align: center; }
-  .advice h1 { font-size: clamp(1.5rem, 9vw, 2.7rem); }
-  .toasts { --toasts-inset: 9.25rem auto auto max(1rem, 50vw - 10.5rem); }
+  .advice h1 { font-size: clamp(1.5rem, min(9vw, 6.75vh), 2.7rem); }
+  .toasts { padding-top: 2.375rem; }
+  .toast { margin-right: auto; }
+}
+
+/* The choice goes just above the panel, where there's room. */
+@media (max-aspect-ratio: 3 / 4) {
   .choice { inset: 0; margin: auto auto min(7.25rem, max(0.5rem, 100vh - 39rem)); }
 }

@@ -33,6 +33,10 @@ view Page() {
 
   <main
     class="dark"
+    style.--room-left="{game.message_room.x}px"
+    style.--room-top="{game.message_room.y}px"
+    style.--room-width="{game.message_room.width}px"
+    style.--room-height="{game.message_room.height}px"
     on.keydown={if @keys.press(event, commands.all) is some(id) { commands.run(id, event.repeat) }}
     on.keyup={commands.release(event.key)}
   >

@@ -1266,12 +1266,13 @@ test "on a phone, the day's name, the advice, a message, the buttons and the cho
   expect lands_with(tab, landing_in_11) and tab.is_visible("Flown (best 900 m)")
   wait(500ms)
   parts = ".day, .advice, .toast, .figures, .controls button, .choice"
-  expect tab.count(css(parts)) == 10
+  expect tab.bounding_boxes(css(parts)).size == 9 and not tab.is_visible(css(".advice"))
   expect_all_seen(tab, parts)
 
+  // The advice has its place back once the message's time is up.
   tab.click("Weather")
-  wait(500ms)
-  expect tab.count(css(parts)) == 11
+  wait(10s)
+  expect tab.bounding_boxes(css(parts)).size == 10 and tab.is_visible(css(".advice"))
   expect_all_seen(tab, parts)
   for box in tab.bounding_boxes(css(".choice header button, .weather, .weather small")) {
     expect is_within(box, tab.bounding_box(css(".choice")))

@@ -2,7 +2,7 @@
 import browser
 import gpu
 import graphics
-import page
+import page { Rect }
 import router
 import shading { Vec2 }
 import widgets/toasts
@@ -28,6 +28,7 @@ pub var is_paused = false
 pub var shows_help = false
 pub var shows_choice = false
 pub var lesson = Lesson.nudging
+pub var message_room = Rect { x: 0.0, y: 0.0, width: 0.0, height: 0.0 }
 
 var screen: HTMLCanvasElement? = none
 var last_view: View? = none
@@ -155,7 +156,8 @@ fn play_while_there_is_a_gpu(edit world: World, canvas: HTMLCanvasElement) {
     unspent = min(unspent + seconds, 6.25 * tick_seconds)
     last_frame = now
     graphics.resize_to_display(canvas, most_pixels: 3_000_000)
-    stage = layout.stage_of(box_of(".stage"), box_of("canvas"))
+    canvas_box = box_of("canvas")
+    stage = layout.stage_of(box_of(".stage"), canvas_box)
     while unspent >= tick_seconds {
       tick(edit world, edit scene, view_of(world, canvas, stage))
       unspent -= tick_seconds
@@ -163,11 +165,12 @@ fn play_while_there_is_a_gpu(edit world: World, canvas: HTMLCanvasElement) {
 
     view = view_of(world, canvas, stage)
     @last_view = view
+    @message_room = layout.room_for_messages(view, stage, canvas_box)
     scene.draw(world, view, hints(world, view), canvas)
   }
 }
 
-fn box_of(selector: Str) -> page.Rect { page.rect(selector) else panic("it's always drawn") }
+fn box_of(selector: Str) -> Rect { page.rect(selector) else panic("it's always drawn") }
 
 fn view_of(world: World, canvas: HTMLCanvasElement, stage: Stage) -> View {
   View.of(world, F32(max(canvas.width, 1)), F32(max(canvas.height, 1)), stage: stage)

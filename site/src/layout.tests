@@ -97,7 +97,7 @@ test "in any window, the whole panel lies on the dark hedge, with full-sized but
     look_at(tab, width, height)
     parts = ".controls button, .panel dt, .panel dd"
     expect_all_seen(tab, parts)
-    expect tab.count(css(".controls button, .figures dt, .figures dd")) == 12
+    expect tab.bounding_boxes(css(".controls button, .figures dt, .figures dd")).size == 12
     expect not tab.overflows_horizontally(css(".flown"))
     expect tab.is_visible(css(".heat")) == (width > 990 and height > 430)
     if pointer == :finger {

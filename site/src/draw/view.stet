@@ -18,7 +18,7 @@ const widening: F32 = 0.022
 
 // The play reaches from a little way into the hedge, up to the tops of the clouds.
 const play_bottom: F32 = -field_depth - 1
-const play_top: F32 = 57
+pub const play_top: F32 = 57
 
 // The part of the window that the page leaves clear for the play, by how far down it begins and
 // ends, from 0.0 to 1.0.
@@ -49,7 +49,7 @@ pub fn View.of(world: World, width: F32, height: F32, stage: Stage = Stage {}) -
   lowest = max(-17 - (size.y - least_height) * 0.3, play_top - (1 - stage.top) * size.y)
   bottom = min(lowest, play_bottom - (1 - stage.bottom) * size.y)
   View {
-    corner: vec2(F32(world.focus) - min(size.x * 0.26, 46), bottom),
+    corner: vec2(F32(world.focus) - behind_focus(size.x), bottom),
     size,
     pixel,
     time: F32(world.ticks) / F32(grid.ticks_per_second),
@@ -58,6 +58,9 @@ pub fn View.of(world: World, width: F32, height: F32, stage: Stage = Stage {}) -
     weather: world.weather,
   }
 }
+
+// How many cells are behind the focus, in a picture that's this many wide.
+pub fn behind_focus(width: F32) -> F32 { min(width * 0.26, 46) }
 
 // A camera's y runs down, so this one's height is negative.
 pub fn View.camera(self) -> Camera2d {
