@@ -10,10 +10,11 @@ import ./records { Records }
 import ./report { Report }
 import ./rules/grid
 import ./rules/heat
-import ./sim/helper { Helper, touches_of }
+import ./sim/helper { Helper }
 import ./sim/land { Cover }
 import ./sim/weather { Weather }
-import ./sim/world { World, run_for }
+import ./sim/world { World }
+import ./testing/playing { play_tick, run_for }
 
 with test_tabs
 
@@ -177,22 +178,19 @@ test "a pool's height shows how full it is" {
 }
 
 // Lets the page and its twin both go on, with the helper playing in each.
-fn Visit.watch(edit self, edit helper: Helper, frames: Int) {
+fn Visit.watch(edit self, edit helper: Helper?, frames: Int) {
   @tab.set_gpu_drawing(false)
   wait(100ms * (frames - 1))
   @tab.set_gpu_drawing(true)
   wait(100ms)
-  for _ in 0..frames * 6 {
-    @twin.touch(touches_of(helper.next_touch(@twin)))
-    @twin.step()
-  }
+  for _ in 0..frames * 6 { _ = play_tick(edit @twin, edit helper) }
 }
 
 // The air's cells go round every 960 m, and the plumes here are on their second and third laps.
 test "plumes are drawn where the air is warm, far into the day" {
   set_time_limit(20m)
   var visit = Visit { tab: open_country(102), twin: World(102), flock: Flock(World(102)) }
-  var helper = Helper()
+  var helper = some(Helper())
   visit.tab.set_gpu_drawing(false)
   wait(500ms)
   for _ in 0..30 { visit.twin.step() }
@@ -1076,7 +1074,7 @@ fn Visit.shows_lid(self) -> Bool {
 
 test "on a hazy day the lid shows until dusk, plumes flatten under it, and none is drawn above it" {
   set_time_limit(20m)
-  var visit = Visit.watched(103, :hazy), helper = Helper()
+  var visit = Visit.watched(103, :hazy), helper = some(Helper())
   visit.watch(edit helper, 110)
   expect visit.shows_lid()
   expect visit.warm_width(22.5) > 14 and visit.warm_width(22.5) > 2 * visit.warm_width(9.0)

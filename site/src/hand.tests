@@ -1,10 +1,8 @@
 import shading { vec2 }
-import ./draw/light { Light }
 import ./sim/clouds { shadows_at }
-import ./sim/world { World, run_for }
-
-// No field of this is rising.
-pub const calm = Ground.of(land.lay_out(1))
+import ./sim/world { World }
+import ./testing/playing { run_for }
+import ./testing/samples { point_for, resting_ground, view_after }
 
 // It shows x from -26 to 74, and the ground is 77% of the way down.
 fn first_view() -> View { View.of(World(1), 1000, 740) }
@@ -12,11 +10,12 @@ fn first_view() -> View { View.of(World(1), 1000, 740) }
 test "a press nudges if it begins on the fields, and goes on nudging when it's dragged off them" {
   var hand = Hand()
   view = first_view()
-  expect hand.next_touches(view, Clouds(1), calm).is_empty()
+  expect hand.next_touches(view, Clouds(1), resting_ground).is_empty()
   hand.put_down(1, vec2(0.6, 0.77))
-  expect hand.next_touches(view, Clouds(1), calm) is [:nudge(x)] and (x - 34.0).abs() < 0.1
+  expect hand.next_touches(view, Clouds(1), resting_ground) is [:nudge(x)]
+    and (x - 34.0).abs() < 0.1
   hand.move(1, vec2(0.6, 0.1))
-  expect hand.next_touches(view, Clouds(1), calm) is [:nudge(_)]
+  expect hand.next_touches(view, Clouds(1), resting_ground) is [:nudge(_)]
 }
 
 test "a tap in the sky that ends before the next tick still shades, and then lets go" {
@@ -24,12 +23,15 @@ test "a tap in the sky that ends before the next tick still shades, and then let
   view = first_view()
   hand.put_down(1, vec2(0.6, 0.3))
   hand.lift(1)
-  first = hand.next_touches(view, Clouds(1), calm)
+  first = hand.next_touches(view, Clouds(1), resting_ground)
   expect first is [:shade(_, _)]
 
   hand.move(1, vec2(0.9, 0.9))
-  for _ in 1..settling_ticks { expect hand.next_touches(view, Clouds(1), calm) == first }
-  expect hand.next_touches(view, Clouds(1), calm).is_empty()
+  for _ in 1..settling_ticks {
+    expect hand.next_touches(view, Clouds(1), resting_ground) == first
+  }
+
+  expect hand.next_touches(view, Clouds(1), resting_ground).is_empty()
 }
 
 test "the keyboard nudges or shades the spot that it's aiming at" {
@@ -38,10 +40,10 @@ test "the keyboard nudges or shades the spot that it's aiming at" {
   expect hand.aimed_at(view) is none
   hand.move_aim(2)
   hand.tap_at_aim(:fields, view)
-  expect hand.next_touches(view, Clouds(1), calm) is [:nudge(nudged)]
+  expect hand.next_touches(view, Clouds(1), resting_ground) is [:nudge(nudged)]
     and (nudged - 30.0).abs() < 0.01
   hand.tap_at_aim(:sky, view)
-  expect hand.next_touches(view, Clouds(1), calm) is [:nudge(_), :shade(_, shaded)]
+  expect hand.next_touches(view, Clouds(1), resting_ground) is [:nudge(_), :shade(_, shaded)]
     and (shaded - 30.0).abs() < 0.01
 }
 
@@ -50,20 +52,20 @@ test "the up key brings the cloud that's nearest its aim, however the sunbeams l
   view = first_view()
   hand.move_aim(2)
   hand.tap_at_aim(:sky, view)
-  expect hand.next_touches(view, shadows_at([24.0, 38.0]), calm) is [:shade(0, _)]
+  expect hand.next_touches(view, shadows_at([24.0, 38.0]), resting_ground) is [:shade(0, _)]
 }
 
 test "a held key taps again wherever its aim is by then, and a pointer only hides an idle aim" {
   var hand = Hand()
   view = first_view()
   hand.tap_at_aim(:fields, view)
-  for _ in 0..=tap_ticks { _ = hand.next_touches(view, Clouds(1), calm) }
+  for _ in 0..=tap_ticks { _ = hand.next_touches(view, Clouds(1), resting_ground) }
   expect not hand.is_touching()
 
   hand.move_aim(2)
   hand.put_down(1, vec2(0.6, 0.3))
   hand.repeat_key(:fields, view)
-  expect hand.next_touches(view, Clouds(1), calm) is [:nudge(x), :shade(_, _)]
+  expect hand.next_touches(view, Clouds(1), resting_ground) is [:nudge(x), :shade(_, _)]
     and (x - 30.0).abs() < 0.01
 
   hand.release_key(:fields)
@@ -82,12 +84,8 @@ test "a press in a window of any shape touches a real place" (
   var hand = Hand()
   hand.put_down(1, vec2(F32(x) / 50, F32(y) / 50))
   view = View.of(World(1), F32(max(width, 1)), F32(max(height, 1)))
-  expect hand.next_touches(view, Clouds(1), calm) is [:nudge(at) | :shade(_, at)] and at.is_finite()
-}
-
-// The point of the window at which this place in the picture is.
-pub fn point_for(view: View, x: F64, y: F32) -> Vec2 {
-  vec2((F32(x) - view.corner.x) / view.size.x, 1 - (y - view.corner.y) / view.size.y)
+  expect hand.next_touches(view, Clouds(1), resting_ground) is [:nudge(at) | :shade(_, at)]
+    and at.is_finite()
 }
 
 test "a tap at the end of a field leaves the next field's pool alone" {
@@ -104,19 +102,6 @@ test "a tap at the end of a field leaves the next field's pool alone" {
   }
 
   expect world.ground.fields[5].release is not none and world.ground.fields[6].can_be_nudged()
-}
-
-// A view that has slid along at `speed` cells a second. It's about 3 in flight, and 40 on the way
-// to a new balloon.
-pub fn view_after(ticks: Int, speed: i8) -> View {
-  View {
-    corner: vec2(F32(ticks) * F32(speed) / 60, -17),
-    size: vec2(100, 74),
-    pixel: 0.1,
-    time: 0,
-    sun_angle: 1,
-    light: Light.at(10.0),
-  }
 }
 
 test "a tap by finger or key only touches the place that was under it, however the view moves" (
@@ -137,7 +122,8 @@ test "a tap by finger or key only touches the place that was under it, however t
   for tick in 0..120 {
     // A finger can take up to a third of a second to lift.
     if tick == slowness % 21 { hand.lift(1) }
-    if hand.next_touches(view_after(tick, speed), Clouds(1), calm) is [:nudge(at) | :shade(_, at)] {
+    if hand.next_touches(view_after(tick, speed), Clouds(1), resting_ground)
+        is [:nudge(at) | :shade(_, at)] {
       _ = places.add((at * 100.0).to_int_clamped())
     }
   }
@@ -148,8 +134,11 @@ test "a tap by finger or key only touches the place that was under it, however t
 test "a press that's held still goes along with the window" {
   var hand = Hand()
   hand.put_down(1, point_for(view_after(0, 3), 50.0, 0))
-  for tick in 0..120 { _ = hand.next_touches(view_after(tick, 3), Clouds(1), calm) }
-  expect hand.next_touches(view_after(120, 3), Clouds(1), calm) is [:nudge(x)]
+  for tick in 0..120 {
+    _ = hand.next_touches(view_after(tick, 3), Clouds(1), resting_ground)
+  }
+
+  expect hand.next_touches(view_after(120, 3), Clouds(1), resting_ground) is [:nudge(x)]
     and (x - 56.0).abs() < 0.01
 }
 
@@ -220,13 +209,13 @@ test "each press does what it would have done alone, until a later one takes its
         view = view_after(now, 3)
         var wanted = List<Touch>(), taken_later = Set<CloudId>()
         for k in reverse 0..presses.size {
-          alone = presses[k].hand.next_touches(view, sky, calm)
+          alone = presses[k].hand.next_touches(view, sky, resting_ground)
           if alone is [:shade(cloud, _)] { presses[k].cloud = cloud }
           if presses[k].cloud is some(cloud) and not taken_later.add(cloud) { continue }
           wanted = alone + wanted
         }
 
-        touches = hand.next_touches(view, sky, calm)
+        touches = hand.next_touches(view, sky, resting_ground)
         expect touches == wanted
         for touch in touches {
           if touch is :shade(cloud, x) { sky.pull(cloud, x, world.tick_seconds) }

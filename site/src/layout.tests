@@ -4,9 +4,10 @@ import shading { Vec2, vec2 }
 import test_tabs { BoundingBox, BrowserTab, TestColor, becomes_true, css, open_blank_tab, wait }
 import ./draw/view { View }
 import ./sim/day
-import ./sim/helper { Helper, touches_of }
+import ./sim/helper { Helper }
 import ./sim/weather { Weather }
 import ./sim/world { World }
+import ./testing/playing { play_tick }
 
 with test_tabs
 
@@ -41,7 +42,8 @@ test "on a small phone held sideways, a tap on the pond's near bank nudges it an
   expect tab.texts(css(".time dd")) == ["8:30"]
 }
 
-// The ticket's windows, the smallest of each shape, and some on each side of where the panel wraps.
+// Common phones and a tablet, the smallest window of each shape, and some on each side of where the
+// panel wraps.
 const windows: List<(Int, Int)> = [
   (320, 454), (375, 553), (390, 664), (454, 454), (567, 454), (568, 320), (568, 757), (667, 331),
   (700, 700), (844, 340), (995, 440), (1024, 768), (1280, 320),
@@ -154,18 +156,14 @@ fn clouds_in(tab: BrowserTab, world: World) -> BoundingBox {
 test "on a phone held sideways, the glider is in sight for as long as the message at dusk is up" {
   set_time_limit(20m)
   tab = open_window("/?country=6", 844, 340, :finger)
-  var twin = World(6), helper = Helper(), seconds_up = 0
+  var twin = World(6), helper = some(Helper()), seconds_up = 0
   wait(200ms)
   tab.click("Watch")
   tab.click("Try again")
   wait(240s)
   for second in 240..254 {
     wait(1s)
-    while twin.ticks < second * 60 {
-      twin.touch(touches_of(helper.next_touch(twin)))
-      twin.step()
-    }
-
+    while twin.ticks < second * 60 { _ = play_tick(edit twin, edit helper) }
     if tab.count(css(".toast")) == 0 { continue }
     seconds_up += 1
     at = vec2(F32(twin.flight.x() - twin.focus), F32(twin.flight.height()))

@@ -2,7 +2,7 @@ import shading { Vec2 }
 import ./sim/clouds { CloudId, Clouds }
 import ./sim/land
 import ./sim/weather { Weather }
-import ./hand { calm, point_for, view_after }
+import ./testing/samples { point_for, resting_ground, view_after }
 
 // A world whose clock stands still, so that only a touch can move a cloud.
 data Table { world: World, players: Players = Players(), view: View = view_after(0, 0) }
@@ -159,7 +159,7 @@ test "however a cloud is dragged, it comes to rest where the pointer let go" (
 
 fn follow(edit hand: Hand, edit sky: Clouds, ticks: Int) {
   for _ in 0..ticks {
-    if hand.next_touches(view_after(0, 0), sky, calm) is [:shade(cloud, x)] {
+    if hand.next_touches(view_after(0, 0), sky, resting_ground) is [:shade(cloud, x)] {
       sky.pull(cloud, x, world.tick_seconds)
     }
   }
@@ -335,8 +335,8 @@ test "any press that begins on a rising field touches nothing, until it has been
   expect before.ticks_touched(presser, x, 5).first() == 0 and before.is_rising(x)
 }
 
-// These figures were taken before a tap on a rising field had a rule of its own.
-test "a day with only the helper's touches goes as it always has, to the last unit of heat" {
+// The air is chaotic, so the least change to the world or to the helper shows in these figures.
+test "a day with only the helper's touches ends with exactly these figures, to the unit of heat" {
   set_time_limit(10m)
   (weather, figures) = each(
     (Weather.fair, [1614146132, 42457851, 196915, 39257938]),

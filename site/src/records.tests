@@ -1,7 +1,7 @@
-import ./hand { view_after }
 import ./sim/day
 import ./sim/helper { Helper }
-import ./sim/world { run_for }
+import ./testing/playing { run_for, run_until }
+import ./testing/samples { view_after }
 
 expect [0, 59, 60, 240, 3725].map(duration)
   == ["0 s", "59 s", "1 min 0 s", "4 min 0 s", "62 min 5 s"]
@@ -38,7 +38,7 @@ test "time stops counting at the helper's first touch, and doesn't start again w
 test "an unaided glider that's thrown at 16:20 earns the star at the second dusk" {
   set_time_limit(15m)
   var world = World(19), guide = Helper(), records = Records {}
-  while world.ticks < 150 * 60 { world.step() }
+  run_until(edit world, 150 * 60)
   while world.ticks < day.ticks_per_day + day.ticks_to_dusk {
     expect not records.fair.has_star
     world.touch(if guide.next_touch(world) is some(:nudge(x)) { [:nudge(x)] } else { [] })

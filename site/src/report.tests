@@ -1,5 +1,5 @@
-import ./sim/helper { Helper, touches_of }
-import ./sim/world { run_for }
+import ./sim/helper { Helper }
+import ./testing/playing { play_out, run_for }
 
 expect [0, 999, 1000, 3057].map(distance) == ["0 m", "999 m", "1.00 km", "3.05 km"]
 
@@ -29,48 +29,30 @@ test "the report follows the glider from the balloon into the first plume" {
   expect seen.has(:climbing) and seen.has(:gliding)
 }
 
-// All the news from morning until the first glider is replaced, or the second day is over.
-fn news_of(take world: World, take player: Helper?) -> List<News> {
-  var told = List<News>()
-  while world.fallen is none and world.ticks < 2 * day.ticks_per_day {
-    if edit player is some(helper) { world.touch(touches_of(helper.next_touch(world))) }
-    world.step()
-    if news(world) is some(item) { told.push(item) }
-  }
-
-  told
+// The second day's end is only there so that a test ends if the first glider never comes down.
+fn is_first_flight_over(world: World) -> Bool {
+  world.fallen is not none or world.ticks >= 2 * day.ticks_per_day
 }
 
 test "an early landing is told once" {
   set_time_limit(2m)
-  expect news_of(World(11), none) is [:landing(text)] and text.starts_with("Down in ")
+  expect play_out(World(11), none, is_first_flight_over).told is [(_, :landing(text))]
+    and text.starts_with("Down in ")
 }
 
 test "a flight that lasts the day is told of at dusk, and again when it comes to rest" {
   set_time_limit(5m)
-  expect news_of(World(11), Helper()) is [:dusk(_), :landing(text)]
-    and text.starts_with("At rest at last in ")
-}
-
-// All that's said in the first so many seconds, with the second that it's said in.
-fn watched_from_the_start(country: Int, seconds: Int) -> List<(Int, Text)> {
-  var world = World(country), helper = Helper(), told = List<(Int, Text)>()
-  while world.ticks < seconds * 60 {
-    world.touch(touches_of(helper.next_touch(world)))
-    world.step()
-    if news(world) is some(:dusk(text) | :landing(text)) { told.push((world.ticks / 60, text)) }
-  }
-
-  told
+  told = play_out(World(11), Helper(), is_first_flight_over).told
+  expect told is [(_, :dusk(_)), (_, :landing(text))] and text.starts_with("At rest at last in ")
 }
 
 // The first dusk is 240 seconds after the first throw, and the second is 530.
 test "a glider that's thrown at 12:20 wins at the next day's dusk, and not at its own" {
   set_time_limit(15m)
-  expect watched_from_the_start(50, 670) is [
-    (first, early),
-    (530, "Dusk, and still aloft! One glider, all day, and 4.17 km of country."),
-    (_, "At rest at last in a wood at 12:10, after 5.61 km."),
+  expect play_out(World(50), Helper(), world => world.ticks >= 670 * 60).told is [
+    (first, :landing(early)),
+    (530, :dusk("Dusk, and still aloft! One glider, all day, and 4.17 km of country.")),
+    (_, :landing("At rest at last in a wood at 12:10, after 5.61 km.")),
   ]
     and first < 87
     and early.starts_with("Down in ")
@@ -78,15 +60,15 @@ test "a glider that's thrown at 12:20 wins at the next day's dusk, and not at it
 
 test "a glider that lasts wins again at each dusk" {
   set_time_limit(15m)
-  expect watched_from_the_start(1, 531) == [
-    (240, "Dusk, and still aloft! One glider, all day, and 2.58 km of country."),
-    (530, "Dusk, and still aloft! One glider, all day, and 5.52 km of country."),
+  expect play_out(World(1), Helper(), world => world.ticks >= 531 * 60).told is [
+    (240, :dusk("Dusk, and still aloft! One glider, all day, and 2.58 km of country.")),
+    (530, :dusk("Dusk, and still aloft! One glider, all day, and 5.52 km of country.")),
   ]
 }
 
 test "a late glider that comes down in the night hasn't won, and nor has the next day's late one" {
   set_time_limit(15m)
-  told = watched_from_the_start(23, 531).map(((_, text)) => text)
-  expect told.has("Down in a meadow at 7:40, after 2.46 km.")
-  expect told.all(text => text.starts_with("Down in "))
+  told = play_out(World(23), Helper(), world => world.ticks >= 531 * 60).told
+  expect told.any(((_, news)) => news is :landing("Down in a meadow at 7:40, after 2.46 km."))
+  expect told.all(((_, news)) => news is :landing(text) and text.starts_with("Down in "))
 }

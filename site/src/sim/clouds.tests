@@ -1,4 +1,4 @@
-// Shadows at these places, with all the others far away.
+// Shadows at these places, with all the others far away. Only this module's tests can make them.
 pub fn shadows_at(places: [F64]) -> Clouds {
   Clouds { shadows: List.filled_by(scattered_count, id => places.get(id) else 500.0) }
 }

@@ -227,7 +227,8 @@ test "an evening plume falls short only if it has emptied its field, and never g
   expect given > 299.5 or plot_totals(late.account)[Int(cover)] < heat.of_degrees(0.1)
 }
 
-// The same ground, with nothing rising from this plot in its next step.
+// The same ground, with nothing rising from this plot in its next step. Only this module's tests
+// can change a field.
 pub fn without_plume(take ground: Ground, plot: Plot) -> Ground {
   ground.fields[plot] = Field { cover: ground.fields[plot].cover }
   ground

@@ -1,22 +1,17 @@
+import ../testing/playing { play_out, play_tick }
 import ./clouds { CloudId }
 import ./day
 import ./weather { Weather }
 
-pub fn touches_of(touch: Touch?) -> List<Touch> {
-  if touch is some(one) { [one] } else { [] }
-}
-
-// A helper that has just begun to move this cloud.
+// A helper that has just begun to move this cloud. Only this module's tests can make one.
 pub fn pulling(cloud: CloudId) -> Helper { Helper { touch: :shade(cloud, 0.0) } }
 
-// Plays until the first glider lands or dusk comes, and says whether it lasted.
-fn lasts_the_day(seed: Int, take player: Helper?) -> Bool {
-  var world = World(seed)
-  while world.flight.landed_at is none and world.ticks < day.ticks_to_dusk {
-    if edit player is some(helper) { world.touch(touches_of(helper.next_touch(world))) }
-    world.step()
-  }
+fn is_down_or_dusk(world: World) -> Bool {
+  world.flight.landed_at is not none or world.ticks >= day.ticks_to_dusk
+}
 
+fn wins(country: Int, take helper: Helper?) -> Bool {
+  world = play_out(World(country), helper, is_down_or_dusk).world
   world.flight.has_lasted_the_day(world.ticks)
 }
 
@@ -24,24 +19,26 @@ fn lasts_the_day(seed: Int, take player: Helper?) -> Bool {
 // eight in ten.
 test "good play keeps the glider up from morning to dusk on most days" {
   set_time_limit(10m)
-  expect [1, 2, 3, 4, 5].count(seed => lasts_the_day(seed, Helper())) >= 3
+  expect [1, 2, 3, 4, 5].count(country => wins(country, Helper())) >= 3
 }
 
 test "with no play, it never lasts the day" {
   set_time_limit(5m)
-  expect not lasts_the_day(each(1..=5), none)
+  expect not wins(each(1..=5), none)
 }
 
 test "the helper nudges and shades, and only in sight ahead of the glider" {
   set_time_limit(2m)
-  var world = World(1, weather: each(Weather.all)), helper = Helper(), nudges = 0, shadings = 0
+  var world = World(1, weather: each(Weather.all))
+  var helper = some(Helper())
+  var nudges = 0
+  var shadings = 0
   for _ in 0..60 * 60 {
-    touch = helper.next_touch(world)
+    glider_x = world.flight.x()
+    touch = play_tick(edit world, edit helper)
     if touch is some(:nudge(_)) { nudges += 1 }
     if touch is some(:shade(_, _)) { shadings += 1 }
-    if touch is some(:nudge(x) | :shade(_, x)) { expect 0.0 < x - world.flight.x() < 96.0 }
-    world.touch(touches_of(touch))
-    world.step()
+    if touch is some(:nudge(x) | :shade(_, x)) { expect 0.0 < x - glider_x < 96.0 }
   }
 
   expect nudges > 0 and shadings > 0
@@ -49,22 +46,21 @@ test "the helper nudges and shades, and only in sight ahead of the glider" {
 
 test "in every weather the helper begins a touch at most every 0.8 s, on a cloud that's in sight" {
   set_time_limit(2m)
-  var world = World(101, weather: each(Weather.all)), helper = Helper()
+  var world = World(101, weather: each(Weather.all)), helper = some(Helper())
   var last: Touch? = none, begun_at = world.ticks - 48
   for _ in 0..60 * 60 {
-    touch = helper.next_touch(world)
+    (now, glider_x, shadows) = (world.ticks, world.flight.x(), copy world.clouds.shadows)
+    touch = play_tick(edit world, edit helper)
     if touch is not none and touch != last {
-      expect world.ticks - begun_at >= 48
-      begun_at = world.ticks
+      expect now - begun_at >= 48
+      begun_at = now
 
       // A wide window shows from 46 cells behind the glider to 132 ahead.
       if touch is some(:shade(cloud, _)) {
-        expect -46.0 < land.gap(world.flight.x(), world.clouds.shadows[cloud]) < 132.0
+        expect -46.0 < land.gap(glider_x, shadows[cloud]) < 132.0
       }
     }
 
     last = touch
-    world.touch(touches_of(touch))
-    world.step()
   }
 }

@@ -1,14 +1,8 @@
 import ../draw/mist
+import ../testing/playing { run_for, run_until }
 import ./clouds { shadows_at }
 import ./ground { without_plume }
 import ./land { Cover }
-
-pub fn run_for(edit world: World, seconds: Int, touches: [Touch] = []) {
-  for _ in 0..seconds * ticks_per_second {
-    world.touch(touches)
-    world.step()
-  }
-}
 
 test "the day begins with pools gathering and a plume on its way" (seed: u8) {
   set_time_limit(3m)
@@ -246,11 +240,6 @@ test "however fierce the sun is, a plowed field in full shade gains nothing" {
   expect world.ground.fields[far_plot + 2].ripeness > 0.0
 }
 
-// Leaves the world alone until this many seconds after the first throw.
-fn World.wait_until(edit self, seconds: Int) {
-  while @ticks < seconds * ticks_per_second { @step() }
-}
-
 // The middle of the field that's this far ahead of the glider.
 fn World.field_ahead(self, cover: Cover, meters: Int) -> F64 {
   x = land.middle_of(land.number_at(@flight.x() + F64(meters) / 5.0))
@@ -289,9 +278,9 @@ fn World.try_tap(self, x: F64, again_after: Int = 0) -> Plume {
 test "in country 69, woods and ponds give a full plume from 17:00 until dusk, and only then" {
   set_time_limit(10m)
   var world = World(69)
-  world.wait_until(170)
+  run_until(edit world, 170 * 60)
   half_past_four = copy world
-  while world.ticks < 180 * 60 - 1 { world.step() }
+  run_until(edit world, 180 * 60 - 1)
   just_before_five = copy world
   world.step()
   pond = world.field_ahead(:pond, 92)
@@ -302,37 +291,37 @@ test "in country 69, woods and ponds give a full plume from 17:00 until dusk, an
   expect just_before_five.try_tap(pond, again_after: 3).gave(64)
   expect world.try_tap(world.field_ahead(:meadow, 212)).gave(103)
 
-  world.wait_until(200)
+  run_until(edit world, 200 * 60)
   shaded_pond = world.field_ahead(:pond, 266)
   expect world.ground.fields[land.plot_at(shaded_pond)].shade > 0.8
   expect world.try_tap(shaded_pond).gave(300)
 
-  world.wait_until(230)
+  run_until(edit world, 230 * 60)
   wood = world.field_ahead(:wood, 207)
   late = world.try_tap(wood)
   expect late.gave(300) and late.ended_at > day.ticks_to_dusk
 
   // The ground hurries with the clock after dusk, so this plume takes 8 seconds and not 11.
-  world.wait_until(239)
+  run_until(edit world, 239 * 60)
   hurried = world.try_tap(wood)
   expect hurried.gave(300) and (hurried.ended_at - 247 * 60).abs() <= ticks_per_air_step
-  while world.ticks < day.ticks_to_dusk - 1 { world.step() }
+  run_until(edit world, day.ticks_to_dusk - 1)
   expect world.try_tap(wood).gave(300)
-  world.wait_until(241)
+  run_until(edit world, 241 * 60)
   expect world.try_tap(wood).gave(186)
 }
 
 test "on a hazy evening a wood gives a full plume, which flattens under the lid" {
   set_time_limit(10m)
   var world = World(101, weather: :hazy)
-  world.wait_until(200)
+  run_until(edit world, 200 * 60)
   wood = world.field_ahead(:wood, 139)
   expect world.flight.is_aloft(world.ticks) and world.try_tap(wood).gave(300)
 
   var untapped = copy world
   world.touch([:nudge(wood)])
-  world.wait_until(212)
-  untapped.wait_until(212)
+  run_until(edit world, 212 * 60)
+  run_until(edit untapped, 212 * 60)
   expect world.warmer_width(untapped, 22) > 2 * world.warmer_width(untapped, 9) > 0
   expect world.is_still_and_cold_above_the_lid()
 }
@@ -353,7 +342,7 @@ fn World.moved_to(self, plot: grid.Plot, ticks: Int) -> World {
 test "on any cloudy evening a sunlit pond gives a full plume, and one that has lain in shade none" {
   set_time_limit(10m)
   var world = World(69, weather: :cloudy)
-  world.wait_until(190)
+  run_until(edit world, 190 * 60)
   ponds = List
     .filled_by(grid.plot_count, plot => land.plot_of(plot))
     .filter(plot => world.ground.fields[plot].cover == :pond)
@@ -368,7 +357,7 @@ test "on any cloudy evening a sunlit pond gives a full plume, and one that has l
 test "an empty pond and a nearly empty wood have no mist, and a tap still gives what there is" {
   set_time_limit(5m)
   var world = World(101, weather: :cloudy)
-  world.wait_until(200)
+  run_until(edit world, 200 * 60)
   (pond, wood) = (world.field_ahead(:pond, 211), world.field_ahead(:wood, 91))
   plots = [pond, wood, world.field_ahead(:wood, -28)].map(x => land.plot_at(x))
   expect plots.map(plot => ground.degrees_on(world.heat, plot).round()) == [0.0, 40.0, 761.0]
@@ -376,8 +365,8 @@ test "an empty pond and a nearly empty wood have no mist, and a tap still gives 
   expect plots.map(plot => F64(mist.thickness_on(plot, world))) == [0.0, 0.0, 1.0]
 }
 
-// These figures were taken before the evening had any rules of its own.
-test "a day with no presses goes as it always has, to the last unit of heat" {
+// The air is chaotic, so the least change to the world shows in these figures.
+test "a day with no presses ends with exactly these figures, to the unit of heat" {
   set_time_limit(10m)
   (weather, figures) = each(
     (Weather.fair, [1616802177, 46812309, 89429866, 38699891]),
@@ -386,7 +375,7 @@ test "a day with no presses goes as it always has, to the last unit of heat" {
   )
 
   var world = World(69, weather: weather)
-  world.wait_until(300)
+  run_until(edit world, 300 * 60)
   account = world.heat.account()
   expect [account.sun, account.soil, account.pools, world.flight.glider.x] == figures
 }
