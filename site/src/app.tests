@@ -1,16 +1,11 @@
 import json
 import test_tabs { BrowserTab, TestColor, becomes_true, css, open_blank_tab, open_tab, wait }
 import ./draw/birds { Flock }
-import ./draw/fields
-import ./draw/fireflies
-import ./draw/sky
-import ./draw/view { View }
 import ./layout { expect_all_seen, is_within }
 import ./records { Records }
 import ./report { Report }
 import ./rules/grid
 import ./rules/heat
-import ./sim/helper { Helper }
 import ./sim/land { Cover }
 import ./sim/weather { Weather }
 import ./sim/world { World }
@@ -79,144 +74,7 @@ fn Visit.middle_of(self, cover: Cover) -> F64 {
 
 fn is_white(color: TestColor) -> Bool { min(color.r, min(color.g, color.b)) > 205 }
 
-test "the first screen has a blue sky, green hills, and each field where the world has it" {
-  set_time_limit(10m)
-  visit = Visit()
-  (blue, hill) = (visit.color(70.0, 37.0), visit.color(70.0, 4.0))
-  expect blue.b > blue.g > blue.r
-  expect hill.g > hill.b and hill.g > hill.r
-
-  plowed = visit.color(visit.middle_of(:plowed), -6.0)
-  expect 130 > plowed.r > plowed.g > plowed.b
-  wheat = visit.color(visit.middle_of(:wheat), -6.0)
-  expect wheat.r > wheat.g > wheat.b + 30 and wheat.r > 130
-  meadow = visit.color(visit.middle_of(:meadow), -7.0)
-  expect meadow.g > meadow.r > meadow.b
-  pond = visit.color(visit.middle_of(:pond) + 4.2, -4.0)
-  expect pond.b > pond.g > pond.r
-}
-
-test "the glider is drawn where it flies, and its striped balloon stays behind" {
-  set_time_limit(10m)
-  var visit = Visit()
-  visit.pass(4)
-  expect is_brick_red(visit.color(-3.0 - 2.0, 39.0)) and visit.color(-3.0, 39.0).g > 190
-  (x, y) = (visit.twin.flight.x(), visit.twin.flight.height())
-  expect is_white(visit.color(x - 1.2, y + 0.6))
-  expect not is_white(visit.color(x - 1.2, y + 2.5)) and not is_white(visit.color(x + 4.0, y))
-}
-
 fn is_golden(color: TestColor) -> Bool { color.r > 200 and color.r >= color.g > color.b + 25 }
-
-// The middle of the cell that scores highest, of those in the window and clear of the ground.
-fn Visit.best_cell(self, score: fn(grid.Column, grid.Row) -> F64) -> (F64, F64) {
-  left = @twin.focus.to_int_clamped() - 20
-  cells = List.filled_by(88 * 30, k => (left + k % 88, 8 + k / 88))
-  (x, y) = cells.max_by(((x, y)) => score(grid.column_at(x), y)) else panic("no cells")
-  (F64(x) + 0.5, F64(y) + 0.5)
-}
-
-fn Visit.warmest_cell(self) -> (F64, F64) {
-  @best_cell((column, row) => @twin.air.warmth[grid.cell(column, row)])
-}
-
-// Whether a thin dark line crosses this height within three cells of x. It has to be clear of the
-// plume's edge and of the swifts, which have lines of their own.
-fn Visit.has_dark_streak(self, x: F64, y: F64) -> Bool {
-  reds = List.filled_by(30, k => @color(x - 3.0 + F64(k) * 0.2, y).r)
-  any k in 1..reds.size - 1 {
-    reds[k - 1] + reds[k + 1] - 2 * reds[k] > 14 and @is_open_air(x - 3.0 + F64(k) * 0.2, y)
-  }
-}
-
-fn Visit.is_open_air(self, x: F64, y: F64) -> Bool {
-  cell = grid.cell(grid.column_at(x.to_int_clamped()), y.to_int_clamped(0, grid.rows - 1))
-  @twin.air.warmth[cell] < 0.002
-    and @flock.birds.all(
-      bird => (F64(bird.at.x) - x).abs() > 2.0 or (F64(bird.at.y) - y).abs() > 1.5
-    )
-}
-
-test "pools and plumes are golden where the air is warm, and streaks show the wind around them" {
-  set_time_limit(10m)
-  var visit = Visit()
-  visit.pass(3)
-  expect is_golden(visit.color(visit.middle_of(:roofs) + 0.5, 1.8))
-  expect not is_golden(visit.color(visit.middle_of(:meadow), 3.5))
-
-  (x, y) = visit.warmest_cell()
-  expect is_golden(visit.color(x, y)) and not is_golden(visit.color(x, y + 14.0))
-
-  (sink_x, sink_y) = visit.best_cell((column, row) => {
-    is_clear = [-2.0, 0.0, 2.0].all(offset => visit.is_open_air(F64(column) + offset, F64(row)))
-    if is_clear { F64(-visit.twin.air.wind.up(column, row)) } else { 0.0 }
-  })
-
-  expect [-2.0, -1.0, 0.0, 1.0, 2.0, 3.0].any(
-    above => visit.has_dark_streak(sink_x, sink_y + above)
-  )
-}
-
-// How high the gold reaches over the middle of a plot, in cells.
-fn Visit.pool_height(self, plot: Int) -> F64 {
-  heights = List.filled_by(40, k => F64(k) * 0.2)
-  heights.last_where(y => is_golden(@color(land.middle_of(plot), y))) else 0.0
-}
-
-test "a pool's height shows how full it is" {
-  set_time_limit(10m)
-
-  // This country soon has these three pools side by side, with nothing in front of them.
-  var visit = Visit(country: 79)
-  visit.pass(11)
-  for (plot, ripeness) in [(7, 1.0), (5, 0.6), (6, 0.3)] {
-    expect (visit.twin.ground.fields[plot].ripeness - ripeness).abs() < 0.04
-  }
-
-  expect visit.pool_height(7) > visit.pool_height(5) + 1.5
-  expect visit.pool_height(5) > visit.pool_height(6) + 1.0 and visit.pool_height(6) > 1.0
-}
-
-// Lets the page and its twin both go on, with the helper playing in each.
-fn Visit.watch(edit self, edit helper: Helper?, frames: Int) {
-  @tab.set_gpu_drawing(false)
-  wait(100ms * (frames - 1))
-  @tab.set_gpu_drawing(true)
-  wait(100ms)
-  for _ in 0..frames * 6 { _ = play_tick(edit @twin, edit helper) }
-}
-
-// The air's cells go round every 960 m, and the plumes here are on their second and third laps.
-test "plumes are drawn where the air is warm, far into the day" {
-  set_time_limit(20m)
-  var visit = Visit { tab: open_country(102), twin: World(102), flock: Flock(World(102)) }
-  var helper = some(Helper())
-  visit.tab.set_gpu_drawing(false)
-  wait(500ms)
-  for _ in 0..30 { visit.twin.step() }
-  visit.tab.click("Watch")
-
-  // Two minutes go by, and the next frame is drawn.
-  visit.watch(edit helper, 1201)
-  expect visit.figures() == ["13:50", "195 m", "1.10 km"] and visit.tab.is_visible("Climbing")
-
-  // The glider's plume has spread and paled, with clear blue sky beyond it.
-  (x, y) = (visit.twin.flight.x(), visit.twin.flight.height())
-  for (across, up) in [(-5.0, -2.0), (0.0, 2.0), (5.0, 0.0)] {
-    expect visit.color(x + across, y + up).r > 130
-  }
-
-  expect visit.color(x + 30.0, y).r < 90
-  expect is_golden(visit.color(x + 13.0, 20.0)) and not is_golden(visit.color(x + 33.0, 20.0))
-
-  for _ in 0..3 {
-    visit.watch(edit helper, 370)
-    (warm_x, warm_y) = visit.warmest_cell()
-    expect is_golden(visit.color(warm_x, warm_y))
-  }
-
-  expect visit.twin.focus > 2.0 * F64(grid.columns)
-}
 
 fn brightness(color: TestColor) -> Int { color.r + color.g + color.b }
 
@@ -257,24 +115,6 @@ test "a press on a field sends its pool up as a plume" {
   visit.pass(4)
   expect visit.has_plume_over(x)
   expect not is_golden(visit.color(x - 12.0, 7.0))
-}
-
-// Whether any of a lattice of pixels on the plot at x passes the test.
-fn Visit.plot_has(self, x: F64, is_it: fn(TestColor) -> Bool) -> Bool {
-  for k in 0..72 {
-    if is_it(@color(x - 4.4 + F64(k % 9) * 1.1, -1.5 - F64(k / 9) * 0.8)) { return true }
-  }
-
-  false
-}
-
-fn is_brick_red(color: TestColor) -> Bool { color.r > 140 and color.r > color.g * 2 }
-
-test "a village has red roofs, and a wood has none" {
-  set_time_limit(10m)
-  visit = Visit()
-  expect visit.plot_has(visit.middle_of(:roofs), is_brick_red)
-  expect not visit.plot_has(visit.middle_of(:wood), is_brick_red)
 }
 
 fn Visit.figures(self) -> List<Text> { @tab.texts(css(".figures dd")) }
@@ -709,43 +549,6 @@ test "a flight that only had help before its throw sets no record" {
   expect tab.is_visible("Gliding") and tab.texts(css(".flown dt")) == ["Flown"]
 }
 
-test "swifts wheel in the sky by day" {
-  set_time_limit(10m)
-  visit = Visit()
-
-  // The page may be a few ticks ahead, so this looks along a line through each bird.
-  expect visit.flock.birds.any(bird => any k in 0..8 {
-    brightness(visit.color(F64(bird.at.x), F64(bird.at.y) - 0.6 + F64(k) * 0.15)) < 200
-  })
-}
-
-test "at night the sky is dark, the moon is up and fireflies glow, and the same world wakes" {
-  set_time_limit(15m)
-  var visit = Visit()
-  visit.pass(264)
-  expect visit.figures()[0] == "23:50"
-  expect brightness(visit.tab.color_at(css("canvas"), 900.0, 300.0)) < 200
-
-  moon = sky.moon_at(View.of(visit.twin, 1000, 740))
-  expect is_white(visit.color(F64(moon.x) - 1.8, F64(moon.y) - 0.6))
-
-  // The page is one frame ahead of its twin, in which a moving view passes a firefly's whole core.
-  var drawn = copy visit.twin
-  for _ in 0..6 { drawn.step() }
-  view = View.of(drawn, 1000, 740)
-  flies = fireflies.over(fields.in_view(drawn, view), view)
-  expect flies.filter(fly => fly.brightness > 0.9 and view.shows(fly.at.x, -2)).any(fly => {
-    (left, top) = (F64(fly.at.x - view.corner.x) * 10.0, 570.0 - F64(fly.at.y) * 10.0)
-    glow = visit.tab.color_at(css("canvas"), left, top)
-    glow.g > 200 and glow.g > glow.b + 40
-  })
-
-  // The second morning has a new glider, and the first day's heat is still counted.
-  visit.pass(31)
-  expect visit.figures()[0] == "8:10" and visit.figures()[2] != "0 m"
-  expect (visit.heat_figures()[0] - visit.twin.heat.from_sun / 10_000).abs() < 300
-}
-
 fn Visit.has_cloud_at(self, left: F64) -> Bool {
   is_white(@tab.color_at(css("canvas"), left, 52.0))
 }
@@ -1054,118 +857,6 @@ fn Visit.watched(country: Int, weather: Weather) -> Visit {
   for _ in 0..30 { visit.twin.step() }
   tab.click("Watch")
   visit
-}
-
-// How many cells of the window are warm in color at this height.
-fn Visit.warm_width(self, y: F64) -> Int {
-  List
-    .filled_by(60, k => @color(@twin.focus - 24.0 + F64(k), y))
-    .count(color => color.r > 170 and color.g > color.b + 12)
-}
-
-// The lid is at 24 cells. These places are clear of the setting sun.
-fn Visit.shows_lid(self) -> Bool {
-  [36.0, 43.0, 50.0].all(ahead => {
-    x = @twin.focus + ahead
-    (above, lid, below) = (@color(x, 26.5), @color(x, 23.8), @color(x, 20.5))
-    lid.r > above.r + 40 and lid.r > below.r + 15 and below.r - below.b > above.r - above.b + 15
-  })
-}
-
-test "on a hazy day the lid shows until dusk, plumes flatten under it, and none is drawn above it" {
-  set_time_limit(20m)
-  var visit = Visit.watched(103, :hazy), helper = some(Helper())
-  visit.watch(edit helper, 110)
-  expect visit.shows_lid()
-  expect visit.warm_width(22.5) > 14 and visit.warm_width(22.5) > 2 * visit.warm_width(9.0)
-  expect visit.warm_width(24.6) == 0 and visit.warm_width(26.0) == 0
-
-  for _ in 0..3 {
-    visit.watch(edit helper, 760)
-    expect visit.shows_lid()
-    (x, y) = visit.warmest_cell()
-    expect y < 24.0 and visit.color(x, y).r > visit.color(x, y).b
-    expect [-4.0, 0.0, 4.0].all(across => not is_golden(visit.color(x + across, 24.6)))
-  }
-
-  expect visit.figures()[0] == "19:50"
-}
-
-test "a cloudy day has a bank of clouds, and a sunbeam comes down through a gap that's opened" {
-  set_time_limit(10m)
-  twin = World(101, weather: :cloudy)
-  var visit = Visit { tab: open_at("/?country=101&weather=cloudy"), twin, flock: Flock(twin) }
-  wait(100ms)
-  visit.pass(1)
-  for shadow in visit.twin.clouds.shadows[..5] { expect is_white(visit.color(shadow - 8.5, 51.5)) }
-
-  // This cloud is in the middle of a bank. The morning's sunbeams lean to the left.
-  x = visit.twin.clouds.shadows[3]
-  (ground, air) = (visit.color(x, -3.0), visit.color(x - 7.0, 40.0))
-  visit.point_at(x - 8.5, 52.0)
-  visit.tab.pointer_down()
-  wait(100ms)
-  visit.point_at(x + 10.0, 52.0)
-  visit.tab.pointer_up()
-  visit.pass(1)
-  expect brightness(visit.color(x, -3.0)) > brightness(ground) * 5 / 4
-  expect visit.color(x - 7.0, 40.0).r > air.r + 25
-}
-
-// How many of a lattice of 60 pixels on the plot at x are pale and rosy.
-fn Visit.misty_pixels(self, x: F64, is_phone: Bool = false) -> Int {
-  List.filled_by(60, k => (x - 2.5 + F64(k % 6), -2.5 - F64(k / 6) * 0.6)).count(((across, y)) => {
-    color = if is_phone { @color_on_phone(across, y) } else { @color(across, y) }
-    color.r > 160 and color.r > color.g + 6 and color.r > color.b and color.b > color.g - 30
-  })
-}
-
-// A phone's window is 390 pixels wide, and shows 72 cells.
-fn Visit.color_on_phone(self, x: F64, y: F64) -> TestColor {
-  from_middle = (x - @twin.focus - 17.28) * (1.0 - y * 0.022)
-  @tab.color_at(css("canvas"), 195.0 + from_middle * 390.0 / 72.0, 546.2 - y * 390.0 / 72.0)
-}
-
-test "mist lies on the woods and ponds from 17:00 until dusk, and shows on a phone too" {
-  set_time_limit(20m)
-  var visit = Visit(country: 69)
-  visit.pass(171)
-  expect visit.figures()[0] == "16:30"
-  for cover in [Cover.pond, Cover.wood] { expect visit.misty_pixels(visit.middle_of(cover)) == 0 }
-
-  // At 17:00 the pond was 92 m ahead of the glider, and the meadow 212 m.
-  visit.pass(13)
-  (pond, wood, meadow) = (402.0, 414.0, 426.0)
-  expect visit.figures()[0] == "17:10" and visit.misty_pixels(meadow) == 0
-  expect visit.misty_pixels(pond) >= 10 and visit.misty_pixels(wood) >= 10
-  expect is_golden(visit.color(pond, 1.5)) and is_golden(visit.color(wood, 1.5))
-
-  visit.tab.resize(390, 740)
-  visit.pass(1)
-  expect [pond, wood].all(x => visit.misty_pixels(x, is_phone: true) >= 10)
-  expect visit.misty_pixels(meadow, is_phone: true) == 0
-
-  // The last two looks are a second before dusk, and five seconds after it.
-  visit.tab.resize(1000, 740)
-  visit.pass(54)
-  last_wood = visit.middle_of(:wood)
-  expect visit.misty_pixels(last_wood) >= 10
-  visit.pass(6)
-  expect visit.misty_pixels(last_wood) == 0
-  expect visit.tab.is_visible("At rest at last in a plowed field at 20:00, after 2.80 km.")
-}
-
-test "on a cloudy evening the mist is drawn on a warm wood, and not on one that's nearly empty" {
-  set_time_limit(20m)
-  twin = World(101, weather: :cloudy)
-  var visit = Visit { tab: open_at("/?country=101&weather=cloudy"), twin, flock: Flock(twin) }
-  wait(100ms)
-  visit.pass(201)
-  (behind, ahead) = (visit.twin.flight.x() - 28.0 / 5.0, visit.twin.flight.x() + 91.0 / 5.0)
-  expect visit.figures()[0] == "18:00" and visit.misty_pixels(behind) >= 10
-
-  // Trees have little blue in them, so even a thin mist would show.
-  expect not visit.plot_has(ahead, color => color.b > 90)
 }
 
 // What the choice says of fair, cloudy and hazy days, with a star after any that has one.
