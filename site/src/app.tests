@@ -6,7 +6,6 @@ import ./records { Records }
 import ./report { Report }
 import ./rules/grid
 import ./rules/heat
-import ./sim/land { Cover }
 import ./sim/weather { Weather }
 import ./sim/world { World }
 import ./testing/playing { play_tick, run_for }
@@ -49,72 +48,6 @@ fn Visit.pass(edit self, seconds: Int) {
     @twin.step()
     @flock.step(@twin, 1.0 / 60.0)
   }
-}
-
-// The pixel for a place in the world. This is worked out afresh, and doesn't ask the page's View.
-fn Visit.pixel_of(self, x: F64, y: F64) -> (F64, F64) {
-  from_middle = (x - @twin.focus - 24.0) * (1.0 - min(y, 0.0) * 0.022)
-  (500.0 + from_middle * 10.0, 570.0 - y * 10.0)
-}
-
-fn Visit.color(self, x: F64, y: F64) -> TestColor {
-  (left, top) = @pixel_of(x, y)
-  @tab.color_at(css("canvas"), left, top)
-}
-
-// The middle of a plot in the window that has this cover.
-fn Visit.middle_of(self, cover: Cover) -> F64 {
-  first = land.number_at(@twin.focus)
-  for number in first..first + 6 {
-    if @twin.ground.fields[land.plot_of(number)].cover == cover { return land.middle_of(number) }
-  }
-
-  panic("there's no such plot in view")
-}
-
-fn is_white(color: TestColor) -> Bool { min(color.r, min(color.g, color.b)) > 205 }
-
-fn is_golden(color: TestColor) -> Bool { color.r > 200 and color.r >= color.g > color.b + 25 }
-
-fn brightness(color: TestColor) -> Int { color.r + color.g + color.b }
-
-fn Visit.point_at(self, x: F64, y: F64) {
-  (left, top) = @pixel_of(x, y)
-  @tab.point_at(css("canvas"), left, top)
-}
-
-test "a press in the sky brings a cloud, whose shade falls on the field below" {
-  set_time_limit(10m)
-  var visit = Visit()
-  x = visit.middle_of(:meadow)
-  sunlit = brightness(visit.color(x, -6.0))
-
-  // The morning sun is on the left, so the shaft that lands on this field leans that way.
-  expect not is_white(visit.color(x - 8.5, 52.0))
-  visit.point_at(x - 5.2, 30.0)
-  visit.tab.pointer_down()
-  visit.tab.pointer_up()
-  visit.pass(1)
-  expect brightness(visit.color(x, -6.0)) < sunlit * 3 / 4
-  expect is_white(visit.color(x - 7.5, 52.0))
-}
-
-// A plume's foot wanders by two cells, and a pool is never this tall.
-fn Visit.has_plume_over(self, x: F64) -> Bool {
-  [-2.0, 0.0, 2.0].any(offset => is_golden(@color(x + offset, 7.0)))
-}
-
-test "a press on a field sends its pool up as a plume" {
-  set_time_limit(10m)
-  var visit = Visit()
-  x = visit.middle_of(:roofs)
-  visit.point_at(x, -5.0)
-  visit.tab.pointer_down()
-  visit.tab.pointer_up()
-  visit.twin.touch([:nudge(x)])
-  visit.pass(4)
-  expect visit.has_plume_over(x)
-  expect not is_golden(visit.color(x - 12.0, 7.0))
 }
 
 fn Visit.figures(self) -> List<Text> { @tab.texts(css(".figures dd")) }
@@ -169,21 +102,6 @@ test "each figure in the account of heat is what the world has in the place that
   }
 }
 
-test "pausing stops the flight, and a new morning starts another" {
-  set_time_limit(10m)
-  var visit = Visit()
-  visit.pass(2)
-  visit.tab.click("Pause")
-  paused = visit.figures()
-  visit.pass(2)
-  expect visit.figures() == paused
-
-  visit.tab.click("New morning")
-  expect visit.figures() == ["7:50", "160 m", "0 m"]
-  visit.pass(3)
-  expect visit.figures()[2] != "0 m"
-}
-
 // Whether the panel shows what this country would at some moment so far, if nobody had touched it.
 fn Visit.reads_as_untouched(self) -> Bool {
   shown = @heat_figures()
@@ -194,89 +112,9 @@ fn Visit.reads_as_untouched(self) -> Bool {
     and @figures() == [due.clock, "{due.meters_up} m", "{due.meters_flown} m"]
 }
 
-test "a tap and a key that are pressed while paused do nothing when the flight goes on" {
-  set_time_limit(10m)
-  var visit = Visit()
-  visit.tab.set_gpu_drawing(false)
-  visit.tab.click("Pause")
-  visit.tab.finger_down(css("canvas"), 430.0, 620.0)
-  visit.tab.finger_up()
-  visit.tab.press("up")
-  wait(20s)
-  visit.tab.click("Pause")
-  visit.pass(3)
-  expect visit.tab.has_text(css(".advice"), "Tap a golden pool")
-  expect visit.figures() == ["8:00", "145 m", "50 m"] and visit.reads_as_untouched()
-
-  village = visit.middle_of(:roofs)
-  expect is_golden(visit.color(village + 0.5, 1.8)) and not visit.has_plume_over(village)
-  for shadow in visit.twin.clouds.shadows[..2] { expect is_white(visit.color(shadow - 8.5, 51.0)) }
-}
-
 // The aim begins on the first plume's field, where a tap does nothing while that's rising.
 fn Visit.aim_past_first_plume(self) {
   for _ in 0..6 { @tab.press("right") }
-}
-
-type Stillness = paused | reading_help | choosing_weather | without_gpu
-
-fn Visit.hold_still(self, stillness: Stillness) {
-  match stillness {
-    :paused => @tab.press("p")
-    :reading_help => @tab.press("?")
-    :choosing_weather => @tab.press("w")
-    :without_gpu => @tab.lose_gpu(missing_for: 3s)
-  }
-
-  wait(500ms)
-}
-
-fn Visit.go_on(self, stillness: Stillness) {
-  match stillness {
-    :paused => @tab.press("p")
-    :reading_help | :choosing_weather => @tab.press("escape")
-    :without_gpu => wait(4s)
-  }
-}
-
-test "whatever holds the flight still, no press that begins then ever changes the world" {
-  set_time_limit(10m)
-  visit = Visit()
-  visit.tab.set_gpu_drawing(false)
-  visit.aim_past_first_plume()
-  for stillness in Stillness.all {
-    visit.hold_still(stillness)
-    for key in ["up", "down"] {
-      visit.tab.press(key)
-      visit.tab.key_down(key)
-    }
-
-    // A dialog covers the canvas. Fingers 1 and 2 tap, and the others stay down.
-    fingers = if stillness is :reading_help | :choosing_weather { 0 } else { 4 }
-    for finger in 1..=fingers {
-      visit.tab.finger_down(
-        css("canvas"),
-        430.0,
-        if finger % 2 == 0 { 620.0 } else { 60.0 },
-        finger: finger,
-      )
-      if finger <= 2 { visit.tab.finger_up(finger: finger) }
-    }
-
-    visit.go_on(stillness)
-    for key in ["up", "down"] { visit.tab.key_repeat(key) }
-    for finger in 3..=fingers {
-      visit.tab.finger_move(css("canvas"), 900.0, 620.0, finger: finger)
-    }
-
-    sun_before = visit.heat_figures()[0]
-    wait(1s)
-    for key in ["up", "down"] { visit.tab.key_up(key) }
-    for finger in 3..=fingers { visit.tab.finger_up(finger: finger) }
-    wait(1s)
-    expect visit.heat_figures()[0] > sun_before and visit.reads_as_untouched()
-    expect visit.tab.has_text(css(".advice"), "Tap a golden pool")
-  }
 }
 
 test "a tap that was made while paused doesn't land in the next morning's country" {
@@ -390,132 +228,6 @@ test "at every frame, the browser has already kept the farthest distance that th
   expect has_fallen_back
 }
 
-test "the flight waits while the GPU is lost, and then goes on" {
-  set_time_limit(10m)
-  var visit = Visit()
-  visit.pass(3)
-  before = visit.figures()
-  visit.tab.lose_gpu(missing_for: 3s)
-  expect becomes_true(3s, () => visit.tab.is_visible("This page needs a browser with WebGPU."))
-  expect becomes_true(5s, () => visit.tab.is_visible("Gliding"))
-  expect visit.figures() == before
-  visit.pass(1)
-  expect is_golden(visit.color(visit.middle_of(:roofs) + 0.5, 1.8))
-}
-
-test "the flight goes on after a GPU that was lost and found while the tab was hidden" {
-  set_time_limit(10m)
-  var visit = Visit()
-  visit.pass(2)
-  visit.tab.hide()
-  visit.tab.lose_gpu(missing_for: 1s)
-  wait(6s)
-  visit.tab.show()
-  before = visit.figures()
-  visit.pass(2)
-  expect visit.figures() != before
-  expect is_golden(visit.color(visit.middle_of(:roofs) + 0.5, 1.8))
-}
-
-type Absence = in_view | hidden | paused | reading_help
-
-test "whenever the GPU is lost, and for however long, the same flight goes on afterward" {
-  set_time_limit(15m)
-  var visit = Visit()
-  visit.tab.set_gpu_drawing(false)
-  for absence in Absence.all {
-    for missing_for in [0s, 3s] {
-      sun_before = visit.heat_figures()[0]
-      match absence {
-        :in_view => {}
-        :hidden => visit.tab.hide()
-        :paused => visit.tab.press("p")
-        :reading_help => visit.tab.press("?")
-      }
-
-      visit.tab.lose_gpu(missing_for: missing_for)
-      wait(missing_for + 3s)
-      match absence {
-        :in_view => {}
-        :hidden => visit.tab.show()
-        :paused => visit.tab.press("p")
-        :reading_help => visit.tab.press("escape")
-      }
-
-      sun_after = visit.heat_figures()[0]
-      wait(1s)
-      expect sun_before <= sun_after < visit.heat_figures()[0]
-    }
-  }
-}
-
-test "the keyboard plays too, and the advice moves on as each touch is tried" {
-  set_time_limit(10m)
-  var visit = Visit()
-  expect visit.tab.has_text(css(".advice"), "Tap a golden pool")
-
-  // The first tap is on a field that's rising, so it doesn't count.
-  visit.tab.press("right")
-  visit.tab.press("down")
-  visit.pass(1)
-  expect visit.tab.has_text(css(".advice"), "Tap a golden pool")
-
-  // The aim's ring is 53% of the way across the window.
-  expect is_white(visit.tab.color_at(css("canvas"), 530.0, 583.0))
-  visit.aim_past_first_plume()
-  visit.tab.press("down")
-  visit.pass(1)
-  expect visit.tab.has_text(css(".advice"), "Now drag a cloud")
-  visit.tab.press("up")
-  visit.pass(1)
-  expect visit.tab.count(css(".advice")) == 0
-}
-
-test "holding P down pauses the flight, and leaves it paused" {
-  set_time_limit(10m)
-  visit = Visit()
-  visit.tab.key_down("p")
-  visit.tab.key_repeat("p")
-  visit.tab.key_up("p")
-  expect visit.tab.attribute("Pause", "aria-pressed") == "true"
-}
-
-test "no key changes what the page says by being held down, and a held arrow goes on aiming" {
-  set_time_limit(10m)
-  var visit = Visit()
-  visit.tab.key_down("right")
-  for _ in 0..4 { visit.tab.key_repeat("right") }
-  visit.tab.key_up("right")
-  visit.pass(1)
-
-  // Five steps put the aim's ring 65% of the way across the window.
-  expect is_white(visit.tab.color_at(css("canvas"), 650.0, 583.0))
-
-  visit.tab.set_gpu_drawing(false)
-  for command in commands.all {
-    visit.tab.key_down(command.keys)
-    after_one = visit.tab.screen()
-    visit.tab.key_repeat(command.keys)
-    visit.tab.key_up(command.keys)
-    expect visit.tab.screen() == after_one
-
-    // A dialog would keep the next key to itself.
-    visit.tab.press("escape")
-  }
-}
-
-test "the help holds the flight still while it's open" {
-  set_time_limit(10m)
-  var visit = Visit()
-  visit.tab.click("How to play")
-  before = visit.figures()
-  visit.pass(2)
-  expect visit.tab.has_text(css("dialog"), "Nudge the pool") and visit.figures() == before
-  visit.tab.click("Back to the sky")
-  visit.pass(2)
-  expect visit.figures() != before
-}
-
 test "with Watch on, the helper keeps the glider up where it would have landed" {
   set_time_limit(10m)
   var visit = Visit()
@@ -549,80 +261,6 @@ test "a flight that only had help before its throw sets no record" {
   expect tab.is_visible("Gliding") and tab.texts(css(".flown dt")) == ["Flown"]
 }
 
-fn Visit.has_cloud_at(self, left: F64) -> Bool {
-  is_white(@tab.color_at(css("canvas"), left, 52.0))
-}
-
-test "a finger keeps hold of its cloud when another finger lifts" {
-  set_time_limit(10m)
-  var visit = Visit()
-  visit.tab.finger_down(css("canvas"), 100.0, 620.0, finger: 1)
-  visit.tab.finger_down(css("canvas"), 700.0, 60.0, finger: 2)
-  visit.tab.finger_up(finger: 1)
-  visit.pass(1)
-  visit.tab.finger_move(css("canvas"), 560.0, 60.0, finger: 2)
-  expect not visit.has_cloud_at(560.0)
-  visit.pass(1)
-  expect visit.has_cloud_at(560.0)
-}
-
-test "a finger keeps hold of its cloud while another taps the village" {
-  set_time_limit(10m)
-  var visit = Visit()
-  village = visit.middle_of(:roofs)
-  expect not visit.has_cloud_at(560.0)
-  visit.tab.set_gpu_drawing(false)
-  visit.tab.finger_down(css("canvas"), 760.0, 60.0, finger: 1)
-  wait(300ms)
-  for _ in 0..18 { visit.twin.step() }
-  visit.tab.finger_down(css("canvas"), 430.0, 620.0, finger: 2)
-  visit.tab.finger_up(finger: 2)
-  visit.tab.finger_move(css("canvas"), 560.0, 60.0, finger: 1)
-  visit.pass(1)
-  expect visit.has_cloud_at(560.0)
-
-  // The village's pool is only two thirds full, so it wouldn't have gone by itself.
-  visit.pass(3)
-  expect visit.has_plume_over(village)
-}
-
-test "two fingers move two clouds, and a third takes one of them for good" {
-  set_time_limit(10m)
-  var visit = Visit()
-  expect not visit.has_cloud_at(400.0) and not visit.has_cloud_at(820.0)
-  visit.tab.set_gpu_drawing(false)
-  visit.tab.finger_down(css("canvas"), 240.0, 60.0, finger: 1)
-  visit.tab.finger_down(css("canvas"), 650.0, 60.0, finger: 2)
-  visit.tab.finger_move(css("canvas"), 400.0, 60.0, finger: 1)
-  visit.tab.finger_move(css("canvas"), 820.0, 60.0, finger: 2)
-  visit.pass(1)
-  expect visit.has_cloud_at(400.0) and visit.has_cloud_at(820.0) and not visit.has_cloud_at(540.0)
-
-  visit.tab.set_gpu_drawing(false)
-  visit.tab.finger_down(css("canvas"), 550.0, 60.0, finger: 3)
-  visit.tab.finger_up(finger: 3)
-  visit.tab.finger_move(css("canvas"), 300.0, 60.0, finger: 1)
-  visit.pass(1)
-  expect visit.has_cloud_at(540.0) and visit.has_cloud_at(820.0) and not visit.has_cloud_at(300.0)
-}
-
-test "a held up key doesn't take its cloud back from a later finger" {
-  set_time_limit(10m)
-  var visit = Visit()
-  visit.tab.set_gpu_drawing(false)
-  visit.tab.key_down("up")
-  wait(500ms)
-  visit.tab.finger_down(css("canvas"), 400.0, 60.0)
-  for _ in 0..10 {
-    wait(100ms)
-    visit.tab.key_repeat("up")
-  }
-
-  visit.tab.finger_move(css("canvas"), 820.0, 60.0)
-  visit.pass(1)
-  expect visit.has_cloud_at(820.0)
-}
-
 test "a key that's held through a new morning does nothing in it" {
   set_time_limit(10m)
   visit = Visit()
@@ -636,58 +274,6 @@ test "a key that's held through a new morning does nothing in it" {
 
   // The advice moves on at the first nudge.
   expect visit.tab.has_text(css(".advice"), "Tap a golden pool")
-}
-
-test "a press from before a pause carries on after it, and the aim moves meanwhile" {
-  set_time_limit(10m)
-  var visit = Visit()
-  visit.tab.set_gpu_drawing(false)
-  visit.tab.finger_down(css("canvas"), 650.0, 60.0)
-  visit.hold_still(:paused)
-  for _ in 0..5 { visit.tab.press("right") }
-  visit.go_on(:paused)
-  visit.tab.finger_move(css("canvas"), 820.0, 60.0)
-  visit.pass(1)
-  expect visit.has_cloud_at(820.0) and is_white(visit.tab.color_at(css("canvas"), 650.0, 583.0))
-}
-
-test "a key that's pressed afresh in the help does nothing, though it was held when that opened" {
-  set_time_limit(10m)
-  visit = Visit()
-  visit.tab.set_gpu_drawing(false)
-
-  // The first tap falls on a pond, and the aim then moves back to the village.
-  for _ in 0..6 { visit.tab.press("right") }
-  visit.tab.key_down("down")
-  wait(500ms)
-  for _ in 0..9 { visit.tab.press("left") }
-  visit.hold_still(:reading_help)
-  visit.tab.key_up("down")
-  visit.tab.key_down("down")
-  visit.go_on(:reading_help)
-  visit.tab.key_repeat("down")
-  wait(1s)
-  expect visit.reads_as_untouched()
-}
-
-test "a key that's held through a pause taps again after it, but not where it aimed meanwhile" {
-  set_time_limit(10m)
-  visit = Visit()
-  visit.tab.set_gpu_drawing(false)
-
-  // As above, the aim goes from a pond to the village.
-  for _ in 0..6 { visit.tab.press("right") }
-  visit.tab.key_down("down")
-  visit.hold_still(:paused)
-  for _ in 0..9 { visit.tab.press("left") }
-  visit.tab.key_repeat("down")
-  visit.go_on(:paused)
-  wait(1s)
-  expect visit.reads_as_untouched()
-
-  visit.tab.key_repeat("down")
-  wait(1s)
-  expect not visit.reads_as_untouched()
 }
 
 fn day_of(tab: BrowserTab) -> (List<Text>, Text) { (tab.texts(css(".day")), tab.address()) }

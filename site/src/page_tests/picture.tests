@@ -82,7 +82,7 @@ test "at night the sky is dark, the moon is up and fireflies glow, and the same 
   var visit = Visit()
   visit.pass(264s)
   expect visit.figures()[0] == "23:50"
-  expect brightness(visit.tab.color_at(css("canvas"), 900.0, 300.0)) < 200
+  expect brightness(visit.pixel(900.0, 300.0)) < 200
 
   moon = sky.moon_at(View.of(visit.twin, 1000, 740))
   expect is_white(visit.color(F64(moon.x) - 1.8, F64(moon.y) - 0.6))
@@ -91,7 +91,7 @@ test "at night the sky is dark, the moon is up and fireflies glow, and the same 
   flies = fireflies.over(fields.in_view(visit.twin, view), view)
   expect flies.filter(fly => fly.brightness > 0.9 and view.shows(fly.at.x, -2)).any(fly => {
     (left, top) = (F64(fly.at.x - view.corner.x) * 10.0, 570.0 - F64(fly.at.y) * 10.0)
-    glow = visit.tab.color_at(css("canvas"), left, top)
+    glow = visit.pixel(left, top)
     glow.g > 200 and glow.g > glow.b + 40
   })
 
@@ -251,7 +251,7 @@ fn Visit.misty_pixels(self, x: F64, is_phone: Bool = false) -> Int {
 // A phone's window is 390 pixels wide, and shows 72 cells.
 fn Visit.color_on_phone(self, x: F64, y: F64) -> TestColor {
   from_middle = (x - @twin.focus - 17.28) * (1.0 - y * 0.022)
-  @tab.color_at(css("canvas"), 195.0 + from_middle * 390.0 / 72.0, 546.2 - y * 390.0 / 72.0)
+  @pixel(195.0 + from_middle * 390.0 / 72.0, 546.2 - y * 390.0 / 72.0)
 }
 
 test "mist lies on the woods and ponds from 17:00 until dusk, and shows on a phone too" {

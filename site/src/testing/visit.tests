@@ -50,27 +50,35 @@ pub fn Visit.new(
   visit
 }
 
-// Lets the page and its twin go on. The tab's GPU is slow, so it only draws the last frame, and
-// that picture stays until the next `pass`.
+// Lets the page and its twin go on. The tab's GPU is slow, so it only draws the last frame. Look
+// at the picture before any more time goes by.
 pub fn Visit.pass(edit self, time: Duration) {
   wait(time - one_frame)
-  draw_frame(@tab)
+  @draw_frame()
   for _ in 0..time.ms() * 60 / 1000 {
     _ = play_tick(edit @twin, edit @helper)
     @flock.step(@twin, 1.0 / 60.0)
   }
 }
 
-pub fn draw_frame(tab: BrowserTab) {
-  tab.set_gpu_drawing(true)
+pub fn Visit.draw_frame(self) {
+  @tab.set_gpu_drawing(true)
   wait(one_frame)
-  tab.set_gpu_drawing(false)
+  @tab.set_gpu_drawing(false)
 }
 
 // From now on the helper plays, on the page and in its twin.
 pub fn Visit.turn_watch_on(edit self) {
   @tab.click("Watch")
   @helper = Helper()
+}
+
+// The color of the window's pixel. A frame that wasn't drawn is black, and would pass any test that
+// something isn't there.
+pub fn Visit.pixel(self, left: F64, top: F64) -> TestColor {
+  color = @tab.color_at(css("canvas"), left, top)
+  expect brightness(color) > 0
+  color
 }
 
 // The pixel for a place in the world. This is worked out afresh, and doesn't ask the page's View.
@@ -81,7 +89,7 @@ pub fn Visit.pixel_of(self, x: F64, y: F64) -> (F64, F64) {
 
 pub fn Visit.color(self, x: F64, y: F64) -> TestColor {
   (left, top) = @pixel_of(x, y)
-  @tab.color_at(css("canvas"), left, top)
+  @pixel(left, top)
 }
 
 pub fn Visit.point_at(self, x: F64, y: F64) {
@@ -105,9 +113,37 @@ pub fn is_golden(color: TestColor) -> Bool { color.r > 200 and color.r >= color.
 
 pub fn brightness(color: TestColor) -> Int { color.r + color.g + color.b }
 
+// A plume's foot wanders by two cells, and a pool is never this tall.
+pub fn Visit.has_plume_over(self, x: F64) -> Bool {
+  [-2.0, 0.0, 2.0].any(offset => is_golden(@color(x + offset, 7.0)))
+}
+
+// `left` is in the window's pixels, here and below.
+pub fn Visit.has_cloud_at(self, left: F64) -> Bool { is_white(@pixel(left, 52.0)) }
+
+pub fn Visit.has_aim_at(self, left: F64) -> Bool { is_white(@pixel(left, 583.0)) }
+
+// The aim begins on the first plume's field, where a tap does nothing while that's rising.
+pub fn Visit.aim_past_first_plume(self) {
+  for _ in 0..6 { @tab.press("right") }
+}
+
+pub fn Visit.advises(self, words: Str) -> Bool { @tab.has_text(css(".advice"), words) }
+
 // The clock, the height and the distance.
 pub fn Visit.figures(self) -> List<Text> { @tab.texts(css(".figures dd")) }
 
 pub fn Visit.heat_figures(self) -> List<Int> {
   @tab.texts(css(".heat dd")).filter_map(text => text.replace(",", "").to_int())
+}
+
+// Whether the panel shows what it would at some moment so far on a fair day in country 11, if
+// nobody had touched it.
+pub fn Visit.reads_as_untouched(self) -> Bool {
+  shown = @heat_figures()
+  var then = World(11)
+  while then.heat.account().in_degrees().sun < shown[0] or then.ticks % 12 != 0 { then.step() }
+  due = Report.of(then)
+  shown == [due.heat.sun, due.heat.soil, due.heat.pools, due.heat.air, due.heat.sky]
+    and @figures() == [due.clock, "{due.meters_up} m", "{due.meters_flown} m"]
 }
