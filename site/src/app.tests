@@ -3,9 +3,6 @@ import test_tabs { BrowserTab, TestColor, becomes_true, css, open_blank_tab, ope
 import ./draw/birds { Flock }
 import ./layout { expect_all_seen, is_within }
 import ./records { Records }
-import ./report { Report }
-import ./rules/grid
-import ./rules/heat
 import ./sim/weather { Weather }
 import ./sim/world { World }
 import ./testing/playing { play_tick, run_for }
@@ -52,84 +49,6 @@ fn Visit.pass(edit self, seconds: Int) {
 
 fn Visit.figures(self) -> List<Text> { @tab.texts(css(".figures dd")) }
 
-fn Visit.heat_figures(self) -> List<Int> {
-  @tab.texts(css(".heat dd")).filter_map(text => text.replace(",", "").to_int())
-}
-
-test "the panel gives the time, height and distance, and an account of heat that adds up" {
-  set_time_limit(10m)
-  var visit = Visit()
-  visit.pass(4)
-  expect visit.figures() == ["8:10", "140 m", "67 m"] and visit.tab.is_visible("Gliding")
-
-  heat = visit.heat_figures()
-  expect heat.size == 5 and heat[0] == heat[1..].sum() and heat.all(amount => amount > 0)
-  expect (heat[3] - visit.twin.heat.account().air / 10_000).abs() < 10
-}
-
-test "the day runs at the same pace on any screen" {
-  set_time_limit(10m)
-  tab = open_country(11, frames_a_second: each(30, 60, 144))
-  tab.set_gpu_drawing(false)
-  wait(5100ms)
-  expect tab.texts(css(".figures dd")) == ["8:10", "140 m", "67 m"]
-}
-
-test "each figure in the account of heat is what the world has in the place that it's named for" {
-  set_time_limit(10m)
-  var visit = Visit()
-  visit.pass(4)
-  expect visit.tab.texts(css(".heat dt")) == ["Sun's heat", "Soil", "Pools", "Air", "Sky"]
-  shown = visit.heat_figures()
-
-  // The figures lag by a few ticks, so this finds the moment that they were taken at.
-  var then = World(11)
-  while then.heat.from_sun / 10_000 < shown[0] and then.ticks < visit.twin.ticks + 12 {
-    then.step()
-  }
-
-  expect (then.ticks - visit.twin.ticks).abs() < 24
-
-  var soil = 0, pools = 0, air = 0
-  for plot in 0..grid.plot_count {
-    soil += then.heat.held(heat.soil(plot))
-    pools += then.heat.held(heat.pool(plot))
-  }
-
-  for cell in 0..grid.cell_count { air += then.heat.held(heat.air(cell)) }
-  for k, held in [then.heat.from_sun, soil, pools, air, then.heat.to_sky] {
-    expect (shown[k] * 10_000 - held).abs() < 10_000
-  }
-}
-
-// Whether the panel shows what this country would at some moment so far, if nobody had touched it.
-fn Visit.reads_as_untouched(self) -> Bool {
-  shown = @heat_figures()
-  var then = World(11)
-  while then.heat.account().in_degrees().sun < shown[0] or then.ticks % 12 != 0 { then.step() }
-  due = Report.of(then)
-  shown == [due.heat.sun, due.heat.soil, due.heat.pools, due.heat.air, due.heat.sky]
-    and @figures() == [due.clock, "{due.meters_up} m", "{due.meters_flown} m"]
-}
-
-// The aim begins on the first plume's field, where a tap does nothing while that's rising.
-fn Visit.aim_past_first_plume(self) {
-  for _ in 0..6 { @tab.press("right") }
-}
-
-test "a tap that was made while paused doesn't land in the next morning's country" {
-  set_time_limit(10m)
-  var visit = Visit()
-  visit.aim_past_first_plume()
-  visit.tab.click("Pause")
-  visit.tab.press("down")
-  visit.tab.click("New morning")
-  visit.pass(1)
-
-  // The advice moves on at the first nudge.
-  expect visit.tab.has_text(css(".advice"), "Tap a golden pool")
-}
-
 test "a landing is announced, with a way to try again, and the best flight is kept" {
   set_time_limit(10m)
   visit = Visit()
@@ -163,23 +82,6 @@ test "a new morning clears the message at dusk" {
   expect tab.texts(css(".toast button")) == ["×"]
   tab.press("n")
   expect tab.count(css(".toast")) == 0
-}
-
-// A test's random numbers are the same on every run, and this is its first country.
-const first_drawn = 888_721
-
-test "a new morning begins even when it draws the same country" {
-  set_time_limit(10m)
-  tab = open_country(first_drawn)
-  tab.set_gpu_drawing(false)
-  wait(100ms)
-  at_morning = tab.texts(css(".panel dd"))
-  wait(3s)
-  expect tab.texts(css(".panel dd")) != at_morning
-
-  // Another country would have another account of heat.
-  tab.click("New morning")
-  expect tab.texts(css(".panel dd")) == at_morning
 }
 
 test "a shorter flight doesn't take the place of the best" {
@@ -261,176 +163,10 @@ test "a flight that only had help before its throw sets no record" {
   expect tab.is_visible("Gliding") and tab.texts(css(".flown dt")) == ["Flown"]
 }
 
-test "a key that's held through a new morning does nothing in it" {
-  set_time_limit(10m)
-  visit = Visit()
-  visit.tab.set_gpu_drawing(false)
-  visit.aim_past_first_plume()
-  visit.tab.key_down("down")
-  visit.tab.click("New morning")
-  visit.aim_past_first_plume()
-  visit.tab.key_repeat("down")
-  wait(1s)
-
-  // The advice moves on at the first nudge.
-  expect visit.tab.has_text(css(".advice"), "Tap a golden pool")
-}
-
-fn day_of(tab: BrowserTab) -> (List<Text>, Text) { (tab.texts(css(".day")), tab.address()) }
-
-test "the page and its address name the day, and a missing or unknown weather is fair" {
-  (query, label, name) = each(
-    ("", "Fair", "fair"),
-    ("&weather=snow", "Fair", "fair"),
-    ("&weather=cloudy", "Cloudy", "cloudy"),
-    ("&weather=hazy", "Hazy", "hazy"),
-  )
-
-  // This browser has no GPU.
-  tab = open_tab("/?country=11{query}")
-  expect day_of(tab) == (["Country 11 · {label}"], "/?country=11&weather={name}")
-}
-
-test "a country that's drawn by chance is named in the address too" {
-  tab = open_tab("/?weather=hazy")
-  [_, country, ..] = tab.texts(css(".day"))[0].words().list() else panic("there's no number")
-  expect country.to_int() is not none
-  expect day_of(tab) == (["Country {country} · Hazy"], "/?country={country}&weather=hazy")
-}
-
-// The panel's figures a moment after the throw, which differ for each country and weather.
-fn early_figures(tab: BrowserTab) -> List<Text> {
-  wait(1500ms)
-  tab.texts(css(".panel dd"))
-}
-
-test "a new morning keeps the weather, and a reload or another try opens that same day" {
-  set_time_limit(10m)
-  tab = open_at("/?country=11&weather=hazy")
-  tab.set_gpu_drawing(false)
-  first_day = early_figures(tab)
-  tab.click("New morning")
-  named = (["Country {first_drawn} · Hazy"], "/?country={first_drawn}&weather=hazy")
-  second_day = early_figures(tab)
-  expect day_of(tab) == named and second_day != first_day
-
-  tab.click("Pause")
-  tab.click("Try again")
-  expect early_figures(tab) == second_day and day_of(tab) == named
-  tab.reload()
-  tab.set_gpu_drawing(false)
-  expect early_figures(tab) == second_day and day_of(tab) == named
-}
-
-test "the same presses give the same day, wherever the keys aimed on the last try" {
-  set_time_limit(10m)
-  tab = open_country(11)
-  tab.set_gpu_drawing(false)
-  var tries = List<List<Text>>()
-  for _ in 0..2 {
-    wait(500ms)
-    for _ in 0..3 { tab.press("left") }
-    tab.press("down")
-    tries.push(early_figures(tab))
-    tab.press("r")
-  }
-
-  wait(500ms)
-  expect tries[0] == tries[1] and tries[0] != early_figures(tab)
-}
-
-test "the choice holds the flight still, closing it changes nothing, and choosing begins a morning" {
-  set_time_limit(10m)
-  visit = Visit()
-  tab = visit.tab
-  tab.set_gpu_drawing(false)
-  tab.click("Weather")
-  expect tab.texts(css(".weather strong")) == ["Fair", "Cloudy", "Hazy"]
-  expect tab.has_text(css(".weather-hazy"), "fly low") and tab.is_focused("Fair")
-  before = visit.figures()
-  wait(20s)
-  tab.press("down")
-  tab.click("Close")
-  expect visit.figures() == before and tab.count(css("dialog")) == 0
-  wait(3s)
-  expect visit.figures() == ["8:00", "145 m", "50 m"] and visit.reads_as_untouched()
-
-  tab.press("p")
-  tab.press("w")
-  tab.click("Hazy")
-  expect day_of(tab) == (["Country 11 · Hazy"], "/?country=11&weather=hazy")
-  expect visit.figures() == ["7:50", "160 m", "0 m"] and tab.count(css("dialog")) == 0
-
-  // The air is still above the lid, so 3 s of flight lose 15 m.
-  wait(4100ms)
-  expect visit.figures() == ["8:00", "145 m", "51 m"]
-
-  tab.press("w")
-  tab.click("Hazy")
-  expect visit.figures() == ["7:50", "160 m", "0 m"]
-}
-
-test "no change of day adds to the browser's history" {
-  set_time_limit(10m)
-  tab = open_at("/?country=5&weather=cloudy")
-  tab.set_gpu_drawing(false)
-  tab.visit("/?country=11")
-  tab.set_gpu_drawing(false)
-  tab.press("w")
-  tab.click("Hazy")
-  tab.press("n")
-  tab.press("r")
-  tab.back()
-  expect day_of(tab) == (["Country 5 · Cloudy"], "/?country=5&weather=cloudy")
-}
-
 const landing_in_11 = "Down in the wheat at 10:40, after 709 m."
 
 fn lands_with(tab: BrowserTab, words: Str) -> Bool {
   becomes_true(2m, () => tab.is_visible("Landed")) and tab.is_visible(words)
-}
-
-test "a glider that's left alone lands with the same words, whatever was played before it" {
-  set_time_limit(15m)
-  tab = open_at("/?country=11&weather=snow")
-  tab.set_gpu_drawing(false)
-  expect lands_with(tab, landing_in_11)
-  tab.click(css(".toast button", text: "Try again"))
-  expect tab.count(css(".toast")) == 0 and lands_with(tab, landing_in_11)
-
-  tab.click("Weather")
-  tab.click("Hazy")
-  expect tab.count(css(".toast")) == 0
-  for second in 0..10 {
-    tab.finger_down(css("canvas"), 100.0 + F64(second) * 80.0, 620.0)
-    tab.finger_up()
-    tab.finger_down(css("canvas"), 700.0, 60.0)
-    wait(500ms)
-    tab.finger_move(css("canvas"), 400.0, 60.0)
-    wait(500ms)
-    if second < 9 { tab.finger_up() }
-  }
-
-  tab.press("w")
-  tab.click("Fair")
-  tab.finger_move(css("canvas"), 560.0, 60.0)
-  expect lands_with(tab, landing_in_11)
-}
-
-test "a finger on a cloud that only a cloudy day has does nothing in the next weather" {
-  set_time_limit(10m)
-  visit = Visit()
-  visit.tab.set_gpu_drawing(false)
-  visit.tab.press("w")
-  visit.tab.click("Cloudy")
-
-  // The window's left edge shows the last clouds of the ring.
-  visit.tab.finger_down(css("canvas"), 20.0, 100.0)
-  wait(500ms)
-  visit.tab.press("w")
-  visit.tab.click("Fair")
-  wait(2s)
-  expect visit.figures()[2] != "0 m" and visit.reads_as_untouched()
 }
 
 // The helper plays on the page and in its twin, from half a second after they open.
@@ -551,21 +287,5 @@ test "on a phone, the day's name, the advice, a message, the buttons and the cho
   expect_all_seen(tab, parts)
   for box in tab.bounding_boxes(css(".choice header button, .weather, .weather small")) {
     expect is_within(box, tab.bounding_box(css(".choice")))
-  }
-}
-
-test "the help tells of the evening's mist and its full plumes" {
-  tab = open_tab("/")
-  tab.press("?")
-  for words in ["from 17:00 until dusk", "warm mist", "a full plume", "no mist has little or no"] {
-    expect tab.has_text(css("dialog"), words)
-  }
-}
-
-test "the help tells of the weathers, trying again and the records" {
-  tab = open_tab("/")
-  tab.press("?")
-  for words in ["Cloudy", "lid at 120 m", "Try again", "longest flight", "Choose the weather"] {
-    expect tab.has_text(css("dialog"), words)
   }
 }

@@ -130,6 +130,16 @@ pub fn Visit.aim_past_first_plume(self) {
 
 pub fn Visit.advises(self, words: Str) -> Bool { @tab.has_text(css(".advice"), words) }
 
+// The day's name on the page, and the page's address.
+pub fn day_of(tab: BrowserTab) -> (List<Text>, Text) { (tab.texts(css(".day")), tab.address()) }
+
+// What's said of the first glider on a fair day in country 11, if it's left alone.
+pub const landing_in_11 = "Down in the wheat at 10:40, after 709 m."
+
+pub fn lands_with(tab: BrowserTab, words: Str) -> Bool {
+  becomes_true(2m, () => tab.is_visible("Landed")) and tab.is_visible(words)
+}
+
 // The clock, the height and the distance.
 pub fn Visit.figures(self) -> List<Text> { @tab.texts(css(".figures dd")) }
 
