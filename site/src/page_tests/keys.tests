@@ -27,6 +27,16 @@ test "the keyboard plays too, and the advice moves on as each touch is tried" {
   expect visit.tab.count(css(".advice")) == 0
 }
 
+test "the aim stops just inside each edge of the window, and comes straight back" {
+  set_time_limit(10m)
+  var visit = Visit()
+  for (key, presses, left) in [("right", 30, 980.0), ("left", 1, 950.0), ("left", 60, 20.0)] {
+    for _ in 0..presses { visit.tab.press(key) }
+    visit.pass(100ms)
+    expect [20.0, 950.0, 980.0].filter(place => visit.has_aim_at(place)) == [left]
+  }
+}
+
 test "holding P down pauses the flight, and leaves it paused" {
   set_time_limit(10m)
   visit = Visit()

@@ -9,7 +9,7 @@ import ../sim/day
 import ../sim/weather { Weather }
 import ../sim/world { World }
 import ../testing/boxes { expect_all_seen }
-import ../testing/visit { Pointer, Visit, Window, landing_in_11 }
+import ../testing/visit { Pointer, Visit, Window, landing_in_11, lands_with }
 
 with test_tabs
 
@@ -23,6 +23,17 @@ test "a landing is announced, with a way to try again, and the best flight is ke
   expect visit.figures() == ["7:50", "160 m", "0 m"]
   visit.tab.reload()
   expect becomes_true(1s, () => visit.tab.is_visible("Flown (best {flown})"))
+}
+
+test "closing a landing's message brings the advice back, and begins no new morning" {
+  set_time_limit(10m)
+  visit = Visit(after: 0s)
+  expect lands_with(visit.tab, landing_in_11) and not visit.tab.is_visible(css(".advice"))
+  visit.tab.click(css(".toast button", text: "×"))
+  wait(200ms)
+  expect visit.tab.count(css(".toast")) == 0 and visit.tab.is_visible(css(".advice"))
+  expect visit.figures() == ["10:40", "0 m", "709 m"]
+  expect becomes_true(6s, () => visit.tab.is_visible("Ready")) and visit.figures()[0] == "11:00"
 }
 
 test "a new morning clears the message about a landing" {

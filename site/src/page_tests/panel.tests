@@ -18,6 +18,31 @@ test "the panel gives the time, height and distance, and an account of heat that
   expect (heat[3] - visit.twin.heat.account().air / 10_000).abs() < 10
 }
 
+test "the panel says how the air is treating the glider" {
+  set_time_limit(10m)
+  var visit = Visit()
+  for (time, words) in [(10s, "Climbing"), (15s, "Sinking air"), (15s, "Gliding")] {
+    visit.pass(time)
+    expect visit.tab.texts(css(".height dt")) == [words]
+  }
+}
+
+test "the bar over the clock fills from morning to dusk, and is empty again after midnight" {
+  set_time_limit(20m)
+  visit = Visit()
+  expect visit.tab.attribute(css("progress"), "max") == "100"
+  for (time, clock, percent) in [
+    (0s, "8:00", "0"),
+    (120s, "14:00", "50"),
+    (120s, "20:00", "100"),
+    (14s, "21:00", "100"),
+    (16.2s, "2:40", "0"),
+  ] {
+    wait(time)
+    expect visit.figures()[0] == clock and visit.tab.attribute(css("progress"), "value") == percent
+  }
+}
+
 test "the day runs at the same pace on any screen" {
   set_time_limit(10m)
   visit = Visit(window: Window { frames_a_second: each(30, 60, 144) }, after: 0s)

@@ -1,6 +1,6 @@
 // What a mouse or fingers do to the fields and the clouds.
 import test_tabs { css }
-import ../testing/visit { Visit, brightness, is_golden, is_white }
+import ../testing/visit { Visit, brightness, is_golden, is_white, landing_in_11, lands_with }
 
 with test_tabs
 
@@ -82,4 +82,36 @@ test "two fingers move two clouds, and a third takes one of them for good" {
   visit.tab.finger_move(css("canvas"), 300.0, 60.0, finger: 1)
   visit.pass(1s)
   expect visit.has_cloud_at(540.0) and visit.has_cloud_at(820.0) and not visit.has_cloud_at(300.0)
+}
+
+test "a click with the right button does nothing, on a field or in the sky" {
+  set_time_limit(10m)
+  var visit = Visit()
+  for (left, top) in [(430.0, 620.0), (700.0, 60.0)] {
+    visit.tab.point_at(css("canvas"), left, top)
+    visit.tab.right_click(css("canvas"))
+  }
+
+  visit.pass(1s)
+  expect visit.advises("Tap a golden pool") and visit.reads_as_untouched()
+  expect lands_with(visit.tab, landing_in_11)
+}
+
+// The places across the window, 50 pixels apart, at which a cloud's underside has a golden outline.
+fn Visit.outlined_places(self) -> List<F64> {
+  List.filled_by(19, k => F64(k + 1) * 50.0).filter(left => any k in 0..11 {
+    color = @pixel(left, 68.0 + F64(k) * 2.0)
+    color.r > 235 and color.g > 205 and color.b < 170
+  })
+}
+
+test "a held cloud has a golden outline, and is let go when the touch is interrupted" {
+  set_time_limit(10m)
+  var visit = Visit()
+  visit.tab.finger_down(css("canvas"), 700.0, 60.0)
+  visit.pass(1s)
+  expect visit.outlined_places() == [650.0, 700.0, 750.0]
+  visit.tab.cancel_touch()
+  visit.pass(1s)
+  expect visit.outlined_places().is_empty()
 }

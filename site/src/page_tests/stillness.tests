@@ -1,6 +1,6 @@
 // What holds the flight still, what a press does meanwhile, and how the flight goes on afterward.
 import test_tabs { becomes_true, css, wait }
-import ../testing/visit { Visit, is_golden, is_white }
+import ../testing/visit { Visit, is_golden, is_white, landing_in_11, lands_with }
 
 with test_tabs
 
@@ -51,6 +51,18 @@ test "the help holds the flight still while it's open" {
   visit.tab.click("Back to the sky")
   visit.pass(2s)
   expect visit.figures() != before
+}
+
+test "the flight waits while its tab is hidden, and then goes on to the same end" {
+  set_time_limit(10m)
+  visit = Visit(after: 5.1s)
+  expect visit.figures() == ["8:10", "140 m", "67 m"]
+  visit.hold_still(:hidden)
+  wait(1m)
+  visit.go_on(:hidden)
+  wait(500ms)
+  expect visit.figures()[0] == "8:10" and visit.figures()[2] != "67 m"
+  expect lands_with(visit.tab, landing_in_11)
 }
 
 test "a tap and a key that are pressed while paused do nothing when the flight goes on" {
