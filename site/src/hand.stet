@@ -169,7 +169,7 @@ fn Press.first_grip(self, view: View, sky: Clouds, ground: Ground) -> Grip {
   reach = @reach else (if view.place_of(@began_at).y < pool_tops { :fields } else { :sky })
   x = ground_under(@began_at, view)
   if reach == :sky { return :cloud(sky.nearest(x)) }
-  if ground.fields[land.plot_at(x)].release is none { :fields } else { :rising_field(0) }
+  if ground.fields[land.plot_at(x)].is_rising() { :rising_field(0) } else { :fields }
 }
 
 fn ground_under(point: Vec2, view: View) -> F64 { F64(view.x_under(view.place_of(point))) }

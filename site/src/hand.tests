@@ -101,7 +101,7 @@ test "a tap at the end of a field leaves the next field's pool alone" {
     world.step()
   }
 
-  expect world.ground.fields[5].release is not none and world.ground.fields[6].can_be_nudged()
+  expect world.ground.fields[5].is_rising() and world.ground.fields[6].has_pool_to_send()
 }
 
 test "a tap by finger or key only touches the place that was under it, however the view moves" (

@@ -70,7 +70,7 @@ test "a cloud that's sent 80 m gets there, though a field is tapped a tenth of a
 
   table.play(60)
   expect (table.world.clouds.shadows[0] - goal).abs() < 1.0
-  expect table.world.ground.fields[1].release is not none
+  expect table.world.ground.fields[1].is_rising()
 }
 
 test "two fingers on two clouds each move their own" {
@@ -252,9 +252,7 @@ fn Table.changes_until(edit self, tick: Int, x: F64) -> List<Int> {
   changes
 }
 
-fn Table.is_rising(self, x: F64) -> Bool {
-  @world.ground.fields[land.plot_at(x)].release is not none
-}
+fn Table.is_rising(self, x: F64) -> Bool { @world.ground.fields[land.plot_at(x)].is_rising() }
 
 // 17:00 is at tick 10,800, when this pond is 92 m ahead. A plume takes 660 ticks, which the ground
 // counts in threes.
@@ -277,7 +275,7 @@ test "a pond that's tapped again just before its plume ends sends up only the on
     changes += table.changes_until(10_800 + 780, pond)
     expect changes.first() is some(end) and (end - 10_800 - 660).abs() <= 3
     expect changes.get(1).map(tick => tick - 10_800) == again
-    expect table.world.ground.fields[land.plot_at(pond)].release?.heat == again.map(_ => 300.0)
+    expect table.world.ground.fields[land.plot_at(pond)].plume?.heat == again.map(_ => 300.0)
   }
 }
 
@@ -315,7 +313,7 @@ test "any press that begins on a rising field touches nothing, until it has been
   set_time_limit(10m)
   (presser, x) = (each(Presser.all), land.middle_of(land.first_dark_plot))
   var before = Table { world: World(11) }, untouched = World(11)
-  while untouched.ground.fields[land.first_dark_plot].release is not none { untouched.step() }
+  while untouched.ground.fields[land.first_dark_plot].is_rising() { untouched.step() }
   for ticks_left in [60, 25, 24, 12, 1] {
     before.play(untouched.ticks - ticks_left - before.world.ticks)
     expect before.is_rising(x)

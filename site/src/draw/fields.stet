@@ -13,15 +13,7 @@ import ./view { View, field_depth }
 pub const half_width: F32 = F32(grid.plot_width) / 2
 
 // One plot as it's drawn. `seed` makes it differ from the others that have its cover.
-pub data Patch {
-  middle: F32,
-  seed: Int,
-  cover: Cover,
-  ripeness: F32,
-  shade: F32,
-  mist: F32,
-  is_releasing: Bool,
-}
+pub data Patch { middle: F32, seed: Int, cover: Cover, ripeness: F32, shade: F32, mist: F32 }
 
 pub fn in_view(world: World, view: View) -> List<Patch> {
   first = land.number_at(F64(view.corner.x)) - 1
@@ -36,7 +28,6 @@ pub fn in_view(world: World, view: View) -> List<Patch> {
       ripeness: F32(field.ripeness),
       shade: F32(field.shade),
       mist: mist.thickness_on(plot, world),
-      is_releasing: field.release is not none,
     }
   })
 }

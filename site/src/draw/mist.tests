@@ -47,15 +47,7 @@ test "it keeps below the pools and the glider" (time: u16, seed: u16) {
     light: light.Light.at(18.0),
   }
 
-  patch = Patch {
-    middle: 0,
-    seed,
-    cover: :wood,
-    ripeness: 1,
-    shade: 0,
-    mist: 1,
-    is_releasing: false,
-  }
+  patch = Patch { middle: 0, seed, cover: :wood, ripeness: 1, shade: 0, mist: 1 }
 
   for x in -6..=6 { expect color_at(view, patch, vec2(F32(x), -0.7)).a < 0.02 }
 }

@@ -1,5 +1,6 @@
 // The way from sunlight to a plume. The sun warms a plot's soil, the soil warms a pool of air that
-// clings to it, and the pool breaks loose when it's ripe or when it's nudged.
+// clings to it, and the pool goes up as a plume when it's ripe or when it's nudged. A field is
+// rising for as long as it has a plume.
 import math { pi }
 import ../rules/grid { Cell, Plot, open_columns, plot_count, plot_width }
 import ../rules/heat { Heat, pool, soil }
@@ -18,12 +19,12 @@ const leak = 1.0 / 40.0
 // A pool that's at least this shaded lies still, however ripe it is.
 const shade_to_hold = 0.5
 
-const release_seconds = 11.0
+const plume_seconds = 11.0
 
-// A pool that's breaking loose. `offset` is where, in cells from the middle of its plot, `heat` is
-// all that it will give, and `progress` runs from 0.0 to 1.0. One that `draws_on_soil` goes on
-// when its pool is dry. If the soil runs dry too, what's `owed` is made up as the sun gives more.
-pub data Release {
+// `offset` is where it rises, in cells from the middle of its plot, `heat` is all that it will
+// give, and `progress` runs from 0.0 to 1.0. One that `draws_on_soil` goes on when its pool is dry.
+// If the soil runs dry too, what's `owed` is made up as the sun gives more.
+pub data Plume {
   offset: F64,
   heat: F64,
   progress: F64 = 0.0,
@@ -31,8 +32,8 @@ pub data Release {
   owed: F64 = 0.0,
 }
 
-// `ripeness` is how full the pool is, and reaches 1.0 when it's ready to break loose by itself.
-pub data Field { cover: Cover, shade: F64 = 0.0, ripeness: F64 = 0.0, release: Release? = none }
+// `ripeness` is how full the pool is, and reaches 1.0 when it's ready to rise by itself.
+pub data Field { cover: Cover, shade: F64 = 0.0, ripeness: F64 = 0.0, plume: Plume? = none }
 
 pub type Ground { pub readonly fields: List<Field> } where fields.size == plot_count
   claim every method { @has_same_covers(old self) }
@@ -47,19 +48,23 @@ pub fn Ground.of(covers: [Cover]) -> Ground {
 
 pub fn Field.is_held(self) -> Bool { @shade >= shade_to_hold }
 
-pub fn Field.can_be_nudged(self) -> Bool { @release is none and @ripeness >= least_ripeness }
+pub fn Field.is_rising(self) -> Bool { @plume is not none }
 
-// Whether this is the field `before`, after a nudge. Its pool has begun to break loose, if there's
-// enough of it and it hadn't already. In the evening any pool of a wood's or a pond's is enough,
-// and only then is the soil called on, for a full plume. Nothing else has changed.
+// Whether its pool is enough for a nudge to send up, at any hour. In the evening a wood or a pond
+// can be nudged without one.
+pub fn Field.has_pool_to_send(self) -> Bool { not @is_rising() and @ripeness >= least_ripeness }
+
+// Whether this is the field `before`, after a nudge. Its plume has begun, if it had enough of a
+// pool and wasn't rising already. In the evening any pool of a wood's or a pond's is enough, and
+// only then is the soil called on, for a full plume. Nothing else has changed.
 pub spec fn Field.is_nudged(self, before: Field, is_evening: Bool) -> Bool {
   is_full = is_evening and (before.cover == :wood or before.cover == :pond)
-  if before.release is none and (is_full or before.ripeness >= least_ripeness) {
-    @release is some(release)
-      and release.progress == 0.0
-      and release.draws_on_soil == is_full
-      and identical(release.heat, promised_heat(before.ripeness, is_full))
-      and identical(self, Field { ..before, release })
+  if before.plume is none and (is_full or before.ripeness >= least_ripeness) {
+    @plume is some(plume)
+      and plume.progress == 0.0
+      and plume.draws_on_soil == is_full
+      and identical(plume.heat, promised_heat(before.ripeness, is_full))
+      and identical(self, Field { ..before, plume })
   } else {
     identical(self, before)
   }
@@ -79,31 +84,26 @@ pub fn Ground.nudge(edit self, x: F64, is_evening: Bool = false) {
 
   edit field = @fields[land.plot_at(x)]
   offset = x - land.middle_of(land.number_at(x))
-  if is_evening and field.cover.saves_warmth() and field.release is none {
-    field.break_loose(offset)
-    field.call_on_soil()
-  } else if field.can_be_nudged() {
-    field.break_loose(offset)
+  draws_on_soil = is_evening and field.cover.saves_warmth()
+  if field.has_pool_to_send() or (draws_on_soil and not field.is_rising()) {
+    field.start_plume(offset, draws_on_soil: draws_on_soil)
   }
 }
 
-// A thin pool clings to the ground. Of one that's half full only half comes away, in a feeble puff.
-fn Field.break_loose(edit self, offset: F64) {
-  // A plume is never promised more heat than its pool holds.
+// Every plume begins here. A thin pool clings to the ground, so of one that's half full only half
+// comes away, in a feeble puff. A plume that draws on the soil is never less than a full one.
+fn Field.start_plume(edit self, offset: F64, draws_on_soil: Bool = false) {
+  // A plume is never promised more heat than its pool holds, unless the soil is to make it up to
+  // exactly a full one.
   claim if 0.0 <= @ripeness <= 1000.0 {
-    @release is some(release) and 0.0 <= release.heat <= @ripeness * ripe_pool + 0.001
+    @plume is some(plume)
+      and (0.0 <= plume.heat <= @ripeness * ripe_pool + 0.001
+        or (draws_on_soil and plume.heat == ripe_pool))
   }
 
-  loose = @ripeness * ripe_pool * min(@ripeness, 1.0)
-  @release = Release { offset: offset.clamp(-3.5, 3.5), heat: loose }
-}
-
-// Makes its plume a full one, if it isn't more than that already.
-fn Field.call_on_soil(edit self) {
-  if edit @release is some(release) {
-    release.heat = max(release.heat, ripe_pool)
-    release.draws_on_soil = true
-  }
+  from_pool = @ripeness * ripe_pool * min(@ripeness, 1.0)
+  promised = if draws_on_soil { max(from_pool, ripe_pool) } else { from_pool }
+  @plume = Plume { offset: offset.clamp(-3.5, 3.5), heat: promised, draws_on_soil }
 }
 
 // The air's open columns cover the stretch of country that begins at `air_start`.
@@ -118,14 +118,14 @@ pub fn Ground.step(
   claim account.follows(old account)
   claim if sunshine == 0.0 { account.from_sun == old account.from_sun }
 
-  // Air is only warmed just over a pool that's breaking loose, and the ground never cools it.
+  // Air is only warmed just over a field that's rising, and the ground never cools it.
   claim every cell: Cell {
     account.held(heat.air(cell)) == (old account).held(heat.air(cell))
       or (account.held(heat.air(cell)) > (old account).held(heat.air(cell))
         and any plot in 0..plot_count {
           grid.is_just_over(plot, cell)
             and is_under_air(plot, air_start)
-            and (old @fields)[plot].is_loose_under(clouds.shade_on(plot))
+            and (old @fields)[plot].rises_under(clouds.shade_on(plot))
         })
   }
 
@@ -159,7 +159,7 @@ pub fn Ground.step(
 pub spec fn Ground.obeys_shade(self, before: Ground, account: Heat, earlier: Heat) -> Bool {
   every plot in 0..plot_count {
     field = @fields[plot]
-    (field.release is none or before.fields[plot].is_loose_under(field.shade))
+    (field.plume is none or before.fields[plot].rises_under(field.shade))
       and (field.shade != 1.0 or has_not_warmed(plot, account, earlier))
   }
 }
@@ -170,9 +170,9 @@ spec fn has_not_warmed(plot: Plot, account: Heat, earlier: Heat) -> Bool {
       <= earlier.held(soil(plot)) + earlier.held(pool(plot))
 }
 
-// Whether its pool is on its way up already, or would go by itself with this much shade on it.
-pub spec fn Field.is_loose_under(self, shade: F64) -> Bool {
-  @release is not none or (@ripeness >= 1.0 and not (shade >= shade_to_hold))
+// Whether it's rising already, or would begin by itself with this much shade on it.
+pub spec fn Field.rises_under(self, shade: F64) -> Bool {
+  @plume is not none or (@ripeness >= 1.0 and not (shade >= shade_to_hold))
 }
 
 fn Field.step(
@@ -197,16 +197,16 @@ fn Field.step(
   claim if not has_air { account.has_same_air(old account) }
 
   // A pool that's unripe or shaded lies still until it's nudged.
-  claim (old self).is_loose_under(shade) or (@release is none and account.has_same_air(old account))
+  claim (old self).rises_under(shade) or (@plume is none and account.has_same_air(old account))
 
-  // And one that's ripe and in the open does break loose.
-  claim if old @release is none and (old self).is_loose_under(shade) and 0.0 <= seconds <= 1.0 {
-    @release is not none
+  // And one that's ripe and in the open does rise.
+  claim if old @plume is none and (old self).rises_under(shade) and 0.0 <= seconds <= 1.0 {
+    @plume is not none
   }
 
   // A plume goes on as it began, and one that begins by itself leaves the soil alone.
-  claim if @release is some(now) {
-    if old @release is some(was) {
+  claim if @plume is some(now) {
+    if old @plume is some(was) {
       identical(now.heat, was.heat) and now.draws_on_soil == was.draws_on_soil
     } else {
       not now.draws_on_soil
@@ -215,7 +215,7 @@ fn Field.step(
 
   @shade = shade
   @gather(edit account, plot, sunshine, seconds)
-  if @ripeness >= 1.0 and @release is none and not @is_held() { @break_loose(0.0) }
+  if @ripeness >= 1.0 and not @is_rising() and not @is_held() { @start_plume(0.0) }
   @top_up_pool(edit account, plot, seconds)
   @feed_plume(edit account, plot, has_air, seconds)
   @ripeness = degrees_in(account, pool(plot)) / ripe_pool
@@ -258,16 +258,16 @@ fn Field.top_up_pool(self, edit account: Heat, plot: Plot, seconds: F64) {
     == old account.held(soil(plot)) + old account.held(pool(plot))
 
   // It only goes short when the soil has nothing left, and no other plume takes anything.
-  claim if @release is some(release) and release.draws_on_soil {
-    needed = max(heat.of_degrees(release.due_in(seconds)), old account.held(pool(plot)))
+  claim if @plume is some(plume) and plume.draws_on_soil {
+    needed = max(heat.of_degrees(plume.due_in(seconds)), old account.held(pool(plot)))
     account.held(pool(plot))
       == min(needed, old account.held(soil(plot)) + old account.held(pool(plot)))
   } else {
     identical(account, old account)
   }
 
-  if @release is some(release) and release.draws_on_soil {
-    lack = heat.of_degrees(release.due_in(seconds)) - account.held(pool(plot))
+  if @plume is some(plume) and plume.draws_on_soil {
+    lack = heat.of_degrees(plume.due_in(seconds)) - account.held(pool(plot))
     if lack > 0 { account.pass(soil(plot), pool(plot), lack) }
   }
 }
@@ -280,38 +280,36 @@ fn Field.feed_plume(edit self, edit account: Heat, plot: Plot, has_air: Bool, se
     == old account.held(pool(plot)) - account.held(pool(plot))
   claim account.held(soil(plot)) == old account.held(soil(plot))
   claim account.follows(old account) and account.differs_only_at(plot, old account)
-  claim if old @release is none {
+  claim if old @plume is none {
     identical(account, old account) and identical(self, old self)
   }
 
   claim if not has_air { account.has_same_air(old account) }
-  claim identical(self, Field { ..old self, release: @release })
+  claim identical(self, Field { ..old self, plume: @plume })
 
   // No plume is over in its first step.
-  claim if old @release is some(begun) and begun.progress == 0.0 and 0.0 <= seconds <= 1.0 {
-    @release is not none
+  claim if old @plume is some(begun) and begun.progress == 0.0 and 0.0 <= seconds <= 1.0 {
+    @plume is not none
   }
 
-  release = @release else return
-  (progress, due) = (release.progress_after(seconds), release.due_in(seconds))
+  plume = @plume else return
+  (progress, due) = (plume.progress_after(seconds), plume.due_in(seconds))
   spent = min(due, degrees_in(account, pool(plot)))
   if has_air {
     wander = (progress * 15.0).sin() * (if plot % 2 == 0 { 2.2 } else { -2.2 })
-    pour(edit account, plot, land.middle_of(plot) + release.offset + wander, spent)
+    pour(edit account, plot, land.middle_of(plot) + plume.offset + wander, spent)
   } else {
     account.radiate(pool(plot), heat.of_degrees(spent))
   }
 
-  owed = if release.draws_on_soil { due - spent } else { 0.0 }
-  @release = if progress < 1.0 { Release { ..release, progress, owed } } else { none }
+  owed = if plume.draws_on_soil { due - spent } else { 0.0 }
+  @plume = if progress < 1.0 { Plume { ..plume, progress, owed } } else { none }
 }
 
-fn Release.progress_after(self, seconds: F64) -> F64 {
-  min(@progress + seconds / release_seconds, 1.0)
-}
+fn Plume.progress_after(self, seconds: F64) -> F64 { min(@progress + seconds / plume_seconds, 1.0) }
 
 // The degrees that it should give in its next step.
-fn Release.due_in(self, seconds: F64) -> F64 {
+fn Plume.due_in(self, seconds: F64) -> F64 {
   @heat * (share_spent(@progress_after(seconds)) - share_spent(@progress)) + @owed
 }
 

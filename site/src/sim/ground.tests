@@ -46,17 +46,17 @@ test "a shaded field gathers nothing" {
   expect farm.field(:plowed).ripeness == 0.0 and farm.field(:roofs).ripeness > 0.2
 }
 
-test "a ripe pool breaks loose by itself, but not while it's shaded" {
+test "a ripe pool rises by itself, but not while it's shaded" {
   var open = Farm()
   while open.field(:plowed).ripeness < 0.95 { open.run(1) }
   var shaded = copy open
   open.run(4)
   shaded.run(4, shadows: [6.0])
-  expect open.field(:plowed).release is not none
-  expect shaded.field(:plowed).release is none and shaded.field(:plowed).ripeness > 1.0
+  expect open.field(:plowed).is_rising()
+  expect not shaded.field(:plowed).is_rising() and shaded.field(:plowed).ripeness > 1.0
 
   shaded.run(1)
-  expect shaded.field(:plowed).release is not none
+  expect shaded.field(:plowed).is_rising()
 }
 
 test "a nudged pool spends its warmth on the air where it was nudged" {
@@ -83,7 +83,7 @@ test "a nudge does nothing to a pool that has hardly begun" {
   var farm = Farm()
   farm.run(2)
   farm.ground.nudge(6.0)
-  expect farm.field(:plowed).release is none
+  expect not farm.field(:plowed).is_rising()
 }
 
 test "a plume far from the glider doesn't turn up in the air beside it" {
@@ -133,7 +133,7 @@ test "a plume that's nudged again goes on as it was" {
   farm.run(2, sunshine: 0.0)
   before = farm.field(:roofs)
   farm.ground.nudge(21.0)
-  expect before.release is not none and farm.field(:roofs) == before
+  expect before.is_rising() and farm.field(:roofs) == before
 }
 
 test "a field takes in the sun by how dark it is, how high the sun is and how little is shaded" {
@@ -169,7 +169,7 @@ fn Farm.holding(cover: Cover, in_soil: F64, in_pool: F64) -> Farm {
 fn Farm.finish_plume(edit self, cover: Cover, sunshine: F64 = 0.0) -> F64 {
   edit field = @ground.fields[Int(cover)]
   var steps = 0
-  while field.release is not none {
+  while field.is_rising() {
     field.step(edit @account, Int(cover), 0.0, sunshine, true, 0.05)
     steps += 1
   }

@@ -73,8 +73,9 @@ fn prospects(world: World) -> List<Prospect> {
 // How long a plume from here needs to reach the glider's height, and to be well under way.
 fn Prospect.head_start(self) -> F64 { 3.5 + max(@height, 0.0) * 0.36 }
 
+// It goes by the pool alone, and so passes over an evening's wood or pond that has none.
 fn Prospect.is_worth_nudging(self) -> Bool {
-  @field.can_be_nudged() and @height > 1.0 and @seconds > @head_start() * 0.55
+  @field.has_pool_to_send() and @height > 1.0 and @seconds > @head_start() * 0.55
 }
 
 // A nearer pool is better than a riper one that's much farther off, and more so under a lid, where
@@ -85,7 +86,7 @@ fn Prospect.promise(self, weather: Weather) -> F64 {
 }
 
 fn Prospect.should_be_held(self) -> Bool {
-  @field.release is none
+  not @field.is_rising()
     and @field.ripeness > 0.8
     and not @field.is_held()
     and @seconds > @head_start()
@@ -110,8 +111,8 @@ fn place_beside(world: World, x: F64) -> F64 {
 pub fn pool_to_nudge(world: World) -> F64? {
   ahead = prospects(world)
   is_on_its_way = ahead.any(
-    prospect => prospect.field.release is some(release)
-      and release.progress < 0.6
+    prospect => prospect.field.plume is some(plume)
+      and plume.progress < 0.6
       and prospect.seconds < prospect.head_start()
   )
   if is_on_its_way or world.flight.glider.lift > 2 * glider.sink { return none }

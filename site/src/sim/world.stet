@@ -97,7 +97,7 @@ pub fn World.touch(edit self, touches: [Touch]) {
   // The player can't reach the glider, the air or any heat, but only the ground and its shade.
   claim identical(self, World { ..old self, ground: @ground, clouds: @clouds })
 
-  // However many touches there are, each only sets its own pool loose, or moves its own cloud.
+  // However many touches there are, each only starts its own field's plume, or moves its own cloud.
   claim @shows_only(touches, old self)
 
   @clouds.let_go()

@@ -7,7 +7,7 @@ import ./land { Cover }
 test "the day begins with pools gathering and a plume on its way" (seed: u8) {
   set_time_limit(3m)
   world = World(seed)
-  expect world.ground.fields.count(field => field.can_be_nudged()) > 20
+  expect world.ground.fields.count(field => field.has_pool_to_send()) > 20
   expect world.air.warmth.any(degrees => degrees > 1.0)
 }
 
@@ -27,23 +27,24 @@ test "left alone, the glider comes down, and another is thrown" {
   expect world.flight.is_aloft(world.ticks) and (world.flight.x() - world.focus).abs() < 10.0
 }
 
-test "a nudge sets loose the pool that it's on, and a cloud that's pulled there shades it" {
+test "a nudge sends up the pool that it's on, and a cloud that's pulled there shades it" {
   var world = World(11)
-  plot = world.ground.fields.find_last_where(field => field.can_be_nudged()) else panic("no pool")
+  plot =
+    world.ground.fields.find_last_where(field => field.has_pool_to_send()) else panic("no pool")
   var nudged = copy world
   nudged.touch([:nudge(land.middle_of(plot))])
-  expect nudged.ground.fields[plot].release is not none
+  expect nudged.ground.fields[plot].is_rising()
 
   expect not world.ground.fields[plot].is_held()
   x = land.middle_of(plot)
   run_for(edit world, 1, touches: [:shade(world.clouds.nearest(x), x)])
-  expect world.ground.fields[plot].shade == 1.0 and world.ground.fields[plot].release is none
+  expect world.ground.fields[plot].shade == 1.0 and not world.ground.fields[plot].is_rising()
 }
 
-test "touches in one tick each set their own pool loose, or move their own cloud" {
+test "touches in one tick each send their own pool up, or move their own cloud" {
   var world = World(11)
   run_for(edit world, 1, touches: [:nudge(18.0), :shade(0, -6.0), :nudge(78.0), :shade(1, 54.0)])
-  expect [1, 5, 6].map(plot => world.ground.fields[plot].release is not none) == [true, false, true]
+  expect [1, 5, 6].map(plot => world.ground.fields[plot].is_rising()) == [true, false, true]
   expect (world.clouds.shadows[0] + 6.0).abs() < 0.01
   expect (world.clouds.shadows[1] - 54.0).abs() < 0.01
 }
@@ -219,7 +220,7 @@ fn at_cold_noon(weather: Weather) -> World {
 
 fn seconds_to_fill(weather: Weather) -> Int {
   var world = at_cold_noon(weather), seconds = 0
-  while world.ground.fields[far_plot].release is none {
+  while not world.ground.fields[far_plot].is_rising() {
     run_for(edit world, 1)
     seconds += 1
   }
@@ -257,21 +258,21 @@ fn World.next_gift(self, plot: grid.Plot) -> Int {
 }
 
 // All that a plume gave to the air, and the tick at which it was over.
-data Plume { degrees: F64, ended_at: Int }
+data Outcome { degrees: F64, ended_at: Int }
 
-fn Plume.gave(self, degrees: Int) -> Bool { (@degrees - F64(degrees)).abs() < 1.5 }
+fn Outcome.gave(self, degrees: Int) -> Bool { (@degrees - F64(degrees)).abs() < 1.5 }
 
 // Taps x in a copy of the world, and again after some seconds if that's asked for.
-fn World.try_tap(self, x: F64, again_after: Int = 0) -> Plume {
+fn World.try_tap(self, x: F64, again_after: Int = 0) -> Outcome {
   var world = copy self, given = 0
   world.touch([:nudge(x)])
-  while world.ground.fields[land.plot_at(x)].release is not none {
+  while world.ground.fields[land.plot_at(x)].is_rising() {
     if world.ticks == @ticks + again_after * ticks_per_second { world.touch([:nudge(x)]) }
     if (world.ticks + 1) % ticks_per_air_step == 0 { given += world.next_gift(land.plot_at(x)) }
     world.step()
   }
 
-  Plume { degrees: F64(given) / F64(heat.per_degree), ended_at: world.ticks }
+  Outcome { degrees: F64(given) / F64(heat.per_degree), ended_at: world.ticks }
 }
 
 // An hour takes 20 seconds, so 17:00 is 180 seconds after the throw, and dusk is 240.
