@@ -11,9 +11,10 @@ import ./coach { Lesson }
 import ./draw/marks { Mark }
 import ./draw/scene { Scene }
 import ./draw/view { Stage, View }
-import ./hand { Hand, Reach }
+import ./hand { Hand }
 import ./layout
 import ./players { Players }
+import ./press { Reach }
 import ./report { News, Report }
 import ./sim/helper
 import ./sim/weather { Weather }

@@ -1,5 +1,6 @@
 import shading { vec2 }
-import ./sim/clouds { shadows_at }
+import ./press { settling_ticks, tap_ticks }
+import ./sim/clouds { CloudId, shadows_at }
 import ./sim/world { World }
 import ./testing/playing { run_for }
 import ./testing/samples { point_for, resting_ground, view_after }

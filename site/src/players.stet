@@ -15,8 +15,7 @@ pub fn Players.new() -> Players { Players {} }
 
 pub fn Players.begin_morning(edit self) {
   // Nothing that was done in the last country reaches the new one, and Watch stays as it was.
-  claim @hand.is_empty() and not @hand.is_touching() and @helped_throw is none
-  claim identical(@hand, Hand())
+  claim identical(@hand, Hand()) and @helped_throw is none
   claim identical(@stand_in, if old @is_watching() { some(Helper()) } else { none })
 
   @hand.withdraw()
