@@ -4,11 +4,15 @@ import shading { Vec2, vec2 }
 import widgets/shortcuts
 import widgets/toasts
 import widgets/tooltips
+import ./advice { Advice }
 import ./choice { Choice }
 import ./commands { Help }
 import ./game
+import ./gpu_hunt
 import ./hand { Hand }
+import ./messages
 import ./panel { Panel }
+import ./today
 
 // Every press begins in one of these two, whose claims say when it may.
 claim never uses Hand.put_down except [game.press]
@@ -16,7 +20,7 @@ claim never uses Hand.tap_at_aim except [game.tap_at_aim]
 
 // A plain toast can't be taken back, so every message waits in the action that a new morning stops.
 claim never uses toasts.show
-claim never uses toasts.show_with_button except [game.announce]
+claim never uses toasts.show_with_button except [messages.announce]
 
 fn press(event: PointerEvent) {
   // Another button may open a menu, and then the page never hears that it was let go.
@@ -50,8 +54,8 @@ view Page() {
       on.pointercancel={game.lift(event.id)}
     ></canvas>
     <div class="stage"></div>
-    <p class="day">"Country {game.country} · {game.weather.label}"</p>
-    if game.has_gpu == false {
+    <p class="day">"Country {today.country} · {today.weather.label}"</p>
+    if gpu_hunt.has_gpu == false {
       <p class="notice">"This page needs a browser with WebGPU."</p>
     } else if game.latest is some(latest) {
       <Advice/>
@@ -62,12 +66,4 @@ view Page() {
     <toasts.ToastList/>
     <tooltips.Tooltips/>
   </main>
-}
-
-view Advice() {
-  if game.lesson == :finished or game.is_watching { return }
-  <hgroup class="advice">
-    if game.lesson == :nudging { <h1>"Never Quite Landing"</h1> }
-    <p role="status">{game.lesson.words}</p>
-  </hgroup>
 }

@@ -4,6 +4,7 @@ import widgets/dialog
 import ./best
 import ./game
 import ./sim/weather { Weather }
+import ./today
 
 table how_to_fly(weather: Weather) -> Str {
   :fair   => "Tap full pools a little ahead of the glider, and ride them high."
@@ -25,8 +26,8 @@ pub view Choice() {
         class="plain weather weather-{weather.name}"
         aria-labelledby="name-{weather.name}"
         aria-describedby="about-{weather.name}"
-        aria-current={if weather == game.weather { "true" }}
-        autofocus={weather == game.weather}
+        aria-current={if weather == today.weather { "true" }}
+        autofocus={weather == today.weather}
         on.click={game.choose_weather(weather)}
       >
         <span class="swatch">

@@ -39,7 +39,7 @@ pub fn run(id: Action, is_repeat: Bool) {
     :helper => game.toggle_helper()
     :pause => game.toggle_pause()
     :try_again => game.try_again()
-    :new_morning => game.start_new_morning()
+    :new_morning => game.start_in_new_country()
     :weather => game.show_choice(true)
     :help => game.show_help(true)
   }

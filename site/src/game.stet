@@ -1,60 +1,45 @@
 // The page's state, and the loop that steps the world 60 times a second and draws it on each frame.
 import browser
-import gpu
 import graphics
 import page { Rect }
-import router
 import shading { Vec2 }
-import widgets/toasts
+import ./advice
 import ./best
-import ./coach { Lesson }
 import ./draw/marks { Mark }
 import ./draw/scene { Scene }
 import ./draw/view { Stage, View }
+import ./gpu_hunt
 import ./hand { Hand }
 import ./layout
+import ./messages
 import ./players { Players }
 import ./press { Reach }
-import ./report { News, Report }
-import ./sim/helper
+import ./report { Report }
 import ./sim/weather { Weather }
 import ./sim/world { World, tick_seconds }
+import ./today
 
 // The figures are brought up to date this often, which is as fast as anyone can read them.
 const ticks_per_report = 12
 
-pub var has_gpu: Bool? = none
 pub var latest: Report? = none
 pub var is_paused = false
 pub var shows_help = false
 pub var shows_choice = false
-pub var lesson = Lesson.nudging
 pub var message_room = Rect { x: 0.0, y: 0.0, width: 0.0, height: 0.0 }
 
 var screen: HTMLCanvasElement? = none
 var last_view: View? = none
 var players = Players()
-var gpus_lost = 0
 var new_mornings = 0
 
 pub live is_watching = @players.is_watching()
-
-// `country` is the seed that the land is laid out from. An address such as
-// /?country=11&weather=hazy chooses the first day, and from then on the address follows the day.
-pub var country = router.query("country")?.to_int() else Random.below(1_000_000)
-pub var weather = Weather.from_name(router.query("weather") else "") else :fair
-
-task keep_address {
-  restart on @country, @weather
-
-  router.replace("/?country={@country}&weather={@weather.name}")
-}
 
 pub fn draw_on(canvas: HTMLCanvasElement) { @screen = canvas }
 
 // Whether the world is taking its ticks.
 fn is_flight_going() -> Bool {
-  not @is_paused and not @shows_help and not @shows_choice and @has_gpu == true
+  not @is_paused and not @shows_help and not @shows_choice and gpu_hunt.has_gpu == true
 }
 
 pub fn press(pointer: Int, at: Vec2) {
@@ -96,36 +81,24 @@ pub fn show_choice(is_shown: Bool) { @shows_choice = is_shown }
 
 pub fn toggle_pause() { @is_paused = not @is_paused }
 
-pub fn start_new_morning() {
-  @country = Random.below(1_000_000)
-  try_again()
+pub fn try_again() { begin_morning() }
+
+pub fn start_in_new_country() {
+  today.draw_country()
+  begin_morning()
 }
 
 pub fn choose_weather(chosen: Weather) {
-  @weather = chosen
+  today.set_weather(chosen)
   @shows_choice = false
-  try_again()
+  begin_morning()
 }
 
 // Every morning but the page's first begins here.
-pub fn try_again() {
+fn begin_morning() {
   @new_mornings += 1
   @is_paused = false
-  announce.stop()
-}
-
-// A browser may take its GPU away, as after a long sleep, and then have none for a while.
-task find_gpu {
-  loop {
-    @has_gpu = await gpu.start()
-    if @has_gpu == true {
-      await gpu.lost()
-      @has_gpu = none
-      @gpus_lost += 1
-    }
-
-    await sleep(2s)
-  }
+  messages.clear()
 }
 
 // The world isn't on the GPU, so if that's lost the flight waits, and only the Scene is made again.
@@ -133,24 +106,24 @@ task play {
   run while @screen is some(canvas)
   restart on @new_mornings
 
-  var world = World(@country, weather: @weather)
+  var world = World(today.country, weather: today.weather)
   @players.begin_morning()
   show_figures(world)
   loop {
     _ = await Window.next_frame()
-    if @has_gpu == true { await play_while_there_is_a_gpu(edit world, canvas) }
+    if gpu_hunt.has_gpu == true { await play_while_there_is_a_gpu(edit world, canvas) }
   }
 }
 
 fn play_while_there_is_a_gpu(edit world: World, canvas: HTMLCanvasElement) {
-  lost_before = @gpus_lost
+  lost_before = gpu_hunt.losses
   var scene = Scene(world)
   var last_frame: F64? = none, unspent = tick_seconds / 4.0
   loop {
     now = await Window.next_frame()
 
     // While the tab is hidden, one GPU can go and another come between two frames.
-    if @gpus_lost != lost_before { return }
+    if gpu_hunt.losses != lost_before { return }
 
     // Ticks are all the same length. A hidden tab gets no frames, so the gap is limited.
     seconds = if is_flight_going() { (now - (last_frame else now)) / 1000.0 } else { 0.0 }
@@ -177,46 +150,25 @@ fn view_of(world: World, canvas: HTMLCanvasElement, stage: Stage) -> View {
   View.of(world, F32(max(canvas.width, 1)), F32(max(canvas.height, 1)), stage: stage)
 }
 
-// Until the lessons are over, rings close in on a pool when it's time to nudge it.
 fn hints(world: World, view: View) -> List<Mark> {
   var shown = List<Mark>()
   if @players.hand.aimed_at(view) is some(spot) { shown.push(marks.aim(spot)) }
-  if @lesson != :finished
-      and world.flight.is_aloft(world.ticks)
-      and helper.pool_to_nudge(world) is some(x) {
-    shown.append(marks.beacon(F32(x), view.time))
-  }
-
-  shown
+  shown + advice.rings(world, view)
 }
 
 fn tick(edit world: World, edit scene: Scene, view: View) {
   touches = @players.next_touches(world, view)
-  if @players.hand.is_touching() {
-    for touch in touches { @lesson = @lesson.after(touch) }
-  }
-
+  if @players.hand.is_touching() { advice.move_on(touches) }
   world.touch(touches)
   world.step()
   scene.step(world, touches)
   news = report.news(world)
   if world.ticks % ticks_per_report == 0 or news is not none { show_figures(world) }
-  if news is some(item) { announce(item) }
+  if news is some(item) { messages.announce(item) }
 }
 
 // A flight can be left at any moment, so its records are kept as soon as its figures are shown.
 fn show_figures(world: World) {
   best.note(world, @players)
   @latest = Report.of(world)
-}
-
-// A message goes when this is stopped. That needs a button, so dusk's has a blank one that's
-// hidden.
-action announce(news: News) {
-  overlap if running
-
-  match news {
-    :dusk(text) => _ = await toasts.show_with_button(text, "", kind: :success, duration: 12s)
-    :landing(text) => if await toasts.show_with_button(text, "Try again") { try_again() }
-  }
 }

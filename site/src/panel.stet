@@ -4,6 +4,7 @@ import ./best
 import ./game
 import ./report { Report }
 import ./rules/heat { Account }
+import ./today
 
 pub view Panel(latest: Report) {
   <footer class="panel">
@@ -39,7 +40,7 @@ pub view Panel(latest: Report) {
         class="ghost icon"
         aria-label="New morning"
         data-tip="New morning"
-        on.click={game.start_new_morning()}
+        on.click={game.start_in_new_country()}
       >
         <Icon name={icons.sunrise}/>
       </button>
@@ -64,7 +65,7 @@ pub view Panel(latest: Report) {
 }
 
 view Figures(latest: Report) {
-  live farthest = best.of(game.weather).meters
+  live farthest = best.of(today.weather).meters
 
   <dl class="figures">
     <div class="time">
