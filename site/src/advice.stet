@@ -1,7 +1,7 @@
 // Teaches the two touches, one after the other, in words and with rings, and then keeps quiet.
+import ./controls
 import ./draw/marks { Mark }
 import ./draw/view { View }
-import ./game
 import ./sim/helper
 import ./sim/world { Touch, World }
 
@@ -38,7 +38,7 @@ pub fn rings(world: World, view: View) -> List<Mark> {
 }
 
 pub view Advice() {
-  if @lesson == :finished or game.is_watching { return }
+  if @lesson == :finished or controls.is_watching { return }
   <hgroup class="advice">
     if @lesson == :nudging { <h1>"Never Quite Landing"</h1> }
     <p role="status">{@lesson.words}</p>

@@ -7,6 +7,8 @@ import widgets/tooltips
 import ./advice { Advice }
 import ./choice { Choice }
 import ./commands { Help }
+import ./controls
+import ./frames
 import ./game
 import ./gpu_hunt
 import ./hand { Hand }
@@ -15,8 +17,8 @@ import ./panel { Panel }
 import ./today
 
 // Every press begins in one of these two, whose claims say when it may.
-claim never uses Hand.put_down except [game.press]
-claim never uses Hand.tap_at_aim except [game.tap_at_aim]
+claim never uses Hand.put_down except [controls.put_down]
+claim never uses Hand.tap_at_aim except [controls.tap_at_aim]
 
 // A plain toast can't be taken back, so every message waits in the action that a new morning stops.
 claim never uses toasts.show
@@ -25,7 +27,7 @@ claim never uses toasts.show_with_button except [messages.announce]
 fn press(event: PointerEvent) {
   // Another button may open a menu, and then the page never hears that it was let go.
   if event.button != 0 { return }
-  game.press(event.id, point_of(event))
+  controls.put_down(event.id, point_of(event))
 }
 
 fn point_of(event: PointerEvent) -> Vec2 {
@@ -37,27 +39,27 @@ view Page() {
 
   <main
     class="dark"
-    style.--room-left="{game.message_room.x}px"
-    style.--room-top="{game.message_room.y}px"
-    style.--room-width="{game.message_room.width}px"
-    style.--room-height="{game.message_room.height}px"
+    style.--room-left="{messages.room.x}px"
+    style.--room-top="{messages.room.y}px"
+    style.--room-width="{messages.room.width}px"
+    style.--room-height="{messages.room.height}px"
     on.keydown={if @keys.press(event, commands.all) is some(id) { commands.run(id, event.repeat) }}
     on.keyup={commands.release(event.key)}
   >
     <canvas
       role="img"
       aria-label="A paper glider crossing fields, ponds and villages, from which warm air rises in plumes."
-      on.mount={game.draw_on(element)}
+      on.mount={frames.draw_on(element)}
       on.pointerdown={press(event)}
-      on.pointermove={game.drag(event.id, point_of(event))}
-      on.pointerup={game.lift(event.id)}
-      on.pointercancel={game.lift(event.id)}
+      on.pointermove={controls.drag(event.id, point_of(event))}
+      on.pointerup={controls.lift(event.id)}
+      on.pointercancel={controls.lift(event.id)}
     ></canvas>
     <div class="stage"></div>
     <p class="day">"Country {today.country} · {today.weather.label}"</p>
     if gpu_hunt.has_gpu == false {
       <p class="notice">"This page needs a browser with WebGPU."</p>
-    } else if game.latest is some(latest) {
+    } else if frames.latest_report is some(latest) {
       <Advice/>
       <Panel latest={latest}/>
     }

@@ -1,6 +1,7 @@
 // The keyboard's commands, and the help that lists them.
 import widgets/dialog
 import widgets/shortcuts { Command }
+import ./controls
 import ./game
 
 pub type Action =
@@ -32,11 +33,11 @@ pub const all: List<Command<Action>> = [
 pub fn run(id: Action, is_repeat: Bool) {
   if is_repeat and id is not (:aim_left | :aim_right | :nudge | :shade) { return }
   match id {
-    :aim_left => game.move_aim(-1)
-    :aim_right => game.move_aim(1)
-    :nudge => game.tap_at_aim(:fields, is_repeat)
-    :shade => game.tap_at_aim(:sky, is_repeat)
-    :helper => game.toggle_helper()
+    :aim_left => controls.move_aim(-1)
+    :aim_right => controls.move_aim(1)
+    :nudge => controls.tap_at_aim(:fields, is_repeat)
+    :shade => controls.tap_at_aim(:sky, is_repeat)
+    :helper => controls.toggle_helper()
     :pause => game.toggle_pause()
     :try_again => game.try_again()
     :new_morning => game.start_in_new_country()
@@ -46,8 +47,8 @@ pub fn run(id: Action, is_repeat: Bool) {
 }
 
 pub fn release(key: Str) {
-  if key == "ArrowDown" { game.release_key(:fields) }
-  if key == "ArrowUp" { game.release_key(:sky) }
+  if key == "ArrowDown" { controls.release_key(:fields) }
+  if key == "ArrowUp" { controls.release_key(:sky) }
 }
 
 pub view Help() {

@@ -1,6 +1,7 @@
 // The figures and buttons that lie over the foreground hedge.
 import icons { Icon }
 import ./best
+import ./controls
 import ./game
 import ./report { Report }
 import ./rules/heat { Account }
@@ -13,9 +14,9 @@ pub view Panel(latest: Report) {
     <div class="row controls">
       <button
         class="ghost"
-        aria-pressed={game.is_watching}
+        aria-pressed={controls.is_watching}
         data-tip="Let the helper play"
-        on.click={game.toggle_helper()}
+        on.click={controls.toggle_helper()}
       >
         <Icon name={icons.eye}/>"Watch"
       </button>
