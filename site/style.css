@@ -7,14 +7,18 @@
 html, body { height: 100%; overflow: hidden; background: #0a1a1c; }
 
 /* A window that's any wider than this would show more country than the air's cells cover. A short
-   one comes to that sooner, since its picture shrinks to make room for the panel. */
+   one comes to that sooner, since its picture shrinks to make room for the panel.
+
+   The two --widest limits are worked out in draw/view.stet. The stage's height is taken to be the
+   window's, less a panel of one row: its buttons' 2.75rem, and the 1vh of padding below them. Such
+   a panel needs 35.5rem, which is also where a window counts as narrow, near the end of this file. */
 main {
   position: fixed;
   inset: 0;
   container-type: inline-size;
   display: flex;
   flex-direction: column;
-  max-width: min(240vh, max(35.5rem, 2.59 * (99vh - 2.75rem)));
+  max-width: min(var(--widest-for-window), max(35.5rem, var(--widest-for-stage) * (99vh - 2.75rem)));
   margin: 0 auto;
   padding: 0;
   background: none;
@@ -26,7 +30,8 @@ canvas { position: absolute; inset: 0; width: 100%; height: 100%; cursor: pointe
    presses too. A rule for :active is what tells it so. */
 canvas:active { cursor: pointer; }
 
-/* The picture keeps its fields and clouds within this, however much room the panel takes. */
+/* The picture keeps its fields and clouds within this, however much room the panel takes. It's
+   measured on each frame, so no Stet code has to follow a change to its size. */
 .stage { flex: 1; }
 
 .notice { position: absolute; inset: 40% 1rem auto; text-align: center; }
@@ -165,7 +170,8 @@ main:has(.toast) .advice { visibility: hidden; }
 .weather-hazy .swatch { background: linear-gradient(#2a62b0 28%, #e9d3dc 30%, #a08cb4 45%, #c9a9b4); }
 
 /* An upright or narrow window has no room for a message ahead of the glider. So it keeps some above
-   the clouds, under the day's name, and the advice goes there too. */
+   the clouds, under the day's name, and the advice goes there too. layout.stet tells such a window
+   by the stage's having a margin at its top. */
 @media (max-aspect-ratio: 3 / 4), (width < 35.5rem) and (height >= 25rem) {
   .stage { margin-top: 6.375rem; }
   .advice { inset: 2.5rem 5vw auto; width: auto; text-align: center; }

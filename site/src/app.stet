@@ -8,6 +8,7 @@ import ./advice { Advice }
 import ./choice { Choice }
 import ./commands { Help }
 import ./controls
+import ./draw/view { widest_for_stage, widest_for_window }
 import ./frames
 import ./game
 import ./gpu_hunt
@@ -39,6 +40,8 @@ view Page() {
 
   <main
     class="dark"
+    style.--widest-for-window="{widest_for_window}vh"
+    style.--widest-for-stage="{F64(widest_for_stage) / 100.0}"
     style.--room-left="{messages.room.x}px"
     style.--room-top="{messages.room.y}px"
     style.--room-width="{messages.room.width}px"

@@ -1,15 +1,22 @@
-// How the picture and the page's parts share the window.
+// How the picture and the page's parts share the window. style.css lays out the panel and a stage
+// above it, draw/view.stet fits the play to that stage, and this finds what's left for messages.
 import page { Rect }
+import ./draw/dart
 import ./draw/shade
 import ./draw/view { Stage, View, behind_focus, play_top }
 import ./sim/flight { balloon_height }
 
-// In flight, no part of the glider gets this many cells ahead of the focus.
-const past_glider: F32 = 14
+// These are all in cells. page_tests/messages.tests has its own figures for where the glider and
+// the clouds can be, and fails if a message covers any of that.
+const gap: F32 = 0.2
+
+// In flight, the glider's middle doesn't get this far ahead of the focus.
+const most_lead: F32 = 11
+const past_glider = most_lead + dart.reach
 
 // The next glider comes in from the right, while the last one's landing is still being told of.
-const above_new_glider = F32(balloon_height) + 3.2
-const below_clouds = shade.base - 0.8
+const above_new_glider = F32(balloon_height) + dart.reach + gap
+const below_clouds = shade.underside - gap
 
 // `clear` is the part of the canvas that style.css leaves for the play.
 pub fn stage_of(clear: Rect, canvas: Rect) -> Stage {

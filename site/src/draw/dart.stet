@@ -15,6 +15,10 @@ const keel = vec3(-1.7, -0.95, 0)
 const wing_root = vec3(-1.8, 0, 0.14)
 const wing_tip = vec3(-2.2, 0.3, 1.9)
 
+// However it's turned, none of it is drawn this far from its middle. layout.stet keeps the messages
+// off it by this.
+pub const reach: F32 = 3
+
 // It's seen from this far above, so that its wings show.
 const view_angle: F32 = 0.42
 

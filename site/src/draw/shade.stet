@@ -9,6 +9,13 @@ const reach = F32(clouds.reach)
 pub const base: F32 = 49
 const puffs = 6
 
+// A cloud is cut off flat this far below its base, and a held one has an outline this wide.
+const belly_depth: F32 = 0.3
+const outline_width: F32 = 0.3
+
+// No part of a cloud is drawn lower than this. layout.stet keeps the messages below it.
+pub const underside = base - belly_depth - outline_width
+
 const cloud_top = srgb(0xffffff)
 const cloud_belly = srgb(0xa9bfdc)
 const held_outline = srgb(0xffe08a)
@@ -44,7 +51,7 @@ pub fn Cloud.color_at(self, view: View, at: Vec2) -> Rgba {
   body = view.lit(cloud_belly.mix(cloud_top, lit * 0.6 + smoothstep(0, 4, spot.y) * 0.4))
   color = body.mix(view.light.low_sky, smoothstep(2.5, -1, spot.y) * 0.4)
   if not @is_held { return color.with_alpha(view.cover(outside)) }
-  held_outline.mix(color, view.cover(outside)).with_alpha(view.cover(outside - 0.3))
+  held_outline.mix(color, view.cover(outside)).with_alpha(view.cover(outside - outline_width))
 }
 
 // A row of slowly breathing puffs, biggest in the middle, and cut off flat underneath.
@@ -58,7 +65,7 @@ fn Cloud.distance_to(self, spot: Vec2, time: F32) -> F32 {
     nearest = min(nearest, shapes.circle(spot, center, radius))
   }
 
-  max(nearest, -0.3 - spot.y)
+  max(nearest, -belly_depth - spot.y)
 }
 
 // The shaft leans with the sun, and the shadow below it widens with the fields, so each has a quad.

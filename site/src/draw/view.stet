@@ -6,8 +6,8 @@ import ../sim/weather { Weather }
 import ../sim/world { World }
 import ./light { Light }
 
-// Every window shows at least this much, and none shows more country than the air's cells cover.
-// style.css keeps a window from being so wide that those two would clash.
+// Every window shows at least this much, and none shows more country than the air's open columns
+// cover, which is 180 cells.
 const least_width: F32 = 72
 const least_height: F32 = 74
 const most_width: F32 = 178
@@ -16,9 +16,15 @@ const most_width: F32 = 178
 pub const field_depth: F32 = 10.5
 const widening: F32 = 0.022
 
-// The play reaches from a little way into the hedge, up to the tops of the clouds.
+// The play reaches from a little way into the hedge, up to the tops of the clouds in shade.stet.
 const play_bottom: F32 = -field_depth - 1
 pub const play_top: F32 = 57
+
+// A window that's too wide can't show `least_height`, or all of the play, without showing more than
+// `most_width`. So app.stet hands these two to style.css, which puts bars at the sides of such a
+// window. They're the greatest width, in whole percents of the window's height and of the stage's.
+pub const widest_for_window = (most_width / least_height * 100).to_int_clamped()
+pub const widest_for_stage = (most_width / (play_top - play_bottom) * 100).to_int_clamped()
 
 // The part of the window that the page leaves clear for the play, by how far down it begins and
 // ends, from 0.0 to 1.0.

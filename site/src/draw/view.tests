@@ -1,3 +1,6 @@
+// The page hands these limits to style.css, and the test below tries windows right up to them.
+expect (widest_for_window, widest_for_stage) == (240, 259)
+
 test "in any window the play is on the stage, and no more country shows than the air covers" (
   wide: u16,
   tall: u16,
