@@ -87,9 +87,13 @@ fn over_hills(view: View, at: Vec2, range: F32, behind: Rgb) -> Rgb {
   land =
     patchwork(x, ridge - at.y, range).mix(hill_trees, view.cover(ridge - at.y) * min(copses * 9, 1))
   is_hazy = view.weather == :hazy
-  mist = smoothstep(0, 9, ridge - at.y) * 0.14 + (if is_hazy { 0.08 + range * 0.06 } else { 0 })
+  extra_fade =
+    smoothstep(0, 9, ridge - at.y) * 0.14 + (if is_hazy { 0.08 + range * 0.06 } else { 0 })
   far_air = view.light.low_sky.mix(view.light.high_sky, if is_hazy { 0.5 } else { 0.4 })
-  behind.mix(view.lit(land).mix(far_air, 0.74 - range * 0.27 + mist), view.cover(at.y - treetops))
+  behind.mix(
+    view.lit(land).mix(far_air, 0.74 - range * 0.27 + extra_fade),
+    view.cover(at.y - treetops),
+  )
 }
 
 // Distant fields, which follow the curve of their hill.

@@ -8,8 +8,8 @@ import ./air_map { AirMap }
 import ./fields { Patch }
 import ./view { View }
 
-const mist = srgb(0xb8f4f4)
-const evening_mist = srgb(0xffa0c8)
+const pale_aqua = srgb(0xb8f4f4)
+const dusk_pink = srgb(0xffa0c8)
 const cream = srgb(0xfdffd8)
 const butter = srgb(0xffec94)
 const amber = srgb(0xffbc52)
@@ -22,11 +22,11 @@ const faintest: F32 = 0.02
 // `layers` counts from 0.0 at the outer edge, and `blur` is how much it changes over one pixel.
 // Thin gold over blue would look gray, so the outer layers are pale and cool.
 fn tissue(view: View, layers: F32, blur: F32) -> Rgba {
-  if layers <= 0 { return mist.with_alpha(0) }
+  if layers <= 0 { return pale_aqua.with_alpha(0) }
   part = fract(layers)
   stepped = floor(layers) + smoothstep(0, blur * 1.5, part) * 0.55 + part * 0.45
-  color = mist
-    .mix(evening_mist, saturate(view.light.night * 3))
+  color = pale_aqua
+    .mix(dusk_pink, saturate(view.light.night * 3))
     .mix(cream, smoothstep(1.5, 4.5, stepped))
     .mix(butter, smoothstep(4, 6, stepped))
     .mix(amber, smoothstep(6, 8.5, stepped))

@@ -119,8 +119,8 @@ pub fn Heat.pass(edit self, from: Store, to: Store, amount: Size) {
   proved require leads_to(from, to)
   spec spent = min(amount, old @held(from))
   claim @from_sun == old @from_sun and @to_sky == old @to_sky
-  claim from == to or @held(from) == old @held(from) - spent
-  claim from == to or @held(to) == old @held(to) + spent
+  claim @held(from) == old @held(from) - spent
+  claim @held(to) == old @held(to) + spent
   claim every other: Store {
     other == from or other == to or @held(other) == (old self).held(other)
   }

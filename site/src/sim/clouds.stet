@@ -86,6 +86,8 @@ pub fn Clouds.pull(edit self, id: CloudId, x: F64, seconds: F64) {
   require x.is_finite()
 
   // Every caller has to prove that its cloud is in this sky, so naming one can't stop the flight.
+  // It takes both lines: `require` frees the body of its guards on `id`, and `proved require`
+  // refuses a caller that would otherwise only be checked as it runs.
   require @has(id)
   proved require @has(id)
   claim never panics
