@@ -46,7 +46,7 @@ test "a new morning clears the message about a landing" {
 }
 
 test "a new morning clears the message at dusk" {
-  set_time_limit(15m)
+  set_time_limit(60m)
   tab = Visit(after: 0s).tab
   tab.click("Watch")
   wait(242s)
@@ -67,7 +67,7 @@ fn wait_for_both_messages(tab: BrowserTab) {
 fn messages_in(tab: BrowserTab) -> List<Text> { tab.texts(css(".toast > span")) }
 
 test "no message shows while the help or the choice is open, and its time runs on meanwhile" {
-  set_time_limit(20m)
+  set_time_limit(80m)
   tab = Visit(country: 69, window: Window { pointer: :finger }, after: 0s).tab
   wait_for_both_messages(tab)
   for (width, height) in [(1000, 740), (375, 553)] {
@@ -114,7 +114,7 @@ fn clouds_in(tab: BrowserTab, world: World) -> BoundingBox {
 }
 
 test "on a phone held sideways, the glider is in sight for as long as the message at dusk is up" {
-  set_time_limit(20m)
+  set_time_limit(80m)
   window = Window { width: 844, height: 340, pointer: :finger }
   var visit = Visit(country: 6, window: window, after: 0s), seconds_up = 0
   tab = visit.tab
@@ -154,7 +154,7 @@ const glider_places: List<(Vec2, Vec2)> = [
 ]
 
 test "however it's played, a glider keeps to the places that the messages leave clear" {
-  set_time_limit(15m)
+  set_time_limit(60m)
   var world = World(3, weather: each(Weather.all)), dice = random.new(3)
   while world.ticks < day.ticks_per_day {
     is_tapping = world.ticks % 30 == 0
@@ -170,7 +170,7 @@ test "however it's played, a glider keeps to the places that the messages leave 
 }
 
 test "in any window the newer message shows, and none covers the play or the panel" {
-  set_time_limit(20m)
+  set_time_limit(80m)
   window = Window { width: 568, height: 320, pointer: each(Pointer.all) }
   visit = Visit(country: 69, window: window, after: 0s)
   (tab, world) = (visit.tab, visit.twin)

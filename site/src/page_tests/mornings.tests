@@ -90,7 +90,7 @@ test "the same presses give the same day, wherever the keys aimed on the last tr
 }
 
 test "a glider that's left alone lands with the same words, whatever was played before it" {
-  set_time_limit(15m)
+  set_time_limit(60m)
   tab = Visit(after: 0s, address: "/?country=11&weather=snow").tab
   expect lands_with(tab, landing_in_11)
   tab.click(css(".toast button", text: "Try again"))

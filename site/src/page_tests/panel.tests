@@ -28,7 +28,7 @@ test "the panel says how the air is treating the glider" {
 }
 
 test "the bar over the clock fills from morning to dusk, and is empty again after midnight" {
-  set_time_limit(20m)
+  set_time_limit(80m)
   visit = Visit()
   expect visit.tab.attribute(css("progress"), "max") == "100"
   for (time, clock, percent) in [

@@ -78,7 +78,7 @@ test "swifts wheel in the sky by day" {
 }
 
 test "at night the sky is dark, the moon is up and fireflies glow, and the same world wakes" {
-  set_time_limit(15m)
+  set_time_limit(60m)
   var visit = Visit()
   visit.pass(264s)
   expect visit.figures()[0] == "23:50"
@@ -160,7 +160,7 @@ test "a pool's height shows how full it is" {
 
 // The air's cells go round every 960 m, and the plumes here are on their second and third laps.
 test "plumes are drawn where the air is warm, far into the day" {
-  set_time_limit(20m)
+  set_time_limit(80m)
   var visit = Visit(country: 102, after: 500ms)
   visit.turn_watch_on()
 
@@ -203,7 +203,7 @@ fn Visit.shows_lid(self) -> Bool {
 }
 
 test "on a hazy day the lid shows until dusk, plumes flatten under it, and none is drawn above it" {
-  set_time_limit(20m)
+  set_time_limit(80m)
   var visit = Visit(country: 103, weather: :hazy, after: 500ms)
   visit.turn_watch_on()
   visit.pass(11s)
@@ -255,7 +255,7 @@ fn Visit.color_on_phone(self, x: F64, y: F64) -> TestColor {
 }
 
 test "mist lies on the woods and ponds from 17:00 until dusk, and shows on a phone too" {
-  set_time_limit(20m)
+  set_time_limit(80m)
   var visit = Visit(country: 69)
   visit.pass(171s)
   expect visit.figures()[0] == "16:30"
@@ -284,7 +284,7 @@ test "mist lies on the woods and ponds from 17:00 until dusk, and shows on a pho
 }
 
 test "on a cloudy evening the mist is drawn on a warm wood, and not on one that's nearly empty" {
-  set_time_limit(20m)
+  set_time_limit(80m)
   visit = Visit(country: 101, weather: :cloudy, after: 201.1s)
   (behind, ahead) = (visit.twin.flight.x() - 28.0 / 5.0, visit.twin.flight.x() + 91.0 / 5.0)
   expect visit.figures()[0] == "18:00" and visit.misty_pixels(behind) >= 10

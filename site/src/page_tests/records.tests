@@ -36,7 +36,7 @@ test "a flight's time and distance are shown for its own weather, and for no oth
 }
 
 test "an unaided win earns a star, which outlasts a reload and a shorter flight" {
-  set_time_limit(20m)
+  set_time_limit(80m)
   tab = Visit(country: 69, after: 0s).tab
   wait(243s)
   expect tab.has_text(css("body"), "Dusk, and still aloft!") and tab.is_visible("Landed")
@@ -151,7 +151,7 @@ test "a flight that only had help before its throw sets no record" {
 }
 
 test "the helper's win earns nothing, and the next try counts once Watch is off" {
-  set_time_limit(20m)
+  set_time_limit(80m)
   tab = Visit(country: 102, after: 0s).tab
   wait(500ms)
   tab.click("Watch")

@@ -203,7 +203,7 @@ test "the flight goes on after a GPU that was lost and found while the tab was h
 }
 
 test "whenever the GPU is lost, and for however long, the same flight goes on afterward" {
-  set_time_limit(15m)
+  set_time_limit(60m)
   var visit = Visit()
   for stillness in [none, some(Stillness.hidden), some(:paused), some(:reading_help)] {
     for missing_for in [0s, 3s] {

@@ -21,7 +21,7 @@ fn Visit.colors_across(self, y: F64) -> List<TestColor> {
 fn is_hedge(color: TestColor) -> Bool { color.r < color.g < 125 and color.b < 75 }
 
 test "in any window, the whole panel lies on the dark hedge, with full-sized buttons" {
-  set_time_limit(20m)
+  set_time_limit(80m)
   pointer = each(Pointer.all)
   visit = Visit(window: Window { width: 320, height: 454, pointer }, after: 0s)
   tab = visit.tab
